@@ -11,7 +11,9 @@ pub table Column | places: Size | one: Int | typical: Constant | kind: Str {
 }
 
 // A number in a filter has up to six digits, so that it fits its field. A row's have no limit.
-pub type Constant = Int where -999_999 <= it <= 999_999
+const largest_constant = 999_999
+
+pub type Constant = Int where -largest_constant <= it <= largest_constant
 
 // A missing value, which SQL calls NULL, is none.
 pub data Row { price: Int?, rating: Int?, stock: Int? }
@@ -22,4 +24,34 @@ pub fn Row.get(self, column: Column) -> Int? {
     :rating => @rating
     :stock => @stock
   }
+}
+
+// Writes a value as SQL would, without zeros at the end of its decimals.
+pub fn Column.write(self, value: Int?) -> Text {
+  steps = value else return "NULL"
+  sign = if steps < 0 { "-" } else { "" }
+  var decimals = (steps % @one).abs().zero_pad(@places)
+  while decimals.ends_with("0") { decimals.truncate(decimals.size - 1) }
+
+  whole = "{sign}{(steps / @one).abs()}"
+  if decimals.is_empty() { whole } else { "{whole}.{decimals}" }
+}
+
+// Reads a number such as "-19.5". It's none if the column can't hold that number exactly.
+pub fn Column.parse(self, text: Str) -> Constant? {
+  (whole, after_point) = (text.strip_prefix("-") else text).cut('.')
+  var decimals: Text = after_point else ""
+  if whole.is_empty() and decimals.is_empty() { return none }
+
+  while decimals.ends_with("0") { decimals.truncate(decimals.size - 1) }
+  if decimals.size > @places { return none }
+
+  steps = try "0{whole}{decimals.pad_end(@places, fill: '0')}".parse_digits(10)
+  Constant.of(if text.starts_with("-") { -steps } else { steps })
+}
+
+// What to tell someone whose number `parse` refused.
+pub fn Column.advice(self) -> Text {
+  largest = @write(largest_constant)
+  "Compare {@name} with NULL, or a number from -{largest} to {largest} in steps of {@write(1)}."
 }

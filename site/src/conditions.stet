@@ -54,3 +54,12 @@ pub fn Condition.passes(self, row: Row) -> Bool {
 
   @evaluate(row) == :yes
 }
+
+// A group of these parts, or something simpler that means the same if there are fewer than two.
+pub fn Condition.joining(joiner: Joiner, take parts: List<Condition>) -> Condition {
+  match parts.size {
+    0 => :fixed(joiner == :all_of)
+    1 => parts[0]
+    else => :group(joiner, parts)
+  }
+}

@@ -1,0 +1,47 @@
+// Random conditions for the tests. They draw on a few tests, so that their parts often repeat.
+import random
+import ./conditions { Condition, Operator }
+import ./rows { Column, Constant, Row }
+import ./truth { Joiner }
+
+const constants: List<Constant?> = [none, -1, 0, 0, 2, 2, 5]
+
+pub fn random_condition(seed: u32) -> Condition {
+  var rng = random.new(seed)
+  var pool = List<Condition>()
+  for _ in 0..4 { pool.push(random_test(edit rng)) }
+
+  random_tree(edit rng, pool, 3)
+}
+
+fn random_tree(edit rng: random.Rng, pool: [Condition], depth: Int) -> Condition {
+  match if depth == 0 { 0 } else { rng.below(8) } {
+    0 | 1 => pool[rng.below(pool.size)]
+    2 => :negation(random_tree(edit rng, pool, depth - 1))
+    3 => :not_true(random_tree(edit rng, pool, depth - 1))
+    else => {
+      var parts = List<Condition>()
+      for _ in 0..2 + rng.below(2) { parts.push(random_tree(edit rng, pool, depth - 1)) }
+      :group(Joiner.all[rng.below(2)], parts)
+    }
+  }
+}
+
+fn random_test(edit rng: random.Rng) -> Condition {
+  column = Column.all[rng.below(3)]
+  match rng.below(10) {
+    0 => :fixed(rng.below(2) == 0)
+    1 | 2 => :null_test(column, rng.below(2) == 0)
+    else => :compare(column, Operator.all[rng.below(6)], constants[rng.below(constants.size)])
+  }
+}
+
+// Every row whose values are missing, or anywhere from just below those constants to just above.
+pub fn nearby_rows() -> List<Row> {
+  values: List<Int?> = [none, -2, -1, 0, 1, 2, 3, 4, 5, 6]
+  values.flat_map(price => values.flat_map(rating => values.map(stock => Row {
+    price,
+    rating,
+    stock,
+  })))
+}

@@ -1,0 +1,39 @@
+import ./helpers { random_condition }
+import ./sql
+
+fn reworded(text: Str) -> Text { sql.write(parse(text)) }
+
+test "what's written reads back as the same tree" (seed: u32) {
+  condition = random_condition(seed)
+  expect parse(sql.write(condition)) == condition
+}
+
+test "IS binds most tightly, then NOT, AND and OR" {
+  expect reworded("not price>1 and stock=2 or rating<=3")
+    == "(NOT (price > 1) AND stock = 2) OR rating <= 3"
+  expect reworded("not price > 1 is not true") == "NOT ((price > 1) IS NOT TRUE)"
+}
+
+test "a pasted clause may have WHERE, comments and a semicolon" {
+  expect reworded("WHERE Price != -0.50 -- why\n;") == "price <> -0.5"
+}
+
+test "IN and BETWEEN are spelled out" {
+  expect reworded("stock NOT IN (0, NULL)") == "NOT (stock = 0 OR stock = NULL)"
+  expect reworded("stock IN (7)") == "stock = 7"
+  expect reworded("price BETWEEN 1 AND 2 AND TRUE") == "(price >= 1 AND price <= 2) AND TRUE"
+}
+
+test "a mistake says where it is" {
+  expect parse("") fails Mistake { offset: 0, .. }
+  expect parse("price > 1 AND prices > 2") fails Mistake { offset: 14, .. }
+  expect parse("(price > 1") fails Mistake { offset: 10, .. }
+  expect parse("price > 1 stock > 2") fails Mistake { offset: 10, .. }
+  expect parse("stock > 2.5") fails Mistake { offset: 8, .. }
+  expect parse("stock IS 2") fails Mistake { offset: 9, .. }
+  expect parse("(".repeat(5000)) fails Mistake { message: "That's nested too deeply.", .. }
+}
+
+test "no text makes the parser panic" (text: Text) {
+  _ = parse(text) catch _ { return }
+}

@@ -36,6 +36,8 @@ fn parse_clause(edit input: Scanner) -> Condition {
 
 // AND binds more tightly than OR, so the parts of an OR are read as groups of ANDs.
 fn parse_group(edit input: Scanner, joiner: Joiner) -> Condition {
+  max_depth 150
+
   var parts = List<Condition>()
   loop {
     parts.push(
@@ -46,7 +48,7 @@ fn parse_group(edit input: Scanner, joiner: Joiner) -> Condition {
 }
 
 fn parse_part(edit input: Scanner) -> Condition {
-  max_depth 50
+  max_depth 150
 
   if eat(edit input, "not") { return :negation(parse_part(edit input)) }
 

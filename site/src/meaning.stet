@@ -30,3 +30,17 @@ pub spec fn is_in_order(left: Int, operator: Operator, right: Int) -> Bool {
   if left > right { return operator is :greater | :at_least | :unequal }
   operator is :equal | :at_most | :at_least
 }
+
+// Whether two conditions are both true, both false or both unknown for this row.
+pub spec fn agree_on(a: Condition, b: Condition, row: Row) -> Bool {
+  comes_out(a, row, true) == comes_out(b, row, true)
+    and comes_out(a, row, false) == comes_out(b, row, false)
+}
+
+pub spec fn means_the_same(a: Condition, b: Condition) -> Bool {
+  every row: Row { agree_on(a, b, row) }
+}
+
+pub spec fn passes_just_one(a: Condition, b: Condition, row: Row) -> Bool {
+  comes_out(a, row, true) != comes_out(b, row, true)
+}

@@ -26,6 +26,10 @@ pub fn Row.get(self, column: Column) -> Int? {
   }
 }
 
+pub fn Row.missing_count(self) -> Int {
+  Int(@price is none) + Int(@rating is none) + Int(@stock is none)
+}
+
 // Writes a value as SQL would, without zeros at the end of its decimals.
 pub fn Column.write(self, value: Int?) -> Text {
   steps = value else return "NULL"

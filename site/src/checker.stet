@@ -1,0 +1,107 @@
+// Decides whether two filters pass the same rows, by trying every mix of their columns' samples.
+import ./conditions { Condition }
+import ./meaning { comes_out, means_the_same, passes_just_one }
+import ./rows { Column, Row }
+import ./samples { Axis, Mark, has_mark, look_alike, marks }
+import ./truth { Truth }
+
+part lemmas/checker
+
+pub data Pair { original: Condition, rewrite: Condition }
+
+// What each filter says of one row.
+pub data Trial { row: Row, original: Truth, rewrite: Truth }
+
+pub type Verdict =
+  | identical         // They give every row the same truth value.
+  | same_rows(Trial)  // They pass the same rows, but here one is false and the other unknown.
+  | different(Trial)  // This row passes just one of them.
+
+pub fn Trial.is_counterexample(self) -> Bool { (@original == :yes) != (@rewrite == :yes) }
+
+pub fn Pair.axis(self, column: Column) -> Axis {
+  Axis { column, marks: marks(@original, column) + marks(@rewrite, column) }
+}
+
+pub fn Pair.trial(self, row: Row) -> Trial {
+  Trial { row, original: @original.evaluate(row), rewrite: @rewrite.evaluate(row) }
+}
+
+// The sample row that's tried in place of this one.
+pub fn Pair.stand_in(self, row: Row) -> Row {
+  Row {
+    price: @axis(:price).stand_in(row.price),
+    rating: @axis(:rating).stand_in(row.rating),
+    stock: @axis(:stock).stand_in(row.stock),
+  }
+}
+
+pub fn Pair.sample_rows(self) -> List<Row> {
+  claim every row: Row { result.has(@stand_in(row)) }
+
+  every_mix(@axis(:price).samples(), @axis(:rating).samples(), @axis(:stock).samples())
+}
+
+fn every_mix(prices: [Int?], ratings: [Int?], stocks: [Int?]) -> List<Row> {
+  claim every row: Row {
+    if prices.has(row.price) and ratings.has(row.rating) and stocks.has(row.stock) {
+      result.has(row)
+    }
+  }
+
+  prices.flat_map(price => ratings.flat_map(rating => stocks.map(stock => Row {
+    price,
+    rating,
+    stock,
+  })))
+}
+
+pub fn Pair.check(self) -> Verdict {
+  // A counterexample really passes one filter and fails the other.
+  claim if result is :different(trial) { passes_just_one(@original, @rewrite, trial.row) }
+
+  // If any row at all would be a counterexample, then one is found, with no more missing values.
+  claim every row: Row {
+    if passes_just_one(@original, @rewrite, row) {
+      result is :different(trial) and trial.row.missing_count() <= row.missing_count()
+    }
+  }
+
+  claim (result is :identical) == means_the_same(@original, @rewrite)
+  claim if result is :different(trial) | :same_rows(trial) {
+    trial == @trial(trial.row) and trial.original != trial.rewrite
+  }
+
+  rows = @sample_rows()
+  prove every row: Row { stands_for(self, @stand_in(row), row) } by {
+    stand_in_is_faithful(self, row)
+  }
+
+  var verdict = Verdict.identical
+  for at, row in rows {
+    invariant if verdict is :different(found) { found.is_counterexample() }
+    invariant if verdict is :different(found) | :same_rows(found) {
+      found == @trial(found.row) and found.original != found.rewrite
+    }
+
+    invariant every done in rows[..at] { not is_news(@trial(done), verdict) }
+
+    trial = @trial(row)
+    if is_news(trial, verdict) {
+      verdict = if trial.is_counterexample() { :different(trial) } else { :same_rows(trial) }
+    }
+  }
+
+  verdict
+}
+
+// Whether a trial says more than the verdict so far. A counterexample with fewer missing values
+// does, since NULL shouldn't get the blame for a rewrite that's wrong without it.
+fn is_news(trial: Trial, verdict: Verdict) -> Bool {
+  match verdict {
+    :identical => trial.original != trial.rewrite
+    :same_rows(_) => trial.is_counterexample()
+    :different(best) =>
+      trial.is_counterexample() and trial.row.missing_count() < best.row.missing_count()
+  }
+}

@@ -1,0 +1,40 @@
+import ./helpers { nearby_rows, random_condition }
+import ./parser { parse }
+
+fn verdict(original: Str, rewrite: Str) -> Verdict {
+  Pair { original: parse(original), rewrite: parse(rewrite) }.check()
+}
+
+test "a test or its opposite isn't always true" {
+  row = Row { price: none, rating: 40, stock: 5 }
+  expect verdict("price > 20 OR price <= 20", "TRUE")
+    == :different(Trial { row, original: :unknown, rewrite: :yes })
+}
+
+test "a row with no missing value is preferred" {
+  expect verdict("price < 20", "price <= 20 OR price IS NULL") is :different(trial)
+    and trial.row.price == 2000
+}
+
+test "a gap between constants counts only if the column has values in it" {
+  expect verdict("stock > 3", "stock >= 4") == :identical
+  expect verdict("price > 3", "price >= 3.01") == :identical
+  expect verdict("price > 3", "price >= 3.02") is :different(trial) and trial.row.price == 301
+}
+
+test "false and unknown drop the same rows, until they're negated" {
+  expect verdict("stock > 5 AND stock < 3", "FALSE") is :same_rows(_)
+  expect verdict("NOT (stock > 5 AND stock < 3)", "NOT FALSE") is :different(_)
+}
+
+test "a value beyond the largest constant is tried" {
+  expect verdict("stock > 999999", "FALSE") is :different(trial) and trial.row.stock == 1_000_000
+}
+
+test "the verdict matches a search of every nearby row" (first: u32, second: u32) {
+  original = random_condition(first)
+  rewrite = Condition.group(:any_of, [original, random_condition(second)])
+  differs = nearby_rows().any(row => original.passes(row) != rewrite.passes(row))
+
+  expect (Pair { original, rewrite }.check() is :different(_)) == differs
+}

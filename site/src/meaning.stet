@@ -44,3 +44,11 @@ pub spec fn means_the_same(a: Condition, b: Condition) -> Bool {
 pub spec fn passes_just_one(a: Condition, b: Condition, row: Row) -> Bool {
   comes_out(a, row, true) != comes_out(b, row, true)
 }
+
+// Whether each is true just where the other is false. They're then unknown for the same rows.
+pub spec fn are_opposite(a: Condition, b: Condition) -> Bool {
+  every row: Row {
+    comes_out(a, row, true) == comes_out(b, row, false)
+      and comes_out(a, row, false) == comes_out(b, row, true)
+  }
+}

@@ -2,6 +2,7 @@
 // examples show just one of AND and OR, but each rewrite also works with the two exchanged.
 import ./conditions { Condition }
 import ./meaning { comes_out, means_the_same }
+import ./tree { with_part }
 import ./truth { Joiner }
 import ./rows { Row }
 
@@ -101,13 +102,5 @@ pub fn distribute(condition: Condition, index: Size) -> Condition? {
   :group(outer, parts) = condition else return none
   :group(inner, choices) = try parts.get(index) else return none
   if inner == outer { return none }
-  Condition.group(inner, choices.map(choice => with_choice(outer, parts, index, choice)))
-}
-
-fn with_choice(joiner: Joiner, parts: [Condition], index: Size, choice: Condition) -> Condition {
-  require index < parts.size
-
-  var changed: List<Condition> = parts
-  changed[index] = choice
-  :group(joiner, changed)
+  Condition.group(inner, choices.map(choice => with_part(condition, index, choice)))
 }

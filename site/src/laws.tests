@@ -1,0 +1,37 @@
+import ./checker { Pair }
+import ./helpers { random_condition }
+import ./parser { parse }
+
+fn titles(text: Str) -> List<Text> { offers(parse(text)).map(offer => offer.title) }
+
+test "a law changes only the place that it's applied to" {
+  filter = parse("NOT price > 1 AND NOT (stock = 2 OR NOT price > 1)")
+  expect Law.push_not.apply(filter, [1, 0, 1])
+    == parse("NOT price > 1 AND NOT (stock = 2 OR price <= 1)")
+  expect Law.push_not.apply(filter, [1, 0, 0]) is none
+  expect Law.push_not.apply(filter, [2]) is none
+}
+
+test "each offer does something, and something different" {
+  expect titles("price > 1") == []
+  expect titles("NOT price > 1") == ["Push NOT into the test"]
+  expect titles("NOT (price > 1 OR stock = 2)")
+    == ["Push NOT inward (De Morgan)", "Push every NOT all the way in"]
+  expect titles("price > 1 OR price > 1")
+    == ["Drop the redundant price > 1", "Pull a NOT outward (De Morgan)"]
+  expect titles("(price > 1 AND stock = 2) OR (rating < 3 AND price > 1)") == [
+    "Factor out price > 1",
+    "Distribute over (price > 1 AND stock = 2)",
+    "Distribute over (rating < 3 AND price > 1)",
+    "Pull a NOT outward (De Morgan)",
+  ]
+}
+
+test "the checker confirms every offer, and its SQL reads back" (seed: u32) {
+  for node in tree.nodes(random_condition(seed)) {
+    for offer in offers(node) {
+      expect Pair { original: node, rewrite: offer.outcome }.check() == :identical
+      expect parse(sql.write(offer.outcome)) == offer.outcome
+    }
+  }
+}

@@ -1,0 +1,44 @@
+import ./helpers { random_condition }
+import ./parser { parse }
+import ./sql
+
+fn edited(text: Str, change: Edit, place: [Size]) -> Text? {
+  change.apply(parse(text), place).map(sql.write)
+}
+
+test "a new test joins the nearest group that has its joiner, or starts one" {
+  both = "stock = 1 AND stock = 2"
+  expect edited(both, :add_test(:all_of), []) == "stock = 1 AND stock = 2 AND price > 20"
+  expect edited(both, :add_test(:all_of), [0]) == "stock = 1 AND stock = 2 AND price > 20"
+  expect edited(both, :add_test(:any_of), [0]) == "(stock = 1 OR price > 20) AND stock = 2"
+}
+
+test "deleting leaves no empty NOT, and no group of one" {
+  expect edited("stock = 1 AND NOT stock = 2", :delete, [1, 0]) == "stock = 1"
+  expect edited("NOT stock = 2", :delete, [0]) == "TRUE"
+}
+
+test "a part moves within its group, and no further" {
+  three = "stock = 1 OR stock = 2 OR stock = 3"
+  expect edited(three, :move_up, [1]) == "stock = 2 OR stock = 1 OR stock = 3"
+  expect edited(three, :move_down, [1]) == "stock = 1 OR stock = 3 OR stock = 2"
+  expect edited(three, :move_up, [0]) is none
+  expect edited(three, :move_down, [2]) is none
+}
+
+test "a test keeps its number in another column, if it fits there" {
+  expect with_column(parse("price < 4.5"), :rating) == parse("rating < 4.5")
+  expect with_column(parse("price < 4.5"), :stock) == parse("stock < 5")
+  expect with_column(parse("price = NULL"), :stock) == parse("stock = NULL")
+}
+
+test "any edit at any place gives a tree that SQL can spell" (
+  seed: u32,
+  change: Edit,
+  turns: List<Bool>,
+) {
+  if change is :replace(_) { return }
+  place: List<Size> = turns.map(is_second => if is_second { 1 } else { 0 })
+  after = change.apply(random_condition(seed), place[..min(place.size, 2)]) else return
+  expect parse(sql.write(after)) == after
+}

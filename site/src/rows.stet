@@ -18,6 +18,12 @@ pub type Constant = Int where -largest_constant <= it <= largest_constant
 // A missing value, which SQL calls NULL, is none.
 pub data Row { price: Int?, rating: Int?, stock: Int? }
 
+pub const typical_row = Row {
+  price: Column.price.typical,
+  rating: Column.rating.typical,
+  stock: Column.stock.typical,
+}
+
 pub fn Row.get(self, column: Column) -> Int? {
   match column {
     :price => @price

@@ -1,0 +1,67 @@
+.diagram {
+  --wire: 2px;
+  --reach: 0.7rem;
+  --row: 2.6rem;
+  --row-gap: 0.3rem;
+  container-type: inline-size;
+  display: grid;
+  align-items: center;
+  min-height: 11rem;
+  padding: 0.75rem 1rem;
+  overflow-x: auto;
+  background: radial-gradient(var(--border) 1px, transparent 1px) 0 0 / 16px 16px;
+}
+
+.node { position: relative; padding-block: var(--row-gap); }
+
+.test, .gate {
+  display: flex;
+  flex: none;
+  align-items: center;
+  gap: 0.3rem;
+  width: max-content;
+  min-height: var(--row);
+  padding: 0.2rem 0.35rem;
+  border: var(--wire) var(--line) var(--tone);
+  border-radius: 0.7rem;
+  background: var(--card);
+  transition: border-color 0.2s, background-color 0.2s;
+}
+
+.gate { background: color-mix(in srgb, var(--tone) 10%, var(--card)); }
+
+/* A part's own wire (::before) has its own color, and the trunk (::after) has its gate's. */
+.parts {
+  --trunk: var(--wire) var(--line) var(--tone);
+  position: relative;
+  margin-left: var(--reach);
+}
+
+.parts > .node { --joint: calc(var(--row) / 2 + var(--row-gap)); padding-left: var(--reach); }
+.parts > .node::before, .parts > .node::after { content: ""; position: absolute; left: 0; }
+
+.parts > .node::before {
+  top: calc(var(--joint) - var(--wire) / 2);
+  width: var(--reach);
+  border-top: var(--wire) var(--line) var(--tone);
+}
+
+.parts > .node::after { top: 0; bottom: 0; border-left: var(--trunk); }
+.parts > .node:last-child::after { bottom: calc(100% - var(--joint)); }
+
+/* Given room, a shallow tree branches from left to right. */
+@container (min-width: 36rem) {
+  .shallow { margin-inline: auto; }
+  .shallow .node { --joint: 50%; display: flex; align-items: center; }
+  .shallow .gate { flex-direction: column; gap: 0; padding: 0.1rem 0.2rem 0.25rem; }
+  .shallow .parts > .node:first-child::after { top: 50%; }
+
+  .shallow .parts::before {
+    content: "";
+    position: absolute;
+    top: calc(50% - var(--wire) / 2);
+    right: 100%;
+    width: var(--reach);
+    border-top: var(--trunk);
+  }
+}

@@ -1,0 +1,11 @@
+// The small marks that the other views share.
+import ../rows { Column }
+import ../truth { Truth }
+
+pub view TruthTag(truth: Truth) {
+  <span class="truth is-{truth.name}">{truth.label}</span>
+}
+
+pub view Value(column: Column, value: Int?) {
+  <span class="value" class.null={value is none}>{column.write(value)}</span>
+}

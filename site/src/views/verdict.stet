@@ -1,0 +1,73 @@
+// The banner that says whether the two filters pass the same rows.
+import icons { Icon }
+import ../checker { Trial }
+import ../lab
+import ../rows { Column, Row }
+import ./marks { TruthTag, Value }
+
+pub view VerdictBanner() {
+  live is_wrong = lab.verdict is :different(_)
+
+  <section class="verdict" class.wrong={@is_wrong} role="status" aria-label="Verdict">
+    <span class="seal">
+      <Icon name={if @is_wrong { icons.equal_not } else { icons.equal }}/>
+    </span>
+    match lab.verdict {
+      :identical => <Identical/>
+      :same_rows(trial) => <SameRows trial={trial}/>
+      :different(trial) => <Different trial={trial}/>
+    }
+  </section>
+}
+
+view Identical() {
+  live tried = lab.pair.sample_rows().size
+
+  <div class="finding">
+    <h2>"Equivalent"</h2>
+    <p>
+      "The filters agree on every possible row. It took {@tried.with_noun("sample row", "sample rows")} to be sure."
+    </p>
+  </div>
+}
+
+view SameRows(trial: Trial) {
+  <div class="finding">
+    <h2>"Equivalent, but don't negate them"</h2>
+    <p>
+      "The same rows pass. But here the original is " <TruthTag truth={trial.original}/>
+      " and the rewrite is " <TruthTag truth={trial.rewrite}/> ", so under a NOT they would differ."
+    </p>
+  </div>
+  <Witness row={trial.row}/>
+}
+
+view Different(trial: Trial) {
+  <div class="finding">
+    <h2>
+      if trial.row.missing_count() == 0 {
+        "Not equivalent, even with nothing missing"
+      } else {
+        "Not equivalent, but only when a value is missing"
+      }
+    </h2>
+    <p>
+      "For this row the original is " <TruthTag truth={trial.original}/> " and the rewrite is "
+      <TruthTag truth={trial.rewrite}/>
+      if trial.rewrite == :yes {
+        ", so the rewrite lets it slip in."
+      } else {
+        ", so the rewrite loses it."
+      }
+    </p>
+  </div>
+  <Witness row={trial.row}/>
+}
+
+view Witness(row: Row) {
+  <dl class="witness">
+    for column in Column.all {
+      <div><dt>{column.name}</dt><dd><Value column={column} value={row.get(column)}/></dd></div>
+    }
+  </dl>
+}

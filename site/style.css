@@ -10,7 +10,7 @@
   --panel-radius: 0.9rem;
 }
 
-body { background: light-dark(#f5f4fa, #121118); }
+html, body { background: light-dark(#f5f4fa, #121118); }
 
 /* Unknown is dashed as well as amber, and every mark has its word, so none relies on color. */
 .is-yes { --tone: var(--yes); --line: solid; }

@@ -1,5 +1,5 @@
 import site
-import ./lab
+import widgets/toasts
 import ./views/filter_panel { FilterPanel }
 import ./views/verdict { VerdictBanner }
 
@@ -17,9 +17,10 @@ view Page() {
     <main>
       <VerdictBanner/>
       <div class="pair">
-        <FilterPanel title="Original" filter={lab.pair.original}/>
-        <FilterPanel title="Rewrite" filter={lab.pair.rewrite}/>
+        <FilterPanel side={:original}/>
+        <FilterPanel side={:rewrite}/>
       </div>
     </main>
+    <toasts.ToastList/>
   </div>
 }

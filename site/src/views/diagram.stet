@@ -1,29 +1,50 @@
 // A condition drawn as a circuit. Each part is marked with its value for the chosen row.
+import icons { Icon }
+import ../bench { Side }
 import ../conditions { Condition }
 import ../lab
 import ../sql
-import ../tree
+import ../tree { Place }
 import ./marks { TruthTag }
+import ./node_menu { NodeMenu }
+import ./test_fields { TestFields }
 
 // A tree with more levels is too wide to branch sideways, and is drawn as an outline.
 const most_levels_sideways = 4
 
-pub view Diagram(filter: Condition) {
+pub view Diagram(side: Side) {
+  live filter = lab.work.filter(side)
+
   <div class="diagram">
-    <div class.shallow={tree.levels(filter) <= most_levels_sideways}><Node node={filter}/></div>
+    <div class.shallow={tree.levels(@filter) <= most_levels_sideways}>
+      <Node side={side} node={@filter} place={[]}/>
+    </div>
   </div>
 }
 
-view Node(node: Condition) {
+view Node(side: Side, node: Condition, place: Place) {
   live truth = node.evaluate(lab.row)
 
   <div class="node is-{@truth.name}">
     if tree.is_test(node) {
-      <div class="test"><code>{sql.write(node)}</code><TruthTag truth={@truth}/></div>
+      <div class="test" role="group" aria-label={sql.write(node)}>
+        <TestFields test={node} on.replace={lab.apply_edit(side, :replace(value), place)}/>
+        <TruthTag truth={@truth}/>
+        <NodeMenu side={side} node={node} place={place}>
+          <Icon name={icons.ellipsis_vertical}/>
+        </NodeMenu>
+      </div>
     } else {
-      <div class="gate">{gate_label(node)}<TruthTag truth={@truth}/></div>
+      <div class="gate">
+        <NodeMenu side={side} node={node} place={place}>
+          {gate_label(node)}<Icon name={icons.chevron_down}/>
+        </NodeMenu>
+        <TruthTag truth={@truth}/>
+      </div>
       <div class="parts" role="group" aria-label="Parts of {gate_label(node)}">
-        for index, part in tree.parts_of(node) key index { <Node node={part}/> }
+        for index, part in tree.parts_of(node) key index {
+          <Node side={side} node={part} place={place + [index]}/>
+        }
       </div>
     }
   </div>

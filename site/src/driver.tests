@@ -1,0 +1,18 @@
+// What the page tests do again and again.
+import test_tabs { BrowserTab, css }
+
+pub fn headline(tab: BrowserTab) -> Text { tab.texts(css(".verdict h2"))[0] }
+
+// The side is "original" or "rewrite".
+pub fn sql_of(tab: BrowserTab, side: Str) -> Text { tab.texts(css(".side-{side} .sql"))[0] }
+
+// Picks an item from the menu whose button has this id, such as "menu-rewrite-0-1".
+pub fn pick(tab: BrowserTab, menu: Str, item: Str) {
+  tab.click(css("#{menu}"))
+  tab.click(item)
+}
+
+// One field of the test that reads as `test`.
+pub fn field(side: Str, test: Str, name: Str) -> Text {
+  css(".side-{side} [aria-label='{test}'] [aria-label={name}]")
+}

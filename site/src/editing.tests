@@ -1,0 +1,68 @@
+import test_tabs { css, open_tab }
+import ./driver { field, headline, pick, sql_of }
+
+with test_tabs
+
+test "a wrong rewrite is mended from the menus" {
+  tab = open_tab("/")
+  pick(tab, "menu-rewrite", "Add a test with AND")
+  expect headline(tab) == "Not equivalent, even with nothing missing"
+  expect tab.has_text(
+    css(".finding"),
+    "the original is TRUE and the rewrite is FALSE, so the rewrite loses it",
+  )
+
+  tab.type(field("rewrite", "price > 20", "Comparison"), "IS NOT NULL")
+  expect sql_of(tab, "rewrite") == "WHERE rating >= 4 AND price IS NOT NULL"
+  expect headline(tab) == "Equivalent, but don't negate them"
+}
+
+test "a test's column, comparison and constant can each be changed" {
+  tab = open_tab("/")
+  tab.type(field("rewrite", "rating >= 4", "Column"), "price")
+  tab.type(field("rewrite", "price >= 4", "Comparison"), "<>")
+  tab.type(field("rewrite", "price <> 4", "Constant"), " 19.90 ")
+  tab.press("enter")
+  expect tab.value(field("rewrite", "price <> 19.9", "Constant")) == "19.9"
+
+  tab.type(field("rewrite", "price <> 19.9", "Constant"), "null")
+  tab.press("enter")
+  expect tab.texts(css(".side-rewrite .truth")) == ["UNKNOWN"]
+
+  tab.type(field("rewrite", "price <> NULL", "Column"), "FALSE")
+  expect sql_of(tab, "rewrite") == "WHERE FALSE"
+}
+
+test "a constant that doesn't fit is explained, and the field goes back" {
+  tab = open_tab("/")
+  constant = field("rewrite", "rating >= 4", "Constant")
+  tab.type(constant, each("", "four", "4.25"))
+  tab.press("enter")
+  expect tab.has_text(css(".toast"), "from -99999.9 to 99999.9 in steps of 0.1")
+  expect tab.value(constant) == "4"
+}
+
+test "a safe rewrite gives what its menu item showed, and keeps the focus" {
+  tab = open_tab("/")
+  pick(tab, "menu-rewrite", "Wrap in NOT")
+  tab.click(css("#menu-rewrite"))
+  expect tab.texts(css(".offer small")) == ["rating < 4"]
+  tab.click("Push NOT into the test")
+  expect sql_of(tab, "rewrite") == "WHERE rating < 4"
+  expect tab.is_focused(css("#menu-rewrite"))
+}
+
+test "deleting a part moves the focus to what's left" {
+  tab = open_tab("/")
+  pick(tab, "menu-rewrite", "Add a test with OR")
+  pick(tab, "menu-rewrite-0", "Delete")
+  expect sql_of(tab, "rewrite") == "WHERE price > 20"
+  expect tab.is_focused(css("#menu-rewrite"))
+}
+
+test "an edit past the limit is refused, with the reason" {
+  tab = open_tab("/")
+  for _ in 0..8 { pick(tab, "menu-rewrite", "Wrap in NOT") }
+  expect tab.count(css(".side-rewrite .gate")) == 7
+  expect tab.has_text(css(".toast"), "up to 16 tests, on 8 levels")
+}

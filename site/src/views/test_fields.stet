@@ -1,0 +1,85 @@
+// The menus and the field of one test: its column, its comparison and its constant.
+import widgets/toasts
+import ../conditions { Condition, Operator }
+import ../edits { with_column }
+import ../rows { Column, Constant }
+import ../sql
+
+const is_null_label = "IS NULL"
+const is_not_null_label = "IS NOT NULL"
+
+pub view TestFields(test: Condition, on.replace: Condition) {
+  live column = match test {
+    :compare(tested, _, _) | :null_test(tested, _) => some(tested)
+    else => none
+  }
+
+  fn choose_subject(word: Str) {
+    chosen = Column.from_name(word) else return on.replace(:fixed(word == "TRUE"))
+    on.replace(with_column(test, chosen))
+  }
+
+  <select
+    aria-label="Column"
+    value={@column?.name else sql.write(test)}
+    on.change={choose_subject(value)}
+  >
+    for choice in Column.all { <option>{choice.name}</option> }
+    <option>"TRUE"</option>
+    <option>"FALSE"</option>
+  </select>
+  if @column is some(tested) {
+    <ComparisonMenu test={test} column={tested} on.replace={on.replace(value)}/>
+  }
+  if test is :compare(tested, operator, constant) {
+    <ConstantField
+      column={tested}
+      constant={constant}
+      on.enter={on.replace(:compare(tested, operator, value))}
+    />
+  }
+}
+
+view ComparisonMenu(test: Condition, column: Column, on.replace: Condition) {
+  live chosen: Text = match test {
+    :compare(_, operator, _) => operator.symbol
+    :null_test(_, true) => is_null_label
+    else => is_not_null_label
+  }
+
+  fn choose(label: Str) {
+    operator = Operator.all.first_where(it => it.symbol == label)
+      else return on.replace(:null_test(column, label == is_null_label))
+
+    constant = if test is :compare(_, _, kept) { kept } else { some(column.typical) }
+    on.replace(:compare(column, operator, constant))
+  }
+
+  <select aria-label="Comparison" value={@chosen} on.change={choose(value)}>
+    for operator in Operator.all { <option>{operator.symbol}</option> }
+    <option>{is_null_label}</option>
+    <option>{is_not_null_label}</option>
+  </select>
+}
+
+// Text that isn't a constant is thrown away, so that the field never disagrees with the verdict.
+view ConstantField(column: Column, constant: Constant?, on.enter: Constant?) {
+  var typed: Text? = none
+
+  fn finish(text: Str) {
+    @typed = none
+    if text.equals_no_case_ascii("null") { return on.enter(none) }
+    number = column.parse(text) else return toasts.show(column.advice())
+    on.enter(number)
+  }
+
+  <input
+    aria-label="Constant"
+    autocomplete="off"
+    spellcheck="false"
+    value={@typed else column.write(constant.map(it => Int(it)))}
+    on.input={@typed = value}
+    on.change={finish(value.trim())}
+    on.blur={@typed = none}
+  />
+}

@@ -1,12 +1,33 @@
 import site
+import widgets/shortcuts { Command }
 import widgets/toasts
+import widgets/tooltips
+import ./lab
 import ./views/filter_panel { FilterPanel }
+import ./views/trail { Trail }
 import ./views/verdict { VerdictBanner }
 
 const config = site.Config { base: "./" }
 
+type Shortcut = undo | redo
+
+const commands = [
+  Command { id: Shortcut.undo, label: "Undo", keys: "mod+z" },
+  Command { id: Shortcut.redo, label: "Redo", keys: "mod+shift+z" },
+]
+
 view Page() {
-  <div class="lab">
+  var listener = shortcuts.Listener()
+
+  fn hear(key: KeyEvent) {
+    match @listener.press(key, commands) {
+      some(:undo) => lab.step_back()
+      some(:redo) => lab.step_forward()
+      none => {}
+    }
+  }
+
+  <div class="lab" on.keydown={hear(event)}>
     <header class="masthead">
       <span class="logo" aria-hidden="true">
         <i class="is-yes"></i><i class="is-unknown"></i><i class="is-no"></i>
@@ -20,7 +41,9 @@ view Page() {
         <FilterPanel side={:original}/>
         <FilterPanel side={:rewrite}/>
       </div>
+      <div class="pair"><Trail/></div>
     </main>
+    <tooltips.Tooltips/>
     <toasts.ToastList/>
   </div>
 }

@@ -66,3 +66,31 @@ test "an edit past the limit is refused, with the reason" {
   expect tab.count(css(".side-rewrite .gate")) == 7
   expect tab.has_text(css(".toast"), "up to 16 tests, on 8 levels")
 }
+
+test "the steps show where a rewrite went wrong" {
+  tab = open_tab("/")
+  tab.click("From original")
+  pick(tab, "menu-rewrite-1", "Pull a NOT outward (De Morgan)")
+  pick(tab, "menu-rewrite-1", "Remove this NOT")
+  expect tab.texts(css(".trail strong"))
+    == ["Start", "Pull a NOT outward (De Morgan)", "Edited freely"]
+  expect tab.texts(css(".trail small")) == ["equivalent", "equivalent", "not equivalent"]
+  expect tab.texts(css(".trail p")) == [
+    "rating >= 4 AND (price <= 20 OR price > 20)",
+    "rating >= 4 AND NOT (price > 20 AND price <= 20)",
+    "rating >= 4 AND (price > 20 AND price <= 20)",
+  ]
+}
+
+test "each edit can be undone and redone, by button or by key" {
+  tab = open_tab("/")
+  pick(tab, "menu-rewrite", "Wrap in NOT")
+  tab.click("From original")
+  tab.click("Undo")
+  expect sql_of(tab, "rewrite") == "WHERE NOT (rating >= 4)"
+  tab.press("control+z")
+  expect sql_of(tab, "rewrite") == "WHERE rating >= 4" and tab.is_disabled("Undo")
+  tab.press("control+shift+z")
+  tab.click("Redo")
+  expect sql_of(tab, "rewrite") == sql_of(tab, "original") and tab.is_disabled("Redo")
+}

@@ -1,4 +1,5 @@
 // The page's state, and the ways to change it.
+import extra/undo { History }
 import widgets/toasts
 import ./bench { Bench, Side }
 import ./conditions { Condition }
@@ -14,6 +15,7 @@ pub const size_advice =
 const example = Bench(parse("rating >= 4 AND (price <= 20 OR price > 20)"), parse("rating >= 4"))
 
 pub var work = example
+pub var history = History<Bench>.new()
 pub live pair = @work.pair()
 pub live verdict = @pair.check()
 
@@ -39,4 +41,14 @@ pub fn set_filter(side: Side, filter: Condition) {
   commit(next)
 }
 
-fn commit(take next: Bench) { @work = next }
+pub fn step_back() { @history.undo(edit @work) }
+
+pub fn step_forward() { @history.redo(edit @work) }
+
+pub fn copy_original() { commit(Bench(@work.original, @work.original)) }
+
+fn commit(take next: Bench) {
+  if next == @work { return }
+  @history.record(@work)
+  @work = next
+}

@@ -7,3 +7,4 @@
 }
 
 .sql { padding: 0.25rem; border-top: 1px solid var(--border); }
+.tools { display: flex; gap: 0.1rem; margin-left: auto; }

@@ -17,10 +17,42 @@ pub view FilterPanel(side: Side) {
       } else {
         <span class="fate badge"><Icon name={icons.x}/>"drops the row"</span>
       }
+      <div class="tools">
+        if side == :rewrite { <RewriteTools/> }
+      </div>
     </header>
     <Diagram side={side}/>
     <div class="sql">
       <code_view.Lines text="WHERE {sql.write(@filter)}" language="sql" line_numbers={false} wrap/>
     </div>
   </section>
+}
+
+view RewriteTools() {
+  <button
+    class="ghost small icon"
+    aria-label="Undo"
+    data-tip="Undo"
+    disabled={not lab.history.can_undo()}
+    on.click={lab.step_back()}
+  >
+    <Icon name={icons.undo_2}/>
+  </button>
+  <button
+    class="ghost small icon"
+    aria-label="Redo"
+    data-tip="Redo"
+    disabled={not lab.history.can_redo()}
+    on.click={lab.step_forward()}
+  >
+    <Icon name={icons.redo_2}/>
+  </button>
+  <button
+    class="ghost small"
+    data-tip="Start the rewrite again from the original"
+    disabled={lab.work.is_following()}
+    on.click={lab.copy_original()}
+  >
+    <Icon name={icons.rotate_ccw}/>"From original"
+  </button>
 }

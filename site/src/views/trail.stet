@@ -1,0 +1,48 @@
+// The steps that led to the rewrite, each checked against the original.
+import icons { Icon }
+import ../bench { Step }
+import ../checker { Pair }
+import ../conditions { Condition }
+import ../lab
+import ../sql
+
+pub view Trail() {
+  <section class="panel" aria-label="Your steps">
+    <header><h2>"Your steps"</h2></header>
+    <div class="panel-body">
+      <ol class="trail">
+        for index, step in lab.work.steps() key index {
+          <TrailStep step={step} original={lab.work.original}/>
+        }
+      </ol>
+      if lab.work.earlier.is_empty() {
+        <p class="muted">
+          "Each change to the rewrite is listed here, so you can see where it went wrong."
+        </p>
+      }
+    </div>
+  </section>
+}
+
+view TrailStep(step: Step, original: Condition) {
+  live is_wrong = Pair { original, rewrite: step.filter }.check() is :different(_)
+
+  <li class={if @is_wrong { "is-no" } else { "is-yes" }}>
+    <span class="bead">
+      <Icon name={if @is_wrong { icons.equal_not } else { icons.equal }}/>
+    </span>
+    <div>
+      <strong>
+        match step.cause {
+          :start => "Start"
+          :by_hand => "Edited freely"
+          :law(title) => "{title}"
+        }
+      </strong>
+      <small>
+        if @is_wrong { "not equivalent" } else { "equivalent" }
+      </small>
+      <p>{sql.write(step.filter)}</p>
+    </div>
+  </li>
+}

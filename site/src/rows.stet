@@ -32,6 +32,14 @@ pub fn Row.get(self, column: Column) -> Int? {
   }
 }
 
+pub fn Row.with_value(self, column: Column, value: Int?) -> Row {
+  match column {
+    :price => Row { ..self, price: value }
+    :rating => Row { ..self, rating: value }
+    :stock => Row { ..self, stock: value }
+  }
+}
+
 pub fn Row.missing_count(self) -> Int {
   Int(@price is none) + Int(@rating is none) + Int(@stock is none)
 }

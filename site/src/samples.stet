@@ -129,3 +129,16 @@ fn Axis.probes(self) -> List<Int> {
 
   probes
 }
+
+// Why a sample is tried.
+pub type Zone = missing | present | below | on | between | above
+
+pub fn Axis.zone(self, value: Int?) -> Zone {
+  number = value else return :missing
+  match (@nearest_below(number), @nearest_above(number)) {
+    (some(low), some(high)) => if low == high { :on } else { :between }
+    (some(_), none) => :above
+    (none, some(_)) => :below
+    (none, none) => :present
+  }
+}

@@ -8,7 +8,7 @@ import ./marks { TruthTag, Value }
 pub view VerdictBanner() {
   live is_wrong = lab.verdict is :different(_)
 
-  <section class="verdict" class.wrong={@is_wrong} role="status" aria-label="Verdict">
+  <section class="verdict" class.wrong={@is_wrong} role="status" aria-label="Verdict" tabindex="-1">
     <span class="seal">
       <Icon name={if @is_wrong { icons.equal_not } else { icons.equal }}/>
     </span>
@@ -65,6 +65,9 @@ view Different(trial: Trial) {
 }
 
 view Witness(row: Row) {
+  if lab.row != row {
+    <button class="small" on.click={lab.choose_row(row)}>"Mark it on the trees"</button>
+  }
   <dl class="witness">
     for column in Column.all {
       <div><dt>{column.name}</dt><dd><Value column={column} value={row.get(column)}/></dd></div>

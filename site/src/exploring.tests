@@ -1,0 +1,37 @@
+import test_tabs { css, open_tab }
+import ./driver { pick }
+
+with test_tabs
+
+test "each number line has the missing value, the constants and the values round them" {
+  tab = open_tab("/")
+  expect tab.texts(css("[aria-label='Values of price'] .value")) == ["NULL", "19", "20", "21"]
+  expect tab.texts(css("[aria-label='Values of price'] .stop small"))
+    == ["missing", "below", "on", "above"]
+  expect tab.texts(css(".stop[aria-pressed=true] .value")) == ["NULL", "4"]
+}
+
+test "another row changes the marks, but not the verdict's row" {
+  tab = open_tab("/")
+  tab.click("Try price 21")
+  expect tab.texts(css(".side-original .truth")) == ["TRUE", "TRUE", "TRUE", "FALSE", "TRUE"]
+  tab.click("Try rating NULL")
+  expect tab.texts(css(".side-original .truth")) == ["UNKNOWN", "UNKNOWN", "TRUE", "FALSE", "TRUE"]
+  expect tab.texts(css(".fate")) == ["drops the row", "drops the row"]
+  expect tab.texts(css(".witness dd")) == ["NULL", "4", "5"]
+
+  tab.click("Mark it on the trees")
+  expect tab.texts(css(".fate")) == ["drops the row", "keeps the row"]
+}
+
+test "a change that's wrong puts its counterexample on the trees, and mending it leaves that there" {
+  tab = open_tab("/")
+  tab.click("Try price 21")
+  pick(tab, "menu-rewrite", "Add a test with AND")
+  expect tab.texts(css(".stop[aria-pressed=true] .value")) == ["19", "4"]
+  expect tab.texts(css(".fate")) == ["keeps the row", "drops the row"]
+
+  tab.click("From original")
+  expect tab.texts(css(".stop[aria-pressed=true] .value")) == ["19", "4"]
+  expect tab.has_text(css(".finding"), "It took 16 sample rows")
+}

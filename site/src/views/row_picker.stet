@@ -1,0 +1,43 @@
+// A number line for each column, on which to choose the row that's marked on the trees.
+import ../lab
+import ../rows { Column }
+import ../samples { Axis }
+import ./marks { Value }
+
+pub view RowPicker() {
+  <section class="panel" aria-label="The row on the trees">
+    <header>
+      <h2>"The row on the trees"</h2>
+      <span class="muted">"Pick other values, and watch the marks change."</span>
+    </header>
+    <div class="panel-body">
+      for column in Column.all { <NumberLine axis={lab.pair.axis(column)}/> }
+    </div>
+  </section>
+}
+
+view NumberLine(axis: Axis) {
+  live column = axis.column
+
+  <div class="axis" role="group" aria-label="Values of {@column.name}">
+    <div class="name">{@column.name}<small>{@column.kind}</small></div>
+    if axis.marks.is_empty() {
+      <p class="muted">"Neither filter tests it, so any value will do."</p>
+    } else {
+      <div class="stops">
+        for index, sample in axis.samples() key index {
+          zone = axis.zone(sample)
+          <button
+            class="plain stop zone-{zone.name}"
+            aria-label="Try {@column.name} {@column.write(sample)}"
+            aria-pressed={lab.row.get(@column) == sample}
+            on.click={lab.choose_row(lab.row.with_value(@column, sample))}
+          >
+            <span class="pill"><Value column={@column} value={sample}/></span>
+            <small>{zone.name}</small>
+          </button>
+        }
+      </div>
+    }
+  </div>
+}

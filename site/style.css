@@ -45,6 +45,7 @@ html, body { background: light-dark(#f5f4fa, #121118); }
 .logo i:not(.is-unknown) { background: var(--tone); }
 
 .pair { display: grid; grid-template-columns: repeat(auto-fit, minmax(min(28rem, 100%), 1fr)); gap: 1rem; }
+.pile { display: grid; grid-template: auto 1fr / minmax(0, 1fr); gap: 1rem; }
 
 .panel { min-width: 0; border: 1px solid var(--border); border-radius: var(--panel-radius); background: var(--card); }
 .panel > header { display: flex; flex-wrap: wrap; align-items: center; gap: 0.25rem 0.6rem; min-height: 3.1rem; padding: 0.4rem 1rem; border-bottom: 1px solid var(--border); }

@@ -4,6 +4,7 @@ import widgets/toasts
 import widgets/tooltips
 import ./lab
 import ./views/filter_panel { FilterPanel }
+import ./views/row_map { RowMap }
 import ./views/row_picker { RowPicker }
 import ./views/trail { Trail }
 import ./views/verdict { VerdictBanner }
@@ -42,7 +43,10 @@ view Page() {
         <FilterPanel side={:original}/>
         <FilterPanel side={:rewrite}/>
       </div>
-      <div class="pair"><RowPicker/><Trail/></div>
+      <div class="pair">
+        <div class="pile"><RowPicker/><Trail/></div>
+        <RowMap/>
+      </div>
     </main>
     <tooltips.Tooltips/>
     <toasts.ToastList/>

@@ -35,3 +35,17 @@ test "a change that's wrong puts its counterexample on the trees, and mending it
   expect tab.texts(css(".stop[aria-pressed=true] .value")) == ["19", "4"]
   expect tab.has_text(css(".finding"), "It took 16 sample rows")
 }
+
+test "the map has both answers for every row, and a tile marks its row on the trees" {
+  tab = open_tab("/")
+  expect tab.texts(css(".tally")) == ["2 counterexamples in 16 rows"]
+  expect tab.texts(css(".top-label")) == ["NULL", "19", "20", "21"]
+  expect tab.texts(css(".side-label")) == ["price", "rating NULL", "3", "4", "5"]
+  expect tab.texts(css(".layer .half")).chunks(8).map(line => line.join(""))
+    == ["????????", "FFFFFFFF", "?TTTTTTT", "?TTTTTTT"]
+  expect tab.count(css(".layer .counterexample")) == 2
+
+  tab.click("price 20, rating 3, stock 5: original FALSE, rewrite FALSE")
+  expect tab.texts(css(".side-original .truth")) == ["FALSE", "FALSE", "TRUE", "TRUE", "FALSE"]
+  expect tab.texts(css(".tile[aria-pressed=true] .half")) == ["F", "F"]
+}

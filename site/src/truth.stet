@@ -1,9 +1,9 @@
 // SQL's three truth values, and the two ways to join them.
 
-pub table Truth | label: Str {
-  yes           | "TRUE"
-  unknown       | "UNKNOWN"
-  no            | "FALSE"
+pub table Truth | label: Str | letter: Str {
+  yes           | "TRUE"     | "T"
+  unknown       | "UNKNOWN"  | "?"
+  no            | "FALSE"    | "F"
 }
 
 pub fn Truth.from_bool(is_true: Bool) -> Truth {

@@ -1,0 +1,116 @@
+// Every sample row as a tile, with the original's answer on its left and the rewrite's on its
+// right.
+import ../checker { Trial }
+import ../lab
+import ../rows { Column, Row, typical_row }
+import ../samples { Axis }
+import ../truth { Truth }
+import ./marks { Value }
+
+// With more rows than this, only the layer that has the marked row is drawn.
+const most_tiles = 600
+
+pub view RowMap() {
+  live tried = lab.pair.sample_rows()
+  live wrong_count = @tried.count(row => lab.pair.trial(row).is_counterexample())
+
+  // The column with the most samples runs across, the next runs down, and the last has the layers.
+  live axes =
+    Column.all.map(column => lab.pair.axis(column)).sorted_by(axis => -axis.samples().size)
+  live layered = @axes[2].column
+  live is_crowded = @tried.size > most_tiles and not @axes[2].marks.is_empty()
+  live layers: List<Int?> = if @is_crowded { [lab.row.get(@layered)] } else { @axes[2].samples() }
+
+  <section class="panel" aria-label="Every row tried">
+    <header>
+      <h2>"Every row tried"</h2>
+      <span class="tally muted">
+        "{@wrong_count.with_noun("counterexample", "counterexamples")} in {@tried.size.with_noun("row", "rows")}"
+      </span>
+    </header>
+    <div class="panel-body">
+      <div class="layers">
+        for index, sample in @layers key index {
+          <figure>
+            if not @axes[2].marks.is_empty() {
+              <figcaption>"{@layered.name} " <Value column={@layered} value={sample}/></figcaption>
+            }
+            <Layer
+              across={@axes[0]}
+              down={@axes[1]}
+              base={typical_row.with_value(@layered, sample)}
+            />
+          </figure>
+        }
+      </div>
+      if @is_crowded {
+        <p class="muted">
+          "That's too many to draw at once. Pick another {@layered.name} to see its layer."
+        </p>
+      }
+      <Legend/>
+    </div>
+  </section>
+}
+
+view Layer(across: Axis, down: Axis, base: Row) {
+  <div class="layer">
+    <div class="line">
+      <span class="side-label">{across.column.name}</span>
+      for index, x in across.samples() key index {
+        <span class="top-label"><Value column={across.column} value={x}/></span>
+      }
+    </div>
+    for line, y in down.samples() key line {
+      <div class="line">
+        <span class="side-label">
+          if not down.marks.is_empty() {
+            if line == 0 { "{down.column.name} " }
+            <Value column={down.column} value={y}/>
+          }
+        </span>
+        for index, x in across.samples() key index {
+          row = base.with_value(across.column, x).with_value(down.column, y)
+          <span><Tile trial={lab.pair.trial(row)}/></span>
+        }
+      </div>
+    }
+  </div>
+}
+
+// Tab skips the tiles, since the number lines reach the same rows in far fewer stops.
+view Tile(trial: Trial) {
+  live values =
+    Column.all.map(column => "{column.name} {column.write(trial.row.get(column))}").join(", ")
+  live label = "{@values}: original {trial.original.label}, rewrite {trial.rewrite.label}"
+
+  <button
+    class="plain tile"
+    class.counterexample={trial.is_counterexample()}
+    tabindex="-1"
+    aria-label={@label}
+    title={@label}
+    aria-pressed={lab.row == trial.row}
+    on.click={lab.choose_row(trial.row)}
+  >
+    <Half truth={trial.original}/>
+    <Half truth={trial.rewrite}/>
+  </button>
+}
+
+view Half(truth: Truth) {
+  <span class="half is-{truth.name}">{truth.letter}</span>
+}
+
+view Legend() {
+  <div class="legend muted">
+    <span>
+      <span class="tile"><Half truth={:no}/><Half truth={:unknown}/></span>"original, then rewrite"
+    </span>
+    <span>
+      <span class="tile counterexample"><Half truth={:unknown}/><Half truth={:yes}/></span>
+      "passes just one"
+    </span>
+    <span>"Click a tile to mark its row on the trees."</span>
+  </div>
+}

@@ -16,3 +16,9 @@ pub fn pick(tab: BrowserTab, menu: Str, item: Str) {
 pub fn field(side: Str, test: Str, name: Str) -> Text {
   css(".side-{side} [aria-label='{test}'] [aria-label={name}]")
 }
+
+pub fn type_sql(tab: BrowserTab, side: Str, text: Str) {
+  tab.click("Type SQL for the {side}")
+  tab.type("SQL", text)
+  tab.click("Use this filter")
+}

@@ -14,6 +14,12 @@ pub fn write(condition: Condition) -> Text {
   }
 }
 
+// The same, with each part of the outermost group on a line of its own.
+pub fn write_lines(condition: Condition) -> Text {
+  :group(joiner, parts) = condition else return write(condition)
+  parts.map(write_part).join("\n{joiner.label} ")
+}
+
 // A group within a group always has parentheses, so that the text has the tree's shape.
 pub fn write_part(part: Condition) -> Text {
   if part is :group(_, _) { "({write(part)})" } else { write(part) }

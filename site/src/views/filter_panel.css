@@ -6,5 +6,6 @@
   gap: 0;
 }
 
-.sql { padding: 0.25rem; border-top: 1px solid var(--border); }
+.foot { display: flex; align-items: center; padding-right: 1rem; border-top: 1px solid var(--border); }
+.sql { flex: 1; min-width: 0; padding: 0.25rem; }
 .tools { display: flex; gap: 0.1rem; margin-left: auto; }

@@ -5,8 +5,10 @@ import ../bench { Side }
 import ../lab
 import ../sql
 import ./diagram { Diagram }
+import ./sql_editor { SqlEditor }
 
 pub view FilterPanel(side: Side) {
+  var is_typing = false
   live filter = lab.work.filter(side)
 
   <section class="panel filter side-{side.name}" aria-label={side.title}>
@@ -22,9 +24,24 @@ pub view FilterPanel(side: Side) {
       </div>
     </header>
     <Diagram side={side}/>
-    <div class="sql">
-      <code_view.Lines text="WHERE {sql.write(@filter)}" language="sql" line_numbers={false} wrap/>
+    <div class="foot">
+      <div class="sql">
+        <code_view.Lines
+          text="WHERE {sql.write(@filter)}"
+          language="sql"
+          line_numbers={false}
+          wrap
+        />
+      </div>
+      <button
+        class="ghost small"
+        aria-label="Type SQL for the {side.name}"
+        on.click={@is_typing = true}
+      >
+        <Icon name={icons.keyboard}/>"Type SQL"
+      </button>
     </div>
+    if @is_typing { <SqlEditor side={side} on.close={@is_typing = false}/> }
   </section>
 }
 

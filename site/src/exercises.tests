@@ -1,0 +1,34 @@
+import ./checker { Pair }
+
+table answer(topic: Topic) -> Str {
+  :every_price     => "rating >= 4 AND price IS NOT NULL"
+  :de_morgan       => "price <= 50 AND (rating >= 3 OR stock = 0)"
+  :factoring       => "stock > 0 AND (price < 15 OR rating >= 4.5)"
+  :boundary        => "price >= 10 AND rating <= 4"
+  :everything_else => "price <= 20 OR price IS NULL OR stock <= 0 OR stock IS NULL"
+  :otherwise       => "stock = 0 OR (rating < 2 AND stock IS NOT NULL)"
+  :not_in          => "FALSE"
+  :tangle          => "stock > 0 AND (price IS NOT NULL OR rating >= 4)"
+  :sandbox         => ""
+}
+
+fn solves(exercise: Exercise, pair: Pair) -> Bool {
+  pair.check() is not :different(_) and exercise.goals.all(goal => goal.is_met_by(pair.rewrite))
+}
+
+expect all_exercises.map(exercise => exercise.topic) == Topic.all
+
+test "each exercise starts unsolved, and has an answer" {
+  for exercise in all_exercises.filter(it => it.topic != :sandbox) {
+    expect not solves(exercise, exercise.start.pair())
+    rewrite = parse(answer(exercise.topic))
+    expect solves(exercise, Pair { original: exercise.start.original, rewrite })
+  }
+}
+
+test "no exercise is solved by copying its original" {
+  for exercise in all_exercises.filter(it => it.topic != :sandbox) {
+    original = exercise.start.original
+    expect not solves(exercise, Pair { original, rewrite: original })
+  }
+}

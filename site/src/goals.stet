@@ -1,0 +1,23 @@
+// What an exercise asks of a rewrite, besides passing the same rows.
+import ./conditions { Condition }
+import ./tree
+
+pub type Goal = no_negations | most_tests(Int) | most_constants(Int)
+
+pub fn Goal.is_met_by(self, rewrite: Condition) -> Bool {
+  nodes = tree.nodes(rewrite)
+  match self {
+    :no_negations => not nodes.any(node => node is :negation(_) | :not_true(_))
+    :most_tests(limit) => tree.test_count(rewrite) <= limit
+    :most_constants(limit) => nodes.count(node => node is :compare(_, _, _)) <= limit
+  }
+}
+
+pub fn Goal.label(self) -> Text {
+  match self {
+    :no_negations => "No NOT or IS NOT TRUE"
+    :most_tests(limit) => "At most {limit.with_noun("test", "tests")}"
+    :most_constants(0) => "No comparison with a constant"
+    :most_constants(limit) => "At most {limit.with_noun("constant", "constants")}"
+  }
+}

@@ -1,8 +1,10 @@
 import site
 import widgets/shortcuts { Command }
+import widgets/tabs
 import widgets/toasts
 import widgets/tooltips
 import ./lab
+import ./views/course { Brief, ExerciseTabs }
 import ./views/filter_panel { FilterPanel }
 import ./views/row_map { RowMap }
 import ./views/row_picker { RowPicker }
@@ -38,17 +40,22 @@ view Page() {
       <p class="muted">"Rewrite a WHERE clause, and see whether it survives NULL."</p>
     </header>
     <main>
-      <VerdictBanner/>
-      <div class="pair">
-        <FilterPanel side={:original}/>
-        <FilterPanel side={:rewrite}/>
-      </div>
-      <div class="pair">
-        <div class="pile"><RowPicker/><Trail/></div>
-        <RowMap/>
-      </div>
+      <ExerciseTabs/>
+      <tabs.Panel id="course"><Workbench key={lab.topic}/></tabs.Panel>
     </main>
     <tooltips.Tooltips/>
     <toasts.ToastList/>
+  </div>
+}
+
+view Workbench() {
+  <div class="workbench">
+    <Brief exercise={lab.topic.exercise()}/>
+    <VerdictBanner/>
+    <div class="pair"><FilterPanel side={:original}/><FilterPanel side={:rewrite}/></div>
+    <div class="pair">
+      <div class="pile"><RowPicker/><Trail/></div>
+      <RowMap/>
+    </div>
   </div>
 }

@@ -22,3 +22,5 @@ pub fn type_sql(tab: BrowserTab, side: Str, text: Str) {
   tab.type("SQL", text)
   tab.click("Use this filter")
 }
+
+pub fn open_exercise(tab: BrowserTab, title: Str) { tab.click(css(".topic", text: title)) }

@@ -1,7 +1,10 @@
 // The exercises, and the sandbox that follows them.
 import ./bench { Bench }
+import ./checker { Pair }
+import ./conditions { Condition }
 import ./goals { Goal }
 import ./parser { parse }
+import ./rows { Row }
 
 pub type Topic =
   | every_price
@@ -22,6 +25,16 @@ pub data Exercise {
   goals: List<Goal> = [],
   hint: Text = "",
   lesson: Text = "",
+}
+
+pub fn Exercise.is_solved_by(self, rewrite: Condition) -> Bool {
+  // A wrong rewrite never gets the credit.
+  claim if result {
+    every row: Row { rewrite.passes(row) == @start.original.passes(row) }
+  }
+
+  if @goals.is_empty() or not @goals.all(goal => goal.is_met_by(rewrite)) { return false }
+  Pair { original: @start.original, rewrite }.check() is not :different(_)
 }
 
 fn untouched(original: Str) -> Bench { attempt(original, original) }

@@ -1,5 +1,3 @@
-import ./checker { Pair }
-
 table answer(topic: Topic) -> Str {
   :every_price     => "rating >= 4 AND price IS NOT NULL"
   :de_morgan       => "price <= 50 AND (rating >= 3 OR stock = 0)"
@@ -12,23 +10,15 @@ table answer(topic: Topic) -> Str {
   :sandbox         => ""
 }
 
-fn solves(exercise: Exercise, pair: Pair) -> Bool {
-  pair.check() is not :different(_) and exercise.goals.all(goal => goal.is_met_by(pair.rewrite))
-}
-
 expect all_exercises.map(exercise => exercise.topic) == Topic.all
 
 test "each exercise starts unsolved, and has an answer" {
   for exercise in all_exercises.filter(it => it.topic != :sandbox) {
-    expect not solves(exercise, exercise.start.pair())
-    rewrite = parse(answer(exercise.topic))
-    expect solves(exercise, Pair { original: exercise.start.original, rewrite })
+    expect not exercise.is_solved_by(exercise.start.latest.filter)
+    expect exercise.is_solved_by(parse(answer(exercise.topic)))
   }
 }
 
 test "no exercise is solved by copying its original" {
-  for exercise in all_exercises.filter(it => it.topic != :sandbox) {
-    original = exercise.start.original
-    expect not solves(exercise, Pair { original, rewrite: original })
-  }
+  for exercise in all_exercises { expect not exercise.is_solved_by(exercise.start.original) }
 }

@@ -4,23 +4,30 @@ import widgets/toasts
 import ./bench { Bench, Side }
 import ./conditions { Condition }
 import ./edits { Edit }
+import ./exercises { Topic }
 import ./laws { Law }
-import ./parser { parse }
+import ./notebook { Notebook }
 import ./rows { Row, typical_row }
 import ./tree
 
 pub const size_advice =
   "A filter can have up to {tree.max_tests} tests, on {tree.max_levels} levels."
 
-const example = Bench(parse("rating >= 4 AND (price <= 20 OR price > 20)"), parse("rating >= 4"))
+pub var topic = Topic.every_price
+pub var notes = Notebook {}
+var histories = Map<Topic, History<Bench>>()
 
-pub var work = example
-pub var history = History<Bench>.new()
+pub live work = @notes.bench(@topic)
 pub live pair = @work.pair()
 pub live verdict = @pair.check()
+pub live is_solved = @topic.exercise().is_solved_by(@pair.rewrite)
+pub live can_undo = @histories.get(@topic)?.can_undo() else false
+pub live can_redo = @histories.get(@topic)?.can_redo() else false
 
 // Until there's a better row to show, a missing price puts some unknowns on the trees.
-var last_row = Row { ..typical_row, price: none }
+const first_row = Row { ..typical_row, price: none }
+
+var last_row = first_row
 var is_row_chosen = false
 
 // The row that's marked on the trees. That's the verdict's own, unless the student has chosen
@@ -40,6 +47,9 @@ fn release_row() {
   @is_row_chosen = false
 }
 
+// An exercise's original is its question, so that can't be changed.
+pub fn is_locked(side: Side) -> Bool { side == :original and @topic != :sandbox }
+
 pub fn apply_law(law: Law, place: [Size]) {
   var next = @work
   next.apply_law(law, place) catch _ { return toasts.show(size_advice) }
@@ -56,21 +66,39 @@ pub fn set_filter(side: Side, filter: Condition) {
   commit(next)
 }
 
+pub fn copy_original() { commit(Bench(@work.original, @work.original)) }
+
+pub fn restart() { commit(@topic.exercise().start) }
+
 pub fn step_back() {
-  release_row()
-  @history.undo(edit @work)
+  var earlier = @work
+  if @histories.get_or_insert(@topic, History.new()).undo(edit earlier) { show(earlier) }
 }
 
 pub fn step_forward() {
-  release_row()
-  @history.redo(edit @work)
+  var later = @work
+  if @histories.get_or_insert(@topic, History.new()).redo(edit later) { show(later) }
 }
 
-pub fn copy_original() { commit(Bench(@work.original, @work.original)) }
+pub fn open(chosen: Topic) {
+  @topic = chosen
+  @last_row = first_row
+  @is_row_chosen = false
+}
+
+// Undo brings back what the sandbox had before.
+pub fn open_in_sandbox(take next: Bench) {
+  open(:sandbox)
+  commit(next)
+}
 
 fn commit(take next: Bench) {
   if next == @work { return }
+  @histories.get_or_insert(@topic, History.new()).record(@work)
+  show(next)
+}
+
+fn show(take next: Bench) {
   release_row()
-  @history.record(@work)
-  @work = next
+  @notes.keep(@topic, next)
 }

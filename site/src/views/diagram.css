@@ -29,6 +29,8 @@
 }
 
 .gate { background: color-mix(in srgb, var(--tone) 10%, var(--card)); }
+.caption { padding: 0 0.4rem; font: 0.85rem/1.8rem var(--mono); }
+.gate .caption { font-weight: 700; }
 
 /* A part's own wire (::before) has its own color, and the trunk (::after) has its gate's. */
 .parts {

@@ -5,6 +5,7 @@ import ../conditions { Condition }
 import ../lab
 import ../sql
 import ../tree { Place }
+import ../truth { Truth }
 import ./marks { TruthTag }
 import ./node_menu { NodeMenu }
 import ./test_fields { TestFields }
@@ -26,22 +27,13 @@ view Node(side: Side, node: Condition, place: Place) {
   live truth = node.evaluate(lab.row)
 
   <div class="node is-{@truth.name}">
-    if tree.is_test(node) {
-      <div class="test" role="group" aria-label={sql.write(node)}>
-        <TestFields test={node} on.replace={lab.apply_edit(side, :replace(value), place)}/>
-        <TruthTag truth={@truth}/>
-        <NodeMenu side={side} node={node} place={place}>
-          <Icon name={icons.ellipsis_vertical}/>
-        </NodeMenu>
-      </div>
+    if lab.is_locked(side) {
+      <LockedBox node={node} truth={@truth}/>
     } else {
-      <div class="gate">
-        <NodeMenu side={side} node={node} place={place}>
-          {gate_label(node)}<Icon name={icons.chevron_down}/>
-        </NodeMenu>
-        <TruthTag truth={@truth}/>
-      </div>
-      <div class="parts" role="group" aria-label="Parts of {gate_label(node)}">
+      <EditableBox side={side} node={node} place={place} truth={@truth}/>
+    }
+    if not tree.is_test(node) {
+      <div class="parts" role="group" aria-label="Parts of {caption(node)}">
         for index, part in tree.parts_of(node) key index {
           <Node side={side} node={part} place={place + [index]}/>
         }
@@ -50,10 +42,37 @@ view Node(side: Side, node: Condition, place: Place) {
   </div>
 }
 
-fn gate_label(node: Condition) -> Text {
+view LockedBox(node: Condition, truth: Truth) {
+  <div class={if tree.is_test(node) { "test" } else { "gate" }}>
+    <span class="caption">{caption(node)}</span>
+    <TruthTag truth={truth}/>
+  </div>
+}
+
+view EditableBox(side: Side, node: Condition, place: Place, truth: Truth) {
+  if tree.is_test(node) {
+    <div class="test" role="group" aria-label={caption(node)}>
+      <TestFields test={node} on.replace={lab.apply_edit(side, :replace(value), place)}/>
+      <TruthTag truth={truth}/>
+      <NodeMenu side={side} node={node} place={place}>
+        <Icon name={icons.ellipsis_vertical}/>
+      </NodeMenu>
+    </div>
+  } else {
+    <div class="gate">
+      <NodeMenu side={side} node={node} place={place}>
+        {caption(node)}<Icon name={icons.chevron_down}/>
+      </NodeMenu>
+      <TruthTag truth={truth}/>
+    </div>
+  }
+}
+
+fn caption(node: Condition) -> Text {
   match node {
     :group(joiner, _) => joiner.label
     :not_true(_) => "IS NOT TRUE"
-    else => "NOT"
+    :negation(_) => "NOT"
+    else => sql.write(node)
   }
 }

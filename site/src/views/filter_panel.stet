@@ -20,7 +20,20 @@ pub view FilterPanel(side: Side) {
         <span class="fate badge"><Icon name={icons.x}/>"drops the row"</span>
       }
       <div class="tools">
-        if side == :rewrite { <RewriteTools/> }
+        if side == :rewrite {
+          <RewriteTools/>
+        } else if lab.topic != :sandbox {
+          <button
+            class="ghost small"
+            data-tip="Copy both filters to where the original can be edited"
+            on.click={
+              lab.open_in_sandbox(lab.work)
+              Window.focus("brief")
+            }
+          >
+            <Icon name={icons.flask_conical}/>"Edit in sandbox"
+          </button>
+        }
       </div>
     </header>
     <Diagram side={side}/>
@@ -33,13 +46,15 @@ pub view FilterPanel(side: Side) {
           wrap
         />
       </div>
-      <button
-        class="ghost small"
-        aria-label="Type SQL for the {side.name}"
-        on.click={@is_typing = true}
-      >
-        <Icon name={icons.keyboard}/>"Type SQL"
-      </button>
+      if not lab.is_locked(side) {
+        <button
+          class="ghost small"
+          aria-label="Type SQL for the {side.name}"
+          on.click={@is_typing = true}
+        >
+          <Icon name={icons.keyboard}/>"Type SQL"
+        </button>
+      }
     </div>
     if @is_typing { <SqlEditor side={side} on.close={@is_typing = false}/> }
   </section>
@@ -50,7 +65,7 @@ view RewriteTools() {
     class="ghost small icon"
     aria-label="Undo"
     data-tip="Undo"
-    disabled={not lab.history.can_undo()}
+    disabled={not lab.can_undo}
     on.click={lab.step_back()}
   >
     <Icon name={icons.undo_2}/>
@@ -59,7 +74,7 @@ view RewriteTools() {
     class="ghost small icon"
     aria-label="Redo"
     data-tip="Redo"
-    disabled={not lab.history.can_redo()}
+    disabled={not lab.can_redo}
     on.click={lab.step_forward()}
   >
     <Icon name={icons.redo_2}/>

@@ -1,0 +1,65 @@
+import test_tabs { css, open_tab }
+import ./driver { field, headline, open_exercise, pick, sql_of }
+
+with test_tabs
+
+test "an exercise is solved once all its goals are met, and keeps its tick" {
+  tab = open_tab("/")
+  expect tab.texts(css(".goals .met")) == ["At most 2 tests"]
+  open_exercise(tab, "Say it once")
+  expect tab.texts(css(".goals .met")) == ["The same rows pass"]
+
+  pick(tab, "menu-rewrite", "Factor out stock > 0")
+  expect tab.count(css(".lesson")) == 1 and tab.count(css(".solved")) == 1
+  tab.click("Restart")
+  expect tab.count(css(".lesson")) == 0 and tab.count(css(".solved")) == 1
+}
+
+test "the last exercise can be solved as its hint says, and leads to the sandbox" {
+  tab = open_tab("/")
+  open_exercise(tab, "The tangle")
+  pick(tab, "menu-rewrite", "Push every NOT all the way in")
+  pick(tab, "menu-rewrite", "Merge the nested groups")
+  pick(tab, "menu-rewrite", "Factor out stock > 0")
+  expect sql_of(tab, "rewrite") == "WHERE stock > 0 AND (price < 30 OR rating >= 4 OR price >= 30)"
+
+  pick(tab, "menu-rewrite-1-2", "Delete")
+  tab.type(field("rewrite", "price < 30", "Comparison"), "IS NOT NULL")
+  tab.click(css(".aside .primary"))
+  expect tab.texts(css("[aria-selected=true] .topic")) == ["Sandbox"]
+}
+
+test "each exercise has its own work, its own undo and its own hint" {
+  tab = open_tab("/")
+  pick(tab, "menu-rewrite", "Wrap in NOT")
+  tab.click("Hint")
+  expect tab.count(css(".hint")) == 1
+
+  open_exercise(tab, "NOT IN")
+  expect tab.is_disabled("Undo") and tab.count(css(".hint")) == 0
+
+  open_exercise(tab, "Every price")
+  expect sql_of(tab, "rewrite") == "WHERE NOT (rating >= 4)" and tab.is_enabled("Undo")
+}
+
+test "the original can be edited only in the sandbox" {
+  tab = open_tab("/")
+  expect tab.count(css(".side-original select")) == 0
+  expect not tab.is_visible("Type SQL for the original")
+
+  tab.click("Edit in sandbox")
+  expect tab.is_visible("Type SQL for the original")
+  pick(tab, "menu-original-1", "Delete")
+  expect sql_of(tab, "original") == "WHERE rating >= 4" and headline(tab) == "Equivalent"
+}
+
+test "in the sandbox, the rewrite follows the original until it's changed" {
+  tab = open_tab("/")
+  open_exercise(tab, "Sandbox")
+  pick(tab, "menu-original-0-1", "Delete")
+  expect sql_of(tab, "rewrite") == "WHERE NOT (price > 20)"
+
+  pick(tab, "menu-rewrite", "Push NOT into the test")
+  pick(tab, "menu-original", "Remove this NOT")
+  expect sql_of(tab, "rewrite") == "WHERE price <= 20"
+}

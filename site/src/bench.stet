@@ -1,4 +1,5 @@
 // A student's work: an original filter, and the steps that led to its rewrite.
+import json { Json }
 import ./checker { Pair }
 import ./conditions { Condition }
 import ./laws { Law }
@@ -11,11 +12,14 @@ pub table Side | title: Str {
 }
 
 pub type Cause = start | by_hand | law(title: Text)
+pub Cause is Json
 
 // The rewrite as it was after one step.
 pub data Step { cause: Cause, filter: Condition }
+pub Step is Json
 
 pub data Bench { original: Condition, earlier: List<Step>, latest: Step }
+pub Bench is Json
 
 pub data TooLarge {}
 

@@ -1,4 +1,5 @@
 // A filter's condition, as a tree, and its value for a row.
+import json { Json }
 import ./meaning { comes_out }
 import ./rows { Column, Constant, Row }
 import ./truth { Joiner, Truth }
@@ -12,6 +13,8 @@ pub table Operator | symbol: Str {
   at_least         | ">="
 }
 
+pub Operator is Json
+
 pub type Condition =
   | fixed(Bool)                           // TRUE or FALSE
   | compare(Column, Operator, Constant?)  // price > 20, or price = NULL
@@ -19,6 +22,8 @@ pub type Condition =
   | negation(Condition)                   // NOT (…)
   | not_true(Condition)                   // (…) IS NOT TRUE
   | group(Joiner, List<Condition>)
+
+pub Condition is Json
 
 fn Operator.accepts(self, value: Int, constant: Int) -> Bool {
   match self {

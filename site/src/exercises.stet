@@ -1,4 +1,5 @@
 // The exercises, and the sandbox that follows them.
+import json { Json }
 import ./bench { Bench }
 import ./checker { Pair }
 import ./conditions { Condition }
@@ -16,6 +17,8 @@ pub type Topic =
   | not_in
   | tangle
   | sandbox
+
+pub Topic is Json
 
 pub data Exercise {
   topic: Topic,

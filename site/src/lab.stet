@@ -1,4 +1,5 @@
 // The page's state, and the ways to change it.
+import storage
 import extra/undo { History }
 import widgets/toasts
 import ./bench { Bench, Side }
@@ -13,9 +14,21 @@ import ./tree
 pub const size_advice =
   "A filter can have up to {tree.max_tests} tests, on {tree.max_levels} levels."
 
-pub var topic = Topic.every_price
-pub var notes = Notebook {}
 var histories = Map<Topic, History<Bench>>()
+
+// Once another tab has changed the work, an Undo here would erase that.
+live saved_notes = storage.slot(
+  "notebook",
+  Notebook {},
+  to_text: notebook.to_json,
+  on.outside_change: @histories.clear(),
+)
+
+pub live notes = @saved_notes.value
+
+// Each tab has its own open exercise.
+live saved_topic = storage.slot("topic", Topic.every_price, area: :session)
+pub live topic = @saved_topic.value
 
 pub live work = @notes.bench(@topic)
 pub live pair = @work.pair()
@@ -51,7 +64,7 @@ fn release_row() {
 pub fn is_locked(side: Side) -> Bool { side == :original and @topic != :sandbox }
 
 pub fn apply_law(law: Law, place: [Size]) {
-  var next = @work
+  var next = copy @work
   next.apply_law(law, place) catch _ { return toasts.show(size_advice) }
   commit(next)
 }
@@ -61,7 +74,7 @@ pub fn apply_edit(side: Side, change: Edit, place: [Size]) {
 }
 
 pub fn set_filter(side: Side, filter: Condition) {
-  var next = @work
+  var next = copy @work
   next.set(side, filter) catch _ { return toasts.show(size_advice) }
   commit(next)
 }
@@ -71,34 +84,36 @@ pub fn copy_original() { commit(Bench(@work.original, @work.original)) }
 pub fn restart() { commit(@topic.exercise().start) }
 
 pub fn step_back() {
-  var earlier = @work
+  var earlier = copy @work
   if @histories.get_or_insert(@topic, History.new()).undo(edit earlier) { show(earlier) }
 }
 
 pub fn step_forward() {
-  var later = @work
+  var later = copy @work
   if @histories.get_or_insert(@topic, History.new()).redo(edit later) { show(later) }
 }
 
 pub fn open(chosen: Topic) {
-  @topic = chosen
+  @saved_topic.set(chosen)
   @last_row = first_row
   @is_row_chosen = false
 }
 
 // Undo brings back what the sandbox had before.
-pub fn open_in_sandbox(take next: Bench) {
+pub fn open_in_sandbox(next: Bench) {
   open(:sandbox)
   commit(next)
 }
 
-fn commit(take next: Bench) {
-  if next == @work { return }
-  @histories.get_or_insert(@topic, History.new()).record(@work)
+fn commit(next: Bench) {
+  before = @work
+  if next == before { return }
+  @histories.get_or_insert(@topic, History.new()).record(before)
   show(next)
 }
 
-fn show(take next: Bench) {
+fn show(next: Bench) {
   release_row()
-  @notes.keep(@topic, next)
+  open_topic = @topic
+  @saved_notes.change(it => it.keep(open_topic, next))
 }

@@ -2,6 +2,7 @@
 //
 // A number counts its column's smallest steps. So a price of 19.99 is 1999, a rating of 4.5 is 45,
 // and no stock count lies between 4 and 5.
+import json { Json }
 
 // `one` is the number 1 in those steps, and `typical` is a value to start from.
 pub table Column | places: Size | one: Int | typical: Constant | kind: Str {
@@ -9,6 +10,8 @@ pub table Column | places: Size | one: Int | typical: Constant | kind: Str {
   rating         | 1            | 10       | 40                | "one decimal"
   stock          | 0            | 1        | 5                 | "whole number"
 }
+
+pub Column is Json
 
 // A number in a filter has up to six digits, so that it fits its field. A row's have no limit.
 const largest_constant = 999_999

@@ -1,4 +1,5 @@
 // SQL's three truth values, and the two ways to join them.
+import json { Json }
 
 pub table Truth | label: Str | letter: Str {
   yes           | "TRUE"     | "T"
@@ -27,6 +28,8 @@ pub table Joiner | label: Str | decider: Truth {
   all_of         | "AND"      | :no
   any_of         | "OR"       | :yes
 }
+
+pub Joiner is Json
 
 pub fn Joiner.opposite(self) -> Joiner {
   if self == :all_of { :any_of } else { :all_of }

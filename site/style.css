@@ -38,7 +38,8 @@ html, body { background: light-dark(#f5f4fa, #121118); }
 
 .masthead { display: flex; flex-wrap: wrap; align-items: center; gap: 0.25rem 0.75rem; margin-bottom: 0.75rem; }
 .masthead h1 { margin: 0; font-size: 1.25rem; }
-.masthead p { margin: 0; }
+.masthead p { flex: 1 1 20rem; margin: 0; }
+.masthead .extras { display: flex; }
 
 .logo { display: flex; gap: 3px; }
 .logo i { width: 0.8rem; height: 0.8rem; border: 2px var(--line) var(--tone); border-radius: 50%; }

@@ -8,6 +8,7 @@ import ./views/course { Brief, ExerciseTabs }
 import ./views/filter_panel { FilterPanel }
 import ./views/row_map { RowMap }
 import ./views/row_picker { RowPicker }
+import ./views/sharing { ShareButton }
 import ./views/trail { Trail }
 import ./views/verdict { VerdictBanner }
 
@@ -38,6 +39,7 @@ view Page() {
       </span>
       <h1>"Query Filter Rewrite Lab"</h1>
       <p class="muted">"Rewrite a WHERE clause, and see whether it survives NULL."</p>
+      <div class="extras"><ShareButton/></div>
     </header>
     <main>
       <ExerciseTabs/>

@@ -36,3 +36,29 @@ test "the lab still works when its storage is full" {
   pick(tab, "menu-rewrite", "Push NOT into the test")
   expect sql_of(tab, "rewrite") == "WHERE stock = 0"
 }
+
+test "a copied link opens both filters in a friend's sandbox, just once" {
+  tab = open_tab("/")
+  tab.click("Copy link")
+  (_, some(query)) = (tab.copied() else "").cut('?') else panic("no link was copied")
+
+  friend = open_tab("/?{query}", browser: "friend")
+  expect friend.texts(css("[aria-selected=true] .topic")) == ["Sandbox"]
+  expect sql_of(friend, "original") == "WHERE rating >= 4 AND (price <= 20 OR price > 20)"
+  pick(friend, "menu-rewrite", "Wrap in NOT")
+  friend.reload()
+  expect sql_of(friend, "rewrite") == "WHERE NOT (rating >= 4)"
+}
+
+test "Undo brings back the sandbox that a link replaced" {
+  tab = open_tab("/?original=TRUE&rewrite=FALSE")
+  expect tab.texts(css(".tally")) == ["1 counterexample in 1 row"]
+  tab.click("Undo")
+  expect sql_of(tab, "original") == "WHERE NOT (price > 20 AND (rating < 3 OR stock = 0))"
+}
+
+test "a broken link says so, and changes nothing" {
+  tab = open_tab(each("/?original=TRUE", "/?original=TRUE&rewrite=price"))
+  expect tab.has_text(css(".toast"), "couldn't be read")
+  expect sql_of(tab, "rewrite") == "WHERE rating >= 4"
+}

@@ -6,6 +6,7 @@ import widgets/tooltips
 import ./lab
 import ./views/course { Brief, ExerciseTabs }
 import ./views/filter_panel { FilterPanel }
+import ./views/primer { PrimerButton }
 import ./views/row_map { RowMap }
 import ./views/row_picker { RowPicker }
 import ./views/sharing { ShareButton }
@@ -39,7 +40,7 @@ view Page() {
       </span>
       <h1>"Query Filter Rewrite Lab"</h1>
       <p class="muted">"Rewrite a WHERE clause, and see whether it survives NULL."</p>
-      <div class="extras"><ShareButton/></div>
+      <div class="extras"><PrimerButton/><ShareButton/></div>
     </header>
     <main>
       <ExerciseTabs/>

@@ -48,7 +48,7 @@ pub fn Condition.evaluate(self, row: Row) -> Truth {
     }
     :null_test(column, is_null) => Truth.from_bool((row.get(column) is none) == is_null)
     :negation(inner) => inner.evaluate(row).negated()
-    :not_true(inner) => Truth.from_bool(inner.evaluate(row) != :yes)
+    :not_true(inner) => inner.evaluate(row).is_not_true()
     :group(joiner, parts) => joiner.combine(parts.map(part => part.evaluate(row)))
   }
 }

@@ -63,3 +63,16 @@ test "in the sandbox, the rewrite follows the original until it's changed" {
   pick(tab, "menu-original", "Remove this NOT")
   expect sql_of(tab, "rewrite") == "WHERE price <= 20"
 }
+
+test "the primer has SQL's truth tables" {
+  tab = open_tab("/")
+  tab.click("How NULL works")
+  expect tab.texts(css("table[aria-label=AND] td")).join(" ")
+    == "TRUE UNKNOWN FALSE UNKNOWN UNKNOWN FALSE FALSE FALSE FALSE"
+  expect tab.texts(css("table[aria-label=OR] td")).join(" ")
+    == "TRUE TRUE TRUE TRUE UNKNOWN UNKNOWN TRUE UNKNOWN FALSE"
+  expect tab.texts(css("table[aria-label=Negations] td")).join(" ")
+    == "FALSE FALSE UNKNOWN TRUE TRUE TRUE"
+  tab.click("Got it")
+  expect tab.count(css("table")) == 0
+}

@@ -23,6 +23,8 @@ pub fn Truth.negated(self) -> Truth {
   }
 }
 
+pub fn Truth.is_not_true(self) -> Truth { Truth.from_bool(self != :yes) }
+
 // One part whose value is the `decider` settles the whole group, even if the others are unknown.
 pub table Joiner | label: Str | decider: Truth {
   all_of         | "AND"      | :no

@@ -100,13 +100,15 @@ pub fn Pair.check(self) -> Verdict {
   verdict
 }
 
-// Whether a trial says more than the verdict so far. A counterexample with fewer missing values
-// does, since NULL shouldn't get the blame for a rewrite that's wrong without it.
+// Whether a trial says more than the verdict so far.
 fn is_news(trial: Trial, verdict: Verdict) -> Bool {
   match verdict {
     :identical => trial.original != trial.rewrite
     :same_rows(_) => trial.is_counterexample()
-    :different(best) =>
-      trial.is_counterexample() and trial.row.missing_count() < best.row.missing_count()
+    :different(best) => trial.is_counterexample() and oddness(trial.row) < oddness(best.row)
   }
 }
+
+// Missing values count most, since NULL shouldn't get the blame for a rewrite that's wrong without
+// it. Then come negative ones, which a student might dismiss as impossible.
+fn oddness(row: Row) -> (Int, Int) { (row.missing_count(), row.negative_count()) }

@@ -16,6 +16,11 @@ test "a row with no missing value is preferred" {
     and trial.row.price == 2000
 }
 
+test "a negative value is shown only if no other will do" {
+  expect verdict("stock <= 0", "FALSE") is :different(plain) and plain.row.stock == 0
+  expect verdict("stock < 0", "FALSE") is :different(odd) and odd.row.stock == -1
+}
+
 test "a gap between constants counts only if the column has values in it" {
   expect verdict("stock > 3", "stock >= 4") == :identical
   expect verdict("price > 3", "price >= 3.01") == :identical

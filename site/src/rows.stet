@@ -47,6 +47,10 @@ pub fn Row.missing_count(self) -> Int {
   Int(@price is none) + Int(@rating is none) + Int(@stock is none)
 }
 
+pub fn Row.negative_count(self) -> Int {
+  Column.all.count(column => @get(column) is some(value) and value < 0)
+}
+
 // Writes a value as SQL would, without zeros at the end of its decimals.
 pub fn Column.write(self, value: Int?) -> Text {
   steps = value else return "NULL"

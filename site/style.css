@@ -12,6 +12,9 @@
 
 html, body { background: light-dark(#f5f4fa, #121118); }
 
+/* A control that gets the focus shouldn't scroll to under the verdict. */
+html { scroll-padding-top: 7rem; }
+
 /* Unknown is dashed as well as amber, and every mark has its word, so none relies on color. */
 .is-yes { --tone: var(--yes); --line: solid; }
 .is-no { --tone: var(--no); --line: solid; }
@@ -34,7 +37,7 @@ html, body { background: light-dark(#f5f4fa, #121118); }
 .value.null { color: var(--unknown); font-style: italic; }
 
 .lab { max-width: 90rem; margin-inline: auto; padding: 1rem clamp(0.6rem, 2vw, 1.5rem) 3rem; }
-.workbench { display: grid; grid-template-columns: minmax(0, 1fr); gap: 1rem; }
+.workbench { display: grid; grid-template-columns: minmax(0, 1fr); gap: 1rem; padding-top: 0.9rem; }
 
 .masthead { display: flex; flex-wrap: wrap; align-items: center; gap: 0.25rem 0.75rem; margin-bottom: 0.75rem; }
 .masthead h1 { margin: 0; font-size: 1.25rem; }

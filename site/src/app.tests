@@ -1,4 +1,5 @@
 import test_tabs { css, open_tab }
+import ./driver { open_exercise }
 
 with test_tabs
 
@@ -10,4 +11,13 @@ test "the page opens on a counterexample, marked on both trees" {
     == ["UNKNOWN", "TRUE", "UNKNOWN", "UNKNOWN", "UNKNOWN"]
   expect tab.texts(css("[aria-label=Rewrite] .truth")) == ["TRUE"]
   expect tab.texts(css(".fate")) == ["drops the row", "keeps the row"]
+}
+
+test "the widest exercise fits a phone" {
+  set_time_limit(120s)
+  tab = open_tab("/")
+  tab.resize(360, 740)
+  open_exercise(tab, "The tangle")
+  expect not tab.overflows_horizontally(css("html"))
+  expect tab.texts(css(".side-rewrite .narrow-only")) == ["equivalent"]
 }

@@ -15,7 +15,7 @@ pub fn Goal.is_met_by(self, rewrite: Condition) -> Bool {
 
 pub fn Goal.label(self) -> Text {
   match self {
-    :no_negations => "No NOT or IS NOT TRUE"
+    :no_negations => "No NOT (…) or IS NOT TRUE"
     :most_tests(limit) => "At most {limit.with_noun("test", "tests")}"
     :most_constants(0) => "No comparison with a constant"
     :most_constants(limit) => "At most {limit.with_noun("constant", "constants")}"

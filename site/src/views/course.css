@@ -26,7 +26,7 @@
 .aside { display: flex; flex-wrap: wrap; align-items: center; justify-content: end; gap: 0.5rem; }
 
 .note {
-  flex: 1 1 16rem;
+  flex: 1 1 20rem;
   margin: 0;
   padding: 0.5rem 0.8rem;
   border-radius: 0.6rem;

@@ -3,13 +3,24 @@
   --reach: 0.7rem;
   --row: 2.6rem;
   --row-gap: 0.3rem;
-  container-type: inline-size;
+  position: relative;
   display: grid;
   align-items: center;
   min-height: 11rem;
-  padding: 0.75rem 1rem;
-  overflow-x: auto;
+  padding: 0.5rem 0.75rem 1.6rem;
   background: radial-gradient(var(--border) 1px, transparent 1px) 0 0 / 16px 16px;
+}
+
+.room { container-type: inline-size; overflow-x: auto; }
+.circuit { width: max-content; margin-inline: auto; font-size: 0.875rem; }
+
+.tip {
+  position: absolute;
+  inset: auto 0 0.35rem;
+  margin: 0;
+  color: var(--muted-foreground);
+  font-size: 0.75rem;
+  text-align: center;
 }
 
 .node { position: relative; padding-block: var(--row-gap); }
@@ -51,14 +62,13 @@
 .parts > .node::after { top: 0; bottom: 0; border-left: var(--trunk); }
 .parts > .node:last-child::after { bottom: calc(100% - var(--joint)); }
 
-/* Given room, a shallow tree branches from left to right. */
-@container (min-width: 36rem) {
-  .shallow { margin-inline: auto; }
-  .shallow .node { --joint: 50%; display: flex; align-items: center; }
-  .shallow .gate { flex-direction: column; gap: 0; padding: 0.1rem 0.2rem 0.25rem; }
-  .shallow .parts > .node:first-child::after { top: 50%; }
+/* Given the room, a tree branches from left to right. Otherwise it's an outline. */
+@container (min-width: 1em) {
+  .circuit .node { --joint: 50%; display: flex; align-items: center; }
+  .circuit .gate { flex-direction: column; gap: 0; padding: 0.1rem 0.2rem 0.25rem; }
+  .circuit .parts > .node:first-child::after { top: 50%; }
 
-  .shallow .parts::before {
+  .circuit .parts::before {
     content: "";
     position: absolute;
     top: calc(50% - var(--wire) / 2);

@@ -10,16 +10,24 @@ import ./marks { TruthTag }
 import ./node_menu { NodeMenu }
 import ./test_fields { TestFields }
 
-// A tree with more levels is too wide to branch sideways, and is drawn as an outline.
-const most_levels_sideways = 4
+// These are typical widths in pixels. A gate's includes its wires.
+const gate_width = 92
+const locked_test_width = 200
+const editable_test_width = 295
 
 pub view Diagram(side: Side) {
   live filter = lab.work.filter(side)
+  live test_width = if lab.is_locked(side) { locked_test_width } else { editable_test_width }
+  live width = (tree.levels(@filter) - 1) * gate_width + @test_width
 
   <div class="diagram">
-    <div class.shallow={tree.levels(@filter) <= most_levels_sideways}>
-      <Node side={side} node={@filter} place={[]}/>
+    // A container query can't read a variable, so the width that the tree needs is passed as 1em.
+    <div class="room" style.font-size="{@width}px">
+      <div class="circuit"><Node side={side} node={@filter} place={[]}/></div>
     </div>
+    if side == :rewrite {
+      <p class="tip">"Click AND, OR, NOT or ⋮ for safe rewrites and free edits."</p>
+    }
   </div>
 }
 

@@ -19,6 +19,12 @@ pub view FilterPanel(side: Side) {
       } else {
         <span class="fate badge"><Icon name={icons.x}/>"drops the row"</span>
       }
+      // On a phone, the verdict is a screen away from the rewrite.
+      if side == :rewrite and lab.verdict is :different(_) {
+        <span class="badge danger narrow-only">"not equivalent"</span>
+      } else if side == :rewrite {
+        <span class="badge success narrow-only">"equivalent"</span>
+      }
       <div class="tools">
         if side == :rewrite {
           <RewriteTools/>

@@ -8,5 +8,5 @@ footer { display: flex; justify-content: end; margin-top: 1rem; }
 table { width: auto; margin: 0; }
 tr, th, td { height: auto; border: 0; }
 th, td { padding: 0.15rem; text-align: center; }
-th { font: 600 0.8rem var(--mono); }
+th { color: var(--muted-foreground); font: 600 0.8rem var(--mono); }
 .operation { color: var(--foreground); font-weight: 700; }

@@ -11,6 +11,10 @@ figcaption {
   text-align: center;
 }
 
+@media (min-width: 40rem) {
+  .roomy .layer { zoom: 1.6; }
+}
+
 .layer { display: table; border-spacing: 4px; }
 .line { display: table-row; }
 .line > span { display: table-cell; text-align: center; vertical-align: middle; white-space: nowrap; }

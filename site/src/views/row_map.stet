@@ -10,6 +10,9 @@ import ./marks { Value }
 // With more rows than this, only the layer that has the marked row is drawn.
 const most_tiles = 600
 
+// A map this small has room to be drawn larger.
+const most_large_tiles = 36
+
 pub view RowMap() {
   live tried = lab.pair.sample_rows()
   live wrong_count = @tried.count(row => lab.pair.trial(row).is_counterexample())
@@ -29,7 +32,7 @@ pub view RowMap() {
       </span>
     </header>
     <div class="panel-body">
-      <div class="layers">
+      <div class="layers" class.roomy={@tried.size <= most_large_tiles and @layers.size == 1}>
         for index, sample in @layers key index {
           <figure>
             if not @axes[2].marks.is_empty() {

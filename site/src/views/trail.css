@@ -22,4 +22,4 @@ li:not(:last-child)::before {
 }
 
 small { margin-left: 0.5rem; color: var(--tone); white-space: nowrap; }
-p { margin: 0; color: var(--muted-foreground); font: 0.8rem/1.5 var(--mono); }
+li p { margin: 0; color: var(--muted-foreground); font: 0.8rem/1.5 var(--mono); }

@@ -43,6 +43,11 @@
 .witness dt { color: var(--muted-foreground); font: 0.75rem/1.6 var(--mono); }
 .witness dd { margin: 0; }
 
+/* The verdict stays in sight beside a tall tree, if the window can spare the room. */
+@media (min-width: 60rem) and (min-height: 42rem) {
+  .verdict { position: sticky; top: 0.5rem; z-index: 1; }
+}
+
 @media (max-width: 40rem) {
   .witness { flex: 1 1 100%; }
 }

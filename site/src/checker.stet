@@ -104,7 +104,8 @@ pub fn Pair.check(self) -> Verdict {
 fn is_news(trial: Trial, verdict: Verdict) -> Bool {
   match verdict {
     :identical => trial.original != trial.rewrite
-    :same_rows(_) => trial.is_counterexample()
+    :same_rows(best) => trial.is_counterexample()
+      or (trial.original != trial.rewrite and oddness(trial.row) < oddness(best.row))
     :different(best) => trial.is_counterexample() and oddness(trial.row) < oddness(best.row)
   }
 }

@@ -15,6 +15,8 @@ test "a wrong rewrite is mended from the menus" {
   tab.type(field("rewrite", "price > 20", "Comparison"), "IS NOT NULL")
   expect sql_of(tab, "rewrite") == "WHERE rating >= 4 AND price IS NOT NULL"
   expect headline(tab) == "Equivalent, but don't negate them"
+  expect tab.has_text(css(".finding"), "the original is UNKNOWN and the rewrite is FALSE")
+  expect tab.texts(css(".witness dd")) == ["NULL", "4", "5"]
 }
 
 test "a test's column, comparison and constant can each be changed" {

@@ -44,7 +44,7 @@ var last_row = first_row
 var is_row_chosen = false
 
 // The row that's marked on the trees. That's the verdict's own, unless the student has chosen
-// another since the last change. When a change mends the rewrite, the row that exposed it stays.
+// another since the last change. If the verdict has no row, the last one stays.
 pub live row = match @verdict {
   :different(trial) | :same_rows(trial) if not @is_row_chosen => trial.row
   else => @pair.stand_in(@last_row)

@@ -21,3 +21,22 @@ test "the widest exercise fits a phone" {
   expect not tab.overflows_horizontally(css("html"))
   expect tab.texts(css(".side-rewrite .narrow-only")) == ["equivalent"]
 }
+
+test "no run of clicks and typing makes the page panic" {
+  set_time_limit(180s)
+  tab = open_tab("/")
+  open_exercise(tab, "Sandbox")
+  tab.run_random_steps(80)
+}
+
+test "the largest filters are checked, down to their last sample" {
+  set_time_limit(120s)
+  original = "price IN (1,3,5,7,9,11) OR rating IN (1,3,5,7,9) OR stock IN (1,3,5,7,9)"
+  rewrite =
+    "price IN (21,23,25,27,29) OR rating IN (21,23,25,27,29,31) OR stock IN (21,23,25,27,29)"
+  tab = open_tab("/?original={original}&rewrite={rewrite}".replace(" ", "%20"))
+
+  // There are 24 × 24 × 22 rows. The original drops 18 × 19 × 17 of them, the rewrite drops as
+  // many, and 13 × 13 × 12 are dropped by both.
+  expect tab.texts(css(".tally")) == ["7,572 counterexamples in 12,672 rows"]
+}

@@ -96,3 +96,14 @@ test "each edit can be undone and redone, by button or by key" {
   tab.click("Redo")
   expect sql_of(tab, "rewrite") == sql_of(tab, "original") and tab.is_disabled("Redo")
 }
+
+test "a constant that's left half typed goes to its own test, though that test then moves" {
+  tab = open_tab("/")
+  pick(tab, "menu-rewrite", "Add a test with OR")
+  tab.type(field("rewrite", "rating >= 4", "Constant"), "3.")
+  pick(tab, "menu-rewrite-1", "Move up")
+  expect sql_of(tab, "rewrite") == "WHERE price > 20 OR rating >= 3"
+  expect tab.value(field("rewrite", "price > 20", "Constant")) == "20"
+  expect tab.value(field("rewrite", "price > 20", "Comparison")) == ">"
+  expect tab.value(field("rewrite", "rating >= 3", "Column")) == "rating"
+}

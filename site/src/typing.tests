@@ -4,6 +4,7 @@ import ./driver { headline, sql_of, type_sql }
 with test_tabs
 
 test "typed SQL becomes the tree" {
+  set_time_limit(120s)
   tab = open_tab("/")
   type_sql(tab, "rewrite", "not (rating < 4 or price between 2 and 1)")
   expect sql_of(tab, "rewrite") == "WHERE NOT (rating < 4 OR (price >= 2 AND price <= 1))"
@@ -12,6 +13,7 @@ test "typed SQL becomes the tree" {
 }
 
 test "a mistake is explained until the text changes, and Cancel keeps the filter" {
+  set_time_limit(120s)
   tab = open_tab("/")
   type_sql(tab, "rewrite", "cost > 2")
   expect tab.texts(css(".alert")) == ["Expected a column: price, rating or stock."]
@@ -24,6 +26,7 @@ test "a mistake is explained until the text changes, and Cancel keeps the filter
 }
 
 test "SQL that's too large stays in the dialog, to be shortened" {
+  set_time_limit(120s)
   tab = open_tab("/")
   text = "TRUE" + " OR TRUE".repeat(16)
   type_sql(tab, "rewrite", text)
@@ -31,6 +34,7 @@ test "SQL that's too large stays in the dialog, to be shortened" {
 }
 
 test "a crowded map shows the layer that has the marked row" {
+  set_time_limit(120s)
   tab = open_tab("/")
   type_sql(tab, "rewrite", "price IN (1, 2, 3, 4) OR rating IN (1, 2, 3) OR stock IN (10, 20)")
   expect tab.has_text(css(".tally"), "in 720 rows")

@@ -8,8 +8,11 @@ pub data Notebook { benches: Map<Topic, Bench> = Map(), solved: List<Topic> = []
 
 pub Notebook is Json
 
+// Saved work is set aside if it answers another question, as it would once an exercise is revised.
 pub fn Notebook.bench(self, topic: Topic) -> Bench {
-  @benches.get(topic) else topic.exercise().start
+  start = topic.exercise().start
+  saved = @benches.get(topic) else return start
+  if topic == :sandbox or saved.original == start.original { saved } else { start }
 }
 
 // An exercise stays solved, so that the student can go on playing with it.
@@ -22,4 +25,13 @@ pub fn Notebook.keep(edit self, topic: Topic, work: Bench) {
 
 pub fn to_json(notes: Notebook) -> Text {
   json.encode_deep(notes) catch _ { panic("a filter has only a few levels") }
+}
+
+test "only the sandbox keeps an original of its own" {
+  other = Bench(:fixed(true), :fixed(false))
+  var notes = Notebook {}
+  notes.keep(:factoring, other)
+  notes.keep(:sandbox, other)
+  expect notes.bench(:factoring) == Topic.factoring.exercise().start
+  expect notes.bench(:sandbox) == other
 }

@@ -23,11 +23,6 @@ pub fn Pair.axis(self, column: Column) -> Axis {
   Axis { column, marks: marks(@original, column) + marks(@rewrite, column) }
 }
 
-// The axes of the columns that either filter tests.
-pub fn Pair.tested_axes(self) -> List<Axis> {
-  Column.all.map(column => @axis(column)).filter(axis => not axis.marks.is_empty())
-}
-
 pub fn Pair.trial(self, row: Row) -> Trial {
   Trial { row, original: @original.evaluate(row), rewrite: @rewrite.evaluate(row) }
 }

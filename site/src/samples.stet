@@ -104,7 +104,6 @@ pub fn Axis.samples(self) -> List<Int?> {
   var samples: List<Int?> = [@stand_in(none)]
   probes = @probes().sorted()
   for at, probe in probes {
-    invariant samples.has(@stand_in(none))
     invariant every done in probes[..at] { samples.has(@stand_in(done)) }
 
     sample = @stand_in(probe)

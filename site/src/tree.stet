@@ -4,7 +4,7 @@ import ./conditions { Condition }
 // Which part to take at each level, from the top. The whole condition's place is empty.
 pub type Place = List<Size>
 
-// These keep a tree readable, and its check instant.
+// These keep a tree readable, and its check quick.
 pub const max_tests = 16
 pub const max_levels = 8
 

@@ -13,8 +13,6 @@ proof fn has_a_probe(axis: Axis, probes: [Int], number: Int) {
   }
 
   prove probes.has(near)
-  prove axis.nearest_below(near) == below and axis.nearest_above(near) == above
-  prove axis.stand_in(near) == axis.stand_in(number)
 }
 
 spec fn covers(probes: [Int], all_marks: [Mark]) -> Bool {

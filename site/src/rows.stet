@@ -43,7 +43,10 @@ pub fn Row.with_value(self, column: Column, value: Int?) -> Row {
   }
 }
 
-pub fn Row.missing_count(self) -> Int {
+pub fn Row.missing_count(self) -> Size {
+  // The verdict goes by this when it says whether NULL is to blame.
+  claim (result == 0) == every column: Column { @get(column) is not none }
+
   Int(@price is none) + Int(@rating is none) + Int(@stock is none)
 }
 

@@ -107,3 +107,17 @@ test "a constant that's left half typed goes to its own test, though that test t
   expect tab.value(field("rewrite", "price > 20", "Comparison")) == ">"
   expect tab.value(field("rewrite", "rating >= 3", "Column")) == "rating"
 }
+
+test "the remaining free edits do what their words say" {
+  tab = open_tab("/")
+  pick(tab, "menu-rewrite", "Add a test with AND")
+  pick(tab, "menu-rewrite", "Change AND to OR")
+  tab.type(field("rewrite", "price > 20", "Comparison"), "IS NULL")
+  pick(tab, "menu-rewrite-0", "Wrap in IS NOT TRUE")
+  pick(tab, "menu-rewrite-0", "Move down")
+  expect sql_of(tab, "rewrite") == "WHERE price IS NULL OR (rating >= 4) IS NOT TRUE"
+
+  pick(tab, "menu-rewrite-1", "Remove this IS NOT TRUE")
+  pick(tab, "menu-rewrite", "Change OR to AND")
+  expect sql_of(tab, "rewrite") == "WHERE price IS NULL AND rating >= 4"
+}

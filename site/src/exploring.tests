@@ -49,3 +49,25 @@ test "the map has both answers for every row, and a tile marks its row on the tr
   expect tab.texts(css(".side-original .truth")) == ["FALSE", "FALSE", "TRUE", "TRUE", "FALSE"]
   expect tab.texts(css(".tile[aria-pressed=true] .half")) == ["F", "F"]
 }
+
+test "a third column gives the map a layer for each of its samples" {
+  tab = open_tab("/?original=stock>0&rewrite=price IS NULL OR rating IS NULL".replace(" ", "%20"))
+  expect tab.texts(css("figcaption")) == ["rating NULL", "rating 4"]
+  expect tab.texts(css(".layer .half")).chunks(8).map(line => line.join(""))
+    == ["?TFTFTTT", "?TFTFTTT", "?TFTFTTT", "?FFFFFTF"]
+}
+
+test "a number line has the constants of both filters" {
+  tab = open_tab("/?original=price>3&rewrite=price>=4")
+  expect tab.texts(css(".stop .value")) == ["NULL", "2", "3", "3.5", "4", "5"]
+  expect tab.texts(css(".stop small")) == ["missing", "below", "on", "between", "on", "above"]
+  expect tab.texts(css(".witness dd"))[0] == "3.5"
+}
+
+test "each box has its own words, and the color of its own value" {
+  tab = open_tab("/")
+  tab.click("Try price 21")
+  expect tab.texts(css(".side-original .caption"))
+    == ["AND", "rating >= 4", "OR", "price <= 20", "price > 20"]
+  expect tab.texts(css(".side-original .is-no > * > .caption")) == ["price <= 20"]
+}

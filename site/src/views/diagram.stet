@@ -15,10 +15,16 @@ const gate_width = 92
 const locked_test_width = 200
 const editable_test_width = 295
 
+fn sideways_width(side: Side) -> Int {
+  test_width = if lab.is_locked(side) { locked_test_width } else { editable_test_width }
+  (tree.levels(lab.work.filter(side)) - 1) * gate_width + test_width
+}
+
 pub view Diagram(side: Side) {
   live filter = lab.work.filter(side)
-  live test_width = if lab.is_locked(side) { locked_test_width } else { editable_test_width }
-  live width = (tree.levels(@filter) - 1) * gate_width + @test_width
+
+  // Both trees get the same layout, so that they're easy to compare.
+  live width = max(sideways_width(:original), sideways_width(:rewrite))
 
   <div class="diagram">
     // A container query can't read a variable, so the width that the tree needs is passed as 1em.

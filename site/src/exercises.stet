@@ -4,6 +4,7 @@ import ./bench { Bench }
 import ./checker { Pair }
 import ./conditions { Condition }
 import ./goals { Goal }
+import ./meaning { pass_the_same_rows }
 import ./parser { parse }
 import ./rows { Row }
 
@@ -35,6 +36,10 @@ pub fn Exercise.is_solved_by(self, rewrite: Condition) -> Bool {
   claim if result {
     every row: Row { rewrite.passes(row) == @start.original.passes(row) }
   }
+
+  // A right one always does, if it meets the other goals. The sandbox has none, and is never solved.
+  spec meets_goals = not @goals.is_empty() and every goal in @goals { goal.is_met_by(rewrite) }
+  claim result == (meets_goals and pass_the_same_rows(@start.original, rewrite))
 
   if @goals.is_empty() or not @goals.all(goal => goal.is_met_by(rewrite)) { return false }
   Pair { original: @start.original, rewrite }.check() is not :different(_)

@@ -19,7 +19,7 @@ var histories = Map<Topic, History<Bench>>()
 // Once another tab has changed the work, an Undo here would erase that.
 live saved_notes = storage.slot(
   "notebook",
-  Notebook {},
+  Notebook(),
   to_text: notebook.to_json,
   on.outside_change: @histories.clear(),
 )

@@ -15,6 +15,20 @@ test "an exercise is solved once all its goals are met, and keeps its tick" {
   expect tab.count(css(".lesson")) == 0 and tab.count(css(".solved")) == 1
 }
 
+test "a rewrite that meets the other goals, but passes other rows, gets no tick" {
+  tab = open_tab("/")
+  pick(tab, "menu-rewrite", "Add a test with AND")
+  expect tab.texts(css(".goals .met")) == ["At most 2 tests"]
+  expect tab.count(css(".lesson")) == 0 and tab.count(css(".solved")) == 0
+
+  tab.type(field("rewrite", "price > 20", "Comparison"), "IS NOT NULL")
+  expect tab.texts(css(".goals .met")) == ["The same rows pass", "At most 2 tests"]
+  expect tab.count(css(".lesson")) == 1
+
+  open_exercise(tab, "NOT IN")
+  expect tab.texts(css(".solved + .topic")) == ["Every price"]
+}
+
 test "the last exercise can be solved as its hint says, and leads to the sandbox" {
   tab = open_tab("/")
   open_exercise(tab, "The tangle")

@@ -45,6 +45,11 @@ pub spec fn passes_just_one(a: Condition, b: Condition, row: Row) -> Bool {
   comes_out(a, row, true) != comes_out(b, row, true)
 }
 
+// This is what the page calls "equivalent".
+pub spec fn pass_the_same_rows(a: Condition, b: Condition) -> Bool {
+  every row: Row { comes_out(a, row, true) == comes_out(b, row, true) }
+}
+
 // Whether each is true just where the other is false. They're then unknown for the same rows.
 pub spec fn are_opposite(a: Condition, b: Condition) -> Bool {
   every row: Row {

@@ -37,7 +37,8 @@ pub fn Exercise.is_solved_by(self, rewrite: Condition) -> Bool {
     every row: Row { rewrite.passes(row) == @start.original.passes(row) }
   }
 
-  // A right one always does, if it meets the other goals. The sandbox has none, and is never solved.
+  // A right one always does, if it meets the other goals. The sandbox has none, and is never
+  // solved.
   spec meets_goals = not @goals.is_empty() and every goal in @goals { goal.is_met_by(rewrite) }
   claim result == (meets_goals and pass_the_same_rows(@start.original, rewrite))
 

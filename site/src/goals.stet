@@ -1,10 +1,15 @@
 // What an exercise asks of a rewrite, besides passing the same rows.
 import ./conditions { Condition }
+import ./shape { constants_in, has_negation, tests_in }
 import ./tree
 
 pub type Goal = no_negations | most_tests(Int) | most_constants(Int)
 
 pub fn Goal.is_met_by(self, rewrite: Condition) -> Bool {
+  claim if self is :no_negations { result == not has_negation(rewrite) }
+  claim if self is :most_tests(limit) { result == (tests_in(rewrite) <= limit) }
+  claim if self is :most_constants(limit) { result == (constants_in(rewrite) <= limit) }
+
   nodes = tree.nodes(rewrite)
   match self {
     :no_negations => not nodes.any(node => node is :negation(_) | :not_true(_))

@@ -1,5 +1,6 @@
 // Finding and replacing the parts of a condition.
 import ./conditions { Condition }
+import ./shape { constants_in, has_negation, is_no_deeper_than, tests_in }
 
 // Which part to take at each level, from the top. The whole condition's place is empty.
 pub type Place = List<Size>
@@ -45,7 +46,23 @@ pub fn replace_at(condition: Condition, place: [Size], take replacement: Conditi
 
 // The condition and everything in it, each before its own parts.
 pub fn nodes(condition: Condition) -> List<Condition> {
-  [condition] + parts_of(condition).flat_map(nodes)
+  claim result.count(is_test) == tests_in(condition)
+  claim result.count(node => node is :compare(_, _, _)) == constants_in(condition)
+  claim result.any(node => node is :negation(_) | :not_true(_)) == has_negation(condition)
+
+  parts = parts_of(condition)
+  var found: List<Condition> = [condition]
+  for at, part in parts {
+    invariant found.count(is_test) == Int(is_test(condition)) + parts[..at].sum(it => tests_in(it))
+    invariant found.count(node => node is :compare(_, _, _))
+      == Int(condition is :compare(_, _, _)) + parts[..at].sum(it => constants_in(it))
+    invariant found.any(node => node is :negation(_) | :not_true(_))
+      == (condition is :negation(_) | :not_true(_) or any it in parts[..at] { has_negation(it) })
+
+    found.append(nodes(part))
+  }
+
+  found
 }
 
 // A test is a leaf of the tree: a comparison, an IS NULL, or a plain TRUE or FALSE.
@@ -53,10 +70,31 @@ pub fn is_test(condition: Condition) -> Bool {
   condition is :fixed(_) | :compare(_, _, _) | :null_test(_, _)
 }
 
-pub fn test_count(condition: Condition) -> Size { nodes(condition).count(is_test) }
+pub fn test_count(condition: Condition) -> Size {
+  claim result == tests_in(condition)
 
-pub fn levels(condition: Condition) -> Int { 1 + (parts_of(condition).map(levels).max() else 0) }
+  nodes(condition).count(is_test)
+}
+
+pub fn levels(condition: Condition) -> Int {
+  claim every limit: Int { (result <= limit) == is_no_deeper_than(condition, limit) }
+
+  parts = parts_of(condition)
+  var deepest = 0
+  for at, part in parts {
+    invariant every limit: Int {
+      (deepest <= limit) == (limit >= 0 and every it in parts[..at] { is_no_deeper_than(it, limit) })
+    }
+
+    deepest = max(deepest, levels(part))
+  }
+
+  1 + deepest
+}
 
 pub fn fits(condition: Condition) -> Bool {
+  // The numbers are README.md's, so that a slip in the constants can't move them.
+  claim result == (tests_in(condition) <= 16 and is_no_deeper_than(condition, 8))
+
   test_count(condition) <= max_tests and levels(condition) <= max_levels
 }

@@ -18,13 +18,42 @@ pub Cause is Json
 pub data Step { cause: Cause, filter: Condition }
 pub Step is Json
 
-pub data Bench { original: Condition, earlier: List<Step>, latest: Step }
+pub type Bench {
+  pub readonly original: Condition,
+  pub readonly earlier: List<Step>,
+  pub readonly latest: Step,
+}
+  // Other files can't build or change a Bench, so no edit, law or link gets past the size limit.
+  claim every method {
+    if is_within_limit(old self) { is_within_limit(self) }
+  }
+
 pub Bench is Json
+
+spec fn is_within_limit(bench: Bench) -> Bool {
+  tree.fits(bench.original)
+    and tree.fits(bench.latest.filter)
+    and every step in bench.earlier { tree.fits(step.filter) }
+}
 
 pub data TooLarge {}
 
 pub fn Bench.new(original: Condition, rewrite: Condition) -> Bench {
+  claim succeeds == (tree.fits(original) and tree.fits(rewrite))
+  claim if succeeds {
+    result.original == original and result.latest.filter == rewrite and is_within_limit(result)
+  }
+
+  if not (tree.fits(original) and tree.fits(rewrite)) { fail TooLarge {} }
   Bench { original, earlier: [], latest: Step { cause: :start, filter: rewrite } }
+}
+
+// The same original, with its rewrite started afresh as a copy.
+pub fn Bench.started_over(self) -> Bench {
+  claim result.original == @original and result.is_following()
+  claim if is_within_limit(self) { is_within_limit(result) }
+
+  Bench { ..self, earlier: [], latest: Step { cause: :start, filter: @original } }
 }
 
 pub fn Bench.pair(self) -> Pair { Pair { original: @original, rewrite: @latest.filter } }
@@ -44,6 +73,11 @@ pub fn Bench.apply_law(edit self, law: Law, place: [Size]) {
   claim means_the_same(@latest.filter, old @latest.filter)
   claim if fails { identical(self, old self) }
 
+  // A law that fits is applied, unless its outcome is too large.
+  claim if law.apply(old @latest.filter, place) is some(after) {
+    if tree.fits(after) { succeeds and @latest.filter == after } else { fails }
+  }
+
   node = tree.find(@latest.filter, place) else return
   filter = law.apply(@latest.filter, place) else return
   if not tree.fits(filter) { fail TooLarge {} }
@@ -55,7 +89,9 @@ pub fn Bench.apply_law(edit self, law: Law, place: [Size]) {
 // A run of free edits to the rewrite counts as one step.
 pub fn Bench.set(edit self, side: Side, filter: Condition) {
   claim if fails { identical(self, old self) } else { @filter(side) == filter }
+  claim succeeds == tree.fits(filter)
   claim if side == :rewrite { @original == old @original }
+  claim if side == :original and not old @is_following() { @latest == old @latest }
 
   if not tree.fits(filter) { fail TooLarge {} }
   if filter == @filter(side) { return }

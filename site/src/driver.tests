@@ -24,3 +24,8 @@ pub fn type_sql(tab: BrowserTab, side: Str, text: Str) {
 }
 
 pub fn open_exercise(tab: BrowserTab, title: Str) { tab.click(css(".topic", text: title)) }
+
+// The address that opens these two filters in the sandbox.
+pub fn link(original: Str, rewrite: Str) -> Text {
+  "/?original={original}&rewrite={rewrite}".replace(" ", "%20")
+}

@@ -79,7 +79,7 @@ pub fn set_filter(side: Side, filter: Condition) {
   commit(next)
 }
 
-pub fn copy_original() { commit(Bench(@work.original, @work.original)) }
+pub fn copy_original() { commit(@work.started_over()) }
 
 pub fn restart() { commit(@topic.exercise().start) }
 

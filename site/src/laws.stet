@@ -28,6 +28,8 @@ pub fn Law.apply(self, filter: Condition, place: [Size]) -> Condition? {
     every row: Row { after.passes(row) == filter.passes(row) }
   }
 
+  claim if result is not none { tree.find(filter, place) is not none }
+
   [index, ..] = place else return @apply_at_top(filter)
   part = try @apply(try parts_of(filter).get(index), place[1..])
   with_part(filter, index, part)

@@ -1,5 +1,5 @@
 import test_tabs { css, open_blank_tab, open_tab }
-import ./driver { open_exercise, pick, sql_of }
+import ./driver { link, open_exercise, pick, sql_of }
 
 with test_tabs
 
@@ -61,4 +61,27 @@ test "a broken link says so, and changes nothing" {
   tab = open_tab(each("/?original=TRUE", "/?original=TRUE&rewrite=price"))
   expect tab.has_text(css(".toast"), "couldn't be read")
   expect sql_of(tab, "rewrite") == "WHERE rating >= 4"
+}
+
+fn wide(tests: Size) -> Text { List.filled(tests, "TRUE").join(" OR ") }
+
+// Groups are the parts that nest deepest when they're saved.
+fn deep(levels: Size) -> Text {
+  "TRUE OR (".repeat(levels - 2) + "TRUE OR price <> -1.5" + ")".repeat(levels - 2)
+}
+
+test "filters at the size limit open from a link, and outlast a reload" {
+  tab = open_tab(link(wide(16), deep(8)))
+  tab.reload()
+  expect sql_of(tab, "original") == "WHERE {wide(16)}"
+  expect sql_of(tab, "rewrite") == "WHERE {deep(8)}"
+}
+
+test "a link is refused if either filter is past the size limit" {
+  large = each(wide(17), deep(9))
+  tab = open_tab(each(link(large, "TRUE"), link("TRUE", large)))
+  expect tab.has_text(css(".toast"), "couldn't be read")
+
+  open_exercise(tab, "Sandbox")
+  expect sql_of(tab, "rewrite") == "WHERE NOT (price > 20 AND (rating < 3 OR stock = 0))"
 }

@@ -83,7 +83,8 @@ pub fn levels(condition: Condition) -> Int {
   var deepest = 0
   for at, part in parts {
     invariant every limit: Int {
-      (deepest <= limit) == (limit >= 0 and every it in parts[..at] { is_no_deeper_than(it, limit) })
+      (deepest <= limit)
+        == (limit >= 0 and every it in parts[..at] { is_no_deeper_than(it, limit) })
     }
 
     deepest = max(deepest, levels(part))

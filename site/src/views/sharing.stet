@@ -4,17 +4,15 @@ import icons { Icon }
 import router
 import widgets/toasts
 import ../bench { Bench }
-import ../conditions { Condition }
 import ../lab
 import ../parser
 import ../sql
-import ../tree
 
 task open_shared_link {
   if router.query("original") is none { return }
 
-  if (linked_filter("original"), linked_filter("rewrite")) is (some(original), some(rewrite)) {
-    lab.open_in_sandbox(Bench(original, rewrite))
+  if linked_work() is some(work) {
+    lab.open_in_sandbox(work)
   } else {
     toasts.show(
       "The filters in that link couldn't be read. It may have been cut short.",
@@ -26,9 +24,10 @@ task open_shared_link {
   router.replace("/")
 }
 
-fn linked_filter(name: Str) -> Condition? {
-  filter = parser.parse(try router.query(name)) catch _ { return none }
-  if tree.fits(filter) { filter } else { none }
+// It's none if a filter is missing, can't be read or is too large.
+fn linked_work() -> Bench? {
+  (original, rewrite) = (try router.query("original"), try router.query("rewrite"))
+  Bench(parser.parse(original), parser.parse(rewrite)) catch _ { return none }
 }
 
 action copy_link() {

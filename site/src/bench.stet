@@ -56,7 +56,12 @@ pub fn Bench.started_over(self) -> Bench {
   Bench { ..self, earlier: [], latest: Step { cause: :start, filter: @original } }
 }
 
-pub fn Bench.pair(self) -> Pair { Pair { original: @original, rewrite: @latest.filter } }
+pub fn Bench.pair(self) -> Pair {
+  // The filters that are checked are those that are drawn.
+  claim result.original == @filter(:original) and result.rewrite == @filter(:rewrite)
+
+  Pair { original: @original, rewrite: @latest.filter }
+}
 
 pub fn Bench.filter(self, side: Side) -> Condition {
   if side == :original { @original } else { @latest.filter }

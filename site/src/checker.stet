@@ -1,6 +1,6 @@
 // Decides whether two filters pass the same rows, by trying every mix of their columns' samples.
 import ./conditions { Condition }
-import ./meaning { comes_out, means_the_same, passes_just_one }
+import ./meaning { comes_out, means_the_same, pass_the_same_rows, passes_just_one }
 import ./rows { Column, Row }
 import ./samples { Axis, Mark, has_mark, look_alike, marks }
 import ./truth { Truth }
@@ -17,6 +17,9 @@ pub type Verdict =
   | same_rows(Trial)  // They pass the same rows, but here one is false and the other unknown.
   | different(Trial)  // This row passes just one of them.
 
+// Whatever says "equivalent" goes by this, so that no two parts of the page disagree.
+pub fn Verdict.is_equivalent(self) -> Bool { self is not :different(_) }
+
 pub fn Trial.is_counterexample(self) -> Bool { (@original == :yes) != (@rewrite == :yes) }
 
 pub fn Pair.axis(self, column: Column) -> Axis {
@@ -24,6 +27,11 @@ pub fn Pair.axis(self, column: Column) -> Axis {
 }
 
 pub fn Pair.trial(self, row: Row) -> Trial {
+  // The verdict and the map name each filter's value, so the two mustn't change places.
+  claim result.row == row
+  claim result.original == @original.evaluate(row) and result.rewrite == @rewrite.evaluate(row)
+  claim result.is_counterexample() == passes_just_one(@original, @rewrite, row)
+
   Trial { row, original: @original.evaluate(row), rewrite: @rewrite.evaluate(row) }
 }
 
@@ -67,6 +75,12 @@ pub fn Pair.check(self) -> Verdict {
     }
   }
 
+  // This verdict warns that the filters would differ under a NOT, and at its row they would.
+  claim if result is :same_rows(trial) {
+    passes_just_one(:negation(@original), :negation(@rewrite), trial.row)
+  }
+
+  claim result.is_equivalent() == pass_the_same_rows(@original, @rewrite)
   claim (result is :identical) == means_the_same(@original, @rewrite)
   claim if result is :different(trial) | :same_rows(trial) {
     trial == @trial(trial.row) and trial.original != trial.rewrite

@@ -43,7 +43,7 @@ pub fn Exercise.is_solved_by(self, rewrite: Condition) -> Bool {
   claim result == (meets_goals and pass_the_same_rows(@start.original, rewrite))
 
   if @goals.is_empty() or not @goals.all(goal => goal.is_met_by(rewrite)) { return false }
-  Pair { original: @start.original, rewrite }.check() is not :different(_)
+  Pair { original: @start.original, rewrite }.check().is_equivalent()
 }
 
 fn untouched(original: Str) -> Bench { attempt(original, original) }

@@ -31,7 +31,7 @@ pub view Brief(exercise: Exercise) {
       <p class="story">{exercise.story}</p>
       if exercise.topic != :sandbox {
         <ul class="goals" aria-label="Goals">
-          <GoalItem label="The same rows pass" is_met={lab.verdict is not :different(_)}/>
+          <GoalItem label="The same rows pass" is_met={lab.verdict.is_equivalent()}/>
           for goal in exercise.goals key goal {
             <GoalItem label={goal.label()} is_met={goal.is_met_by(lab.pair.rewrite)}/>
           }

@@ -20,7 +20,7 @@ pub view FilterPanel(side: Side) {
         <span class="fate badge"><Icon name={icons.x}/>"drops the row"</span>
       }
       // On a phone, the verdict is a screen away from the rewrite.
-      if side == :rewrite and lab.verdict is :different(_) {
+      if side == :rewrite and not lab.verdict.is_equivalent() {
         <span class="badge danger narrow-only">"not equivalent"</span>
       } else if side == :rewrite {
         <span class="badge success narrow-only">"equivalent"</span>

@@ -25,7 +25,7 @@ pub view Trail() {
 }
 
 view TrailStep(step: Step, original: Condition) {
-  live is_wrong = Pair { original, rewrite: step.filter }.check() is :different(_)
+  live is_wrong = not Pair { original, rewrite: step.filter }.check().is_equivalent()
 
   <li class={if @is_wrong { "is-no" } else { "is-yes" }}>
     <span class="bead">

@@ -6,7 +6,7 @@ import ../rows { Column, Row }
 import ./marks { TruthTag, Value }
 
 pub view VerdictBanner() {
-  live is_wrong = lab.verdict is :different(_)
+  live is_wrong = not lab.verdict.is_equivalent()
 
   <section class="verdict" class.wrong={@is_wrong} role="status" aria-label="Verdict" tabindex="-1">
     <span class="seal">

@@ -1,0 +1,77 @@
+// Every part of the page that speaks of the verdict, for each kind of verdict.
+import test_tabs { BrowserTab, css, open_tab }
+import ./driver { headline, link, pick }
+
+with test_tabs
+
+fn open_on_phone(original: Str, rewrite: Str) -> BrowserTab {
+  tab = open_tab(link(original, rewrite))
+  tab.resize(360, 740)
+  tab
+}
+
+// The banner's color, the rewrite's badge, and the words and color of the only step.
+fn expect_all_to_say(tab: BrowserTab, is_equivalent: Bool) {
+  words = if is_equivalent { "equivalent" } else { "not equivalent" }
+  (badge, step) = if is_equivalent { ("success", "is-yes") } else { ("danger", "is-no") }
+
+  expect tab.is_visible(css(".verdict.wrong")) == not is_equivalent
+  expect tab.texts(css(".filter .narrow-only")) == [words]
+  expect tab.texts(css(".side-rewrite .narrow-only.{badge}")) == [words]
+  expect tab.texts(css(".trail .{step} small")) == [words]
+}
+
+fn explanation(tab: BrowserTab) -> Text { tab.texts(css(".finding p"))[0] }
+
+test "filters that always agree are equivalent, with no row to show" {
+  tab = open_on_phone("stock > 3", "stock >= 4")
+  expect_all_to_say(tab, is_equivalent: true)
+  expect headline(tab) == "Equivalent" and tab.count(css(".witness")) == 0
+  expect tab.texts(css(".tally")) == ["0 counterexamples in 5 rows"]
+}
+
+test "filters that differ only between false and unknown are equivalent everywhere on the page" {
+  tab = open_on_phone("stock > 3", "stock > 3 AND stock IS NOT NULL")
+  expect_all_to_say(tab, is_equivalent: true)
+  expect headline(tab) == "Equivalent, but don't negate them"
+  expect explanation(tab)
+    == "The same rows pass. But here the original is UNKNOWN and the rewrite "
+      + "is FALSE, so under a NOT they would differ."
+  expect tab.texts(css(".side-original .truth")) == ["UNKNOWN"]
+  expect tab.texts(css(".side-rewrite .truth")) == ["FALSE", "UNKNOWN", "FALSE"]
+  expect tab.texts(css(".fate")) == ["drops the row", "drops the row"]
+  expect tab.texts(css(".tally")) == ["0 counterexamples in 4 rows"]
+  expect tab.count(css(".layer .counterexample")) == 0
+}
+
+test "a rewrite that lets a missing value slip in isn't equivalent anywhere on the page" {
+  tab = open_on_phone("stock > 3", "stock > 3 OR stock IS NULL")
+  expect_all_to_say(tab, is_equivalent: false)
+  expect headline(tab) == "Not equivalent, but only when a value is missing"
+  expect explanation(tab)
+    == "For this row the original is UNKNOWN and the rewrite is TRUE, so the "
+      + "rewrite lets it slip in."
+  expect tab.texts(css(".witness dt")) == ["price", "rating", "stock"]
+  expect tab.texts(css(".witness dd")) == ["20", "4", "NULL"]
+  expect tab.texts(css(".layer .counterexample .half")) == ["?", "T"]
+}
+
+test "a rewrite that loses a complete row isn't equivalent anywhere on the page" {
+  tab = open_on_phone("rating > 3", "rating >= 4")
+  expect_all_to_say(tab, is_equivalent: false)
+  expect headline(tab) == "Not equivalent, even with nothing missing"
+  expect explanation(tab)
+    == "For this row the original is TRUE and the rewrite is FALSE, so the rewrite loses it."
+  expect tab.texts(css(".witness dd")) == ["20", "3.5", "5"]
+  expect tab.texts(css(".fate")) == ["keeps the row", "drops the row"]
+}
+
+test "each step is judged against the original as it is now, even a safe rewrite" {
+  tab = open_tab(link("stock > 3", "NOT stock > 3"))
+  pick(tab, "menu-rewrite", "Push NOT into the test")
+  pick(tab, "menu-rewrite", "Wrap in NOT")
+  expect tab.texts(css(".trail small")) == ["not equivalent", "not equivalent", "equivalent"]
+
+  pick(tab, "menu-original", "Wrap in NOT")
+  expect tab.texts(css(".trail small")) == ["equivalent", "equivalent", "not equivalent"]
+}

@@ -8,6 +8,17 @@ test "what's written reads back as the same tree" (seed: u32) {
   expect parse(sql.write(condition)) == condition
 }
 
+test "the text that Type SQL opens on reads back as the same tree" (seed: u32) {
+  condition = random_condition(seed)
+  expect parse(sql.write_lines(condition)) == condition
+  expect sql.write_lines(condition).replace("\n", " ") == sql.write(condition)
+}
+
+test "any comparison reads back" (column: Column, operator: Operator, constant: Constant?) {
+  comparison = Condition.compare(column, operator, constant)
+  expect parse(sql.write(comparison)) == comparison
+}
+
 test "IS binds most tightly, then NOT, AND and OR" {
   expect reworded("not price>1 and stock=2 or rating<=3")
     == "(NOT (price > 1) AND stock = 2) OR rating <= 3"

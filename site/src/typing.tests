@@ -1,5 +1,5 @@
 import test_tabs { css, open_tab }
-import ./driver { headline, sql_of, type_sql }
+import ./driver { headline, link, sql_of, type_sql }
 
 with test_tabs
 
@@ -10,6 +10,44 @@ test "typed SQL becomes the tree" {
   expect sql_of(tab, "rewrite") == "WHERE NOT (rating < 4 OR (price >= 2 AND price <= 1))"
   expect headline(tab) == "Equivalent"
   expect tab.count(css("dialog")) == 0
+}
+
+test "the dialog opens on its own filter, and accepting that changes nothing" {
+  set_time_limit(120s)
+  original = "stock > 0 AND (price < 15 OR rating >= 4.5)"
+  rewrite = "(stock > 1 OR price < 2) AND NOT (rating = 3 OR stock IS NULL)"
+  tab = open_tab(link(original, rewrite))
+
+  tab.click("Type SQL for the original")
+  expect tab.value("SQL") == "stock > 0\nAND (price < 15 OR rating >= 4.5)"
+  tab.click("Use this filter")
+  tab.click("Type SQL for the rewrite")
+  expect tab.value("SQL") == "(stock > 1 OR price < 2)\nAND NOT (rating = 3 OR stock IS NULL)"
+  tab.click("Use this filter")
+
+  expect tab.texts(css(".sql")) == ["WHERE {original}", "WHERE {rewrite}"]
+  expect tab.texts(css(".trail strong")) == ["Start"] and tab.count(css("dialog")) == 0
+}
+
+test "the dialog changes only the filter that it was opened for" {
+  set_time_limit(120s)
+  tab = open_tab(link("stock = 1", "stock = 2"))
+  type_sql(tab, "original", "stock = 3")
+  expect tab.texts(css(".sql")) == ["WHERE stock = 3", "WHERE stock = 2"]
+  type_sql(tab, "rewrite", "stock = 4")
+  expect tab.texts(css(".sql")) == ["WHERE stock = 3", "WHERE stock = 4"]
+}
+
+test "Ctrl+Z in the dialog doesn't undo the work behind it" {
+  set_time_limit(120s)
+  tab = open_tab("/")
+  type_sql(tab, "rewrite", "stock = 1")
+  tab.click("Type SQL for the rewrite")
+  tab.press("control+z")
+  tab.focus("Cancel")
+  tab.press("control+z")
+  tab.click("Cancel")
+  expect sql_of(tab, "rewrite") == "WHERE stock = 1"
 }
 
 test "a mistake is explained until the text changes, and Cancel keeps the filter" {

@@ -1,5 +1,5 @@
 import test_tabs { css, open_tab }
-import ./driver { pick }
+import ./driver { open_exercise, pick }
 
 with test_tabs
 
@@ -34,6 +34,41 @@ test "a change that's wrong puts its counterexample on the trees, and mending it
   tab.click("From original")
   expect tab.texts(css(".stop[aria-pressed=true] .value")) == ["19", "4"]
   expect tab.has_text(css(".finding"), "It took 16 sample rows")
+}
+
+test "an exercise opens on its own counterexample, though a row was chosen in the last one" {
+  tab = open_tab("/")
+  tab.click("Try price 21")
+  open_exercise(tab, "Otherwise")
+  expect tab.texts(css(".witness dd")) == ["20", "1", "NULL"]
+  expect tab.texts(css(".stop[aria-pressed=true] .value")) == ["1", "NULL"]
+  expect tab.texts(css(".side-original .truth"))
+    == ["UNKNOWN", "UNKNOWN", "UNKNOWN", "UNKNOWN", "TRUE"]
+  expect tab.texts(css(".side-rewrite .truth")) == ["TRUE", "UNKNOWN", "TRUE"]
+  expect not tab.is_visible("Mark it on the trees")
+}
+
+test "an exercise with no counterexample opens on a missing price" {
+  tab = open_tab("/")
+  tab.click("Try price 21")
+  open_exercise(tab, "Say it once")
+  expect tab.texts(css(".stop[aria-pressed=true] .value")) == ["NULL", "3.5", "1"]
+}
+
+test "Undo puts the earlier counterexample on the trees" {
+  tab = open_tab("/")
+  pick(tab, "menu-rewrite", "Add a test with AND")
+  tab.click("Try price 21")
+  tab.click("Undo")
+  expect tab.texts(css(".stop[aria-pressed=true] .value")) == ["NULL", "4"]
+}
+
+test "a change in another tab puts its counterexample on the trees here too" {
+  (first, second) = (open_tab("/"), open_tab("/"))
+  first.click("Try price 21")
+  pick(second, "menu-rewrite", "Add a test with AND")
+  expect first.texts(css(".stop[aria-pressed=true] .value")) == ["19", "4"]
+  expect first.texts(css(".fate")) == ["keeps the row", "drops the row"]
 }
 
 test "the map has both answers for every row, and a tile marks its row on the trees" {

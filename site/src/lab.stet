@@ -16,12 +16,11 @@ pub const size_advice =
 
 var histories = Map<Topic, History<Bench>>()
 
-// Once another tab has changed the work, an Undo here would erase that.
 live saved_notes = storage.slot(
   "notebook",
   Notebook(),
   to_text: notebook.to_json,
-  on.outside_change: @histories.clear(),
+  on.outside_change: follow_other_tab(),
 )
 
 pub live notes = @saved_notes.value
@@ -57,6 +56,13 @@ pub fn choose_row(chosen: Row) {
 
 fn release_row() {
   @last_row = @row
+  @is_row_chosen = false
+}
+
+// Once another tab has changed the work, an Undo here would erase that, and a row that was chosen
+// here would hide its counterexample.
+fn follow_other_tab() {
+  @histories.clear()
   @is_row_chosen = false
 }
 

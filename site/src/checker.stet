@@ -46,15 +46,14 @@ pub fn Pair.stand_in(self, row: Row) -> Row {
 
 pub fn Pair.sample_rows(self) -> List<Row> {
   claim every row: Row { result.has(@stand_in(row)) }
+  claim every row in result { @stand_in(row) == row }
 
   every_mix(@axis(:price).samples(), @axis(:rating).samples(), @axis(:stock).samples())
 }
 
 fn every_mix(prices: [Int?], ratings: [Int?], stocks: [Int?]) -> List<Row> {
   claim every row: Row {
-    if prices.has(row.price) and ratings.has(row.rating) and stocks.has(row.stock) {
-      result.has(row)
-    }
+    result.has(row) == (prices.has(row.price) and ratings.has(row.rating) and stocks.has(row.stock))
   }
 
   prices.flat_map(price => ratings.flat_map(rating => stocks.map(stock => Row {

@@ -73,14 +73,23 @@ pub data Offer { law: Law, title: Text, outcome: Condition }
 // The laws that would change this condition. Of several with one outcome, only the first is
 // offered.
 pub fn offers(condition: Condition) -> List<Offer> {
+  // What the menu previews under "Safe rewrites" is safe, and isn't what's there already.
+  claim every offer in result { is_safe_change(condition, offer.outcome) }
+
   var found = List<Offer>()
   for law in candidates(condition) {
+    invariant every offer in found { is_safe_change(condition, offer.outcome) }
+
     outcome = law.apply(condition, []) else continue
     if outcome == condition or found.any(offer => offer.outcome == outcome) { continue }
     found.push(Offer { law, title: law.title(condition), outcome })
   }
 
   found
+}
+
+spec fn is_safe_change(before: Condition, after: Condition) -> Bool {
+  after != before and means_the_same(after, before)
 }
 
 // Those that simplify come first.

@@ -28,6 +28,9 @@ pub const typical_row = Row {
 }
 
 pub fn Row.get(self, column: Column) -> Int? {
+  // Both the code and meaning.stet read a row through this, so they'd share a slip in it.
+  claim result == [@price, @rating, @stock][Int(column)]
+
   match column {
     :price => @price
     :rating => @rating
@@ -36,6 +39,10 @@ pub fn Row.get(self, column: Column) -> Int? {
 }
 
 pub fn Row.with_value(self, column: Column, value: Int?) -> Row {
+  claim every other: Column {
+    result.get(other) == if other == column { value } else { @get(other) }
+  }
+
   match column {
     :price => Row { ..self, price: value }
     :rating => Row { ..self, rating: value }

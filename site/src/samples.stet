@@ -101,10 +101,14 @@ fn Axis.nearest_above(self, number: Int) -> Constant? {
 pub fn Axis.samples(self) -> List<Int?> {
   claim every value: Int? { result.has(@stand_in(value)) }
 
+  // A sample stands for itself, so the one that a student picks is the one that's marked.
+  claim every sample in result { @stand_in(sample) == sample }
+
   var samples: List<Int?> = [@stand_in(none)]
   probes = @probes().sorted()
   for at, probe in probes {
     invariant every done in probes[..at] { samples.has(@stand_in(done)) }
+    invariant every sample in samples { @stand_in(sample) == sample }
 
     sample = @stand_in(probe)
     if not samples.has(sample) { samples.push(sample) }
@@ -133,6 +137,9 @@ fn Axis.probes(self) -> List<Int> {
 pub type Zone = missing | present | below | on | between | above
 
 pub fn Axis.zone(self, value: Int?) -> Zone {
+  claim (result == :missing) == (value is none)
+  claim (result == :on) == any mark in @marks { mark is some(constant) and value == Int(constant) }
+
   number = value else return :missing
   match (@nearest_below(number), @nearest_above(number)) {
     (some(low), some(high)) => if low == high { :on } else { :between }

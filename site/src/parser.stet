@@ -8,7 +8,7 @@ import ./truth { Joiner }
 pub data Mistake { message: Text, offset: Size }
 
 const word_letters = ascii_set_where(c => c is 'a'..='z' | '0'..='9' | '_')
-const number_letters = ascii_set("0123456789.-")
+const number_letters = ascii_set("0123456789.")
 
 // An operator comes before any shorter one that it starts with.
 const longest_first: List<Operator> = [:unequal, :at_most, :at_least, :equal, :less, :greater]
@@ -132,8 +132,11 @@ fn parse_operator(edit input: Scanner) -> Operator? {
 fn parse_constant(edit input: Scanner, column: Column) -> Constant? {
   if eat(edit input, "null") { return none }
 
+  // A dash after the digits isn't part of the number, and may begin a comment.
   start = input.offset()
-  constant = column.parse(input.eat_word(number_letters))
+  _ = input.eat("-")
+  input.skip_while(number_letters)
+  constant = column.parse(input.text_since(start))
   if constant is none { fail input.error_at(start, column.advice()) }
   constant
 }

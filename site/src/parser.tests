@@ -29,6 +29,10 @@ test "a pasted clause may have WHERE, comments and a semicolon" {
   expect reworded("WHERE Price != -0.50 -- why\n;") == "price <> -0.5"
 }
 
+test "a comment may come straight after a number" {
+  expect reworded("stock > -1--why\nAND stock <--and\n3") == "stock > -1 AND stock < 3"
+}
+
 test "IN and BETWEEN are spelled out" {
   expect reworded("stock NOT IN (0, NULL)") == "NOT (stock = 0 OR stock = NULL)"
   expect reworded("stock IN (7)") == "stock = 7"
@@ -43,6 +47,20 @@ test "a mistake says where it is" {
   expect parse("stock > 2.5") fails Mistake { offset: 8, .. }
   expect parse("stock IS 2") fails Mistake { offset: 9, .. }
   expect parse("(".repeat(5000)) fails Mistake { message: "That's nested too deeply.", .. }
+}
+
+test "SQL that's unfinished, or that the lab doesn't know, is never read as something else" {
+  ending = each("IS TRUE", "IS FALSE", "IS NOT FALSE", "IS NULL", "IS NOT", "IS", "AND", "; TRUE")
+  expect parse("(stock > 1) {ending}") fails Mistake { .. }
+}
+
+test "a malformed test is refused" {
+  tests: List<Text> = [
+    "> 2-1", "> 1e3", "> - 1", "> price", "IS", "IS NOT", "NOT = 1", "BETWEEN 1 2",
+    "BETWEEN 1 OR 2", "IN 1)", "IN ()", "IN (1 2)", "IN (1,)", "IN (1",
+  ]
+
+  for rest in tests { expect parse("stock {rest}") fails Mistake { .. } }
 }
 
 test "no text makes the parser panic" (text: Text) {

@@ -20,3 +20,24 @@ test "a number that doesn't fit its column is refused, and never rounded" {
   expect Column.price.parse(each("1.005", "10000", "99999999999999999999999")) is none
   expect Column.price.parse(each("", "-", ".", "1.2.3", "--1", "1e3", "ten", "1.é")) is none
 }
+
+test "one more decimal than the column has is refused, unless it's a zero" (
+  column: Column,
+  constant: Constant,
+) {
+  (whole, decimals) = column.write(constant).cut('.')
+  padded = "{whole}.{(decimals else "").pad_end(column.places, fill: '0')}"
+  expect column.parse("{padded}0") == constant
+  for digit in 1..=9 { expect column.parse("{padded}{digit}") is none }
+}
+
+test "a constant has up to six digits, counting its column's decimals" {
+  (column, largest, too_large) = each(
+    (Column.price, "9999.99", "10000"),
+    (Column.rating, "99999.9", "100000"),
+    (Column.stock, "999999", "1000000"),
+  )
+
+  expect column.parse(largest) == 999_999 and column.parse("-{largest}") == -999_999
+  expect column.parse(too_large) is none and column.parse("-{too_large}") is none
+}

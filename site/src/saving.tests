@@ -50,6 +50,17 @@ test "a copied link opens both filters in a friend's sandbox, just once" {
   expect sql_of(friend, "rewrite") == "WHERE NOT (rating >= 4)"
 }
 
+test "a copied link carries every kind of part, each on its own side" {
+  original = "(price <> -0.05 OR rating IS NULL) AND NOT (stock <= NULL)"
+  rewrite = "(rating = 4.5 AND FALSE) IS NOT TRUE OR stock IS NOT NULL"
+  tab = open_tab(link(original, rewrite))
+  tab.click("Copy link")
+  (_, some(query)) = (tab.copied() else "").cut('?') else panic("no link was copied")
+
+  friend = open_tab("/?{query}", browser: "friend")
+  expect friend.texts(css(".sql")) == ["WHERE {original}", "WHERE {rewrite}"]
+}
+
 test "Undo brings back the sandbox that a link replaced" {
   tab = open_tab("/?original=TRUE&rewrite=FALSE")
   expect tab.texts(css(".tally")) == ["1 counterexample in 1 row"]
@@ -58,7 +69,7 @@ test "Undo brings back the sandbox that a link replaced" {
 }
 
 test "a broken link says so, and changes nothing" {
-  tab = open_tab(each("/?original=TRUE", "/?original=TRUE&rewrite=price"))
+  tab = open_tab(each("/?original=TRUE", "/?rewrite=TRUE", "/?original=TRUE&rewrite=price"))
   expect tab.has_text(css(".toast"), "couldn't be read")
   expect sql_of(tab, "rewrite") == "WHERE rating >= 4"
 }

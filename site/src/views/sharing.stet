@@ -9,7 +9,7 @@ import ../parser
 import ../sql
 
 task open_shared_link {
-  if router.query("original") is none { return }
+  if router.query("original") is none and router.query("rewrite") is none { return }
 
   if linked_work() is some(work) {
     lab.open_in_sandbox(work)

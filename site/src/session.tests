@@ -1,0 +1,187 @@
+// Random sessions in two tabs, compared after each action with a plain model that works on SQL
+// text.
+import random
+import test_tabs { BrowserTab, css, open_tab }
+import ./driver { headline, link, open_exercise, pick }
+import ./parser { parse }
+import ./tree
+
+with test_tabs
+
+table Sheet   | title: Str    | original: Str                                 | rewrite: Str {
+  every_price | "Every price" | "rating >= 4 AND (price <= 20 OR price > 20)" | "rating >= 4"
+  not_in      | "NOT IN"      | "NOT (stock = 0 OR stock = NULL)"             | "stock <> 0"
+  sandbox     | "Sandbox"     | sandbox_filter                                | sandbox_filter
+}
+
+const sandbox_filter = "NOT (price > 20 AND (rating < 3 OR stock = 0))"
+
+type Action =
+  | open_next
+  | switch_tab
+  | negate_original
+  | negate_rewrite
+  | delete_rewrite
+  | from_original
+  | restart
+  | edit_in_sandbox
+  | follow_link
+  | undo
+  | redo
+  | choose_row
+  | reload
+
+// `edited` is the rewrite, once it has been changed by hand.
+data Work { original: Text, start: Text, edited: Text? = none }
+
+fn Work.rewrite(self) -> Text { @edited else @start }
+
+fn Sheet.fresh(self) -> Work { Work { original: @original, start: @rewrite } }
+
+// What one tab doesn't share with the other. It has a past and a future for each sheet.
+data TabState {
+  sheet: Sheet = :every_price,
+  past: Map<Sheet, List<Work>> = Map(),
+  future: Map<Sheet, List<Work>> = Map(),
+  is_row_chosen: Bool = false,
+}
+
+data Model {
+  works: Map<Sheet, Work> = Map(),
+  has_tick: Bool = false,
+  front: TabState = TabState {},
+  behind: TabState = TabState {},
+}
+
+fn Model.work_on(self, sheet: Sheet) -> Work { @works.get(sheet) else sheet.fresh() }
+
+fn Model.save(edit self, work: Work) {
+  @works[@front.sheet] = work
+  @front.is_row_chosen = false
+  @behind = TabState { sheet: @behind.sheet }
+
+  // These actions can solve only NOT IN, by putting TRUE under an odd number of NOTs.
+  is_false = work.rewrite().contains("TRUE") and work.rewrite().bytes.count(c => c == '(') % 2 == 1
+  if @front.sheet == :not_in and is_false { @has_tick = true }
+}
+
+fn Model.change(edit self, work: Work) {
+  before = @work_on(@front.sheet)
+  if work == before { return }
+  if not (tree.fits(parse(work.original)) and tree.fits(parse(work.rewrite()))) { return }
+
+  @front.past.get_or_insert(@front.sheet, []).push(before)
+  @front.future[@front.sheet] = []
+  @save(work)
+}
+
+// Takes an action both on the page and in the model, if the page should be offering it.
+fn Model.act(edit self, tab: BrowserTab, action: Action) {
+  sheet = @front.sheet
+  work = @work_on(sheet)
+  copied = Work { original: work.original, start: work.original }
+
+  match action {
+    :open_next => {
+      @open(Sheet.all[(Int(sheet) + 1) % Sheet.all.size])
+      open_exercise(tab, @front.sheet.title)
+    }
+    :switch_tab => (@front, @behind) = (@behind, @front)
+    :negate_original => if sheet == :sandbox {
+      pick(tab, "menu-original", "Wrap in NOT")
+      original = "NOT ({work.original})"
+      @change(Work { ..work, original, start: if work == copied { original } else { work.start } })
+    }
+    :negate_rewrite => {
+      pick(tab, "menu-rewrite", "Wrap in NOT")
+      @change(Work { ..work, edited: "NOT ({work.rewrite()})" })
+    }
+    :delete_rewrite => {
+      pick(tab, "menu-rewrite", "Delete")
+      if work.rewrite() != "TRUE" { @change(Work { ..work, edited: "TRUE" }) }
+    }
+    :from_original => if work != copied {
+      tab.click("From original")
+      @change(copied)
+    }
+    :restart => if work != sheet.fresh() {
+      tab.click("Restart")
+      @change(sheet.fresh())
+    }
+    :edit_in_sandbox => if sheet != :sandbox {
+      tab.click("Edit in sandbox")
+      @open(:sandbox)
+      @change(work)
+    }
+    :follow_link => {
+      tab.visit(link("stock > 1", "stock > 2"))
+      @front = TabState { sheet: :sandbox }
+      @change(Work { original: "stock > 1", start: "stock > 2" })
+    }
+    :undo => if @front.past.get_or_insert(sheet, []).pop() is some(earlier) {
+      tab.click("Undo")
+      @front.future.get_or_insert(sheet, []).push(work)
+      @save(earlier)
+    }
+    :redo => if @front.future.get_or_insert(sheet, []).pop() is some(later) {
+      tab.click("Redo")
+      @front.past.get_or_insert(sheet, []).push(work)
+      @save(later)
+    }
+    :choose_row => {
+      tab.click(css("figure:first-child .line:last-child > :last-child .tile"))
+      @front.is_row_chosen = true
+    }
+    :reload => {
+      tab.reload()
+      @front = TabState { sheet }
+    }
+  }
+}
+
+fn Model.open(edit self, sheet: Sheet) {
+  @front.sheet = sheet
+  @front.is_row_chosen = false
+}
+
+fn Model.expect_shown(self, tab: BrowserTab, own: TabState) {
+  work = @work_on(own.sheet)
+  steps: List<Text> = if work.edited is some(edited) { [work.start, edited] } else { [work.start] }
+  ticks: List<Text> = if @has_tick { ["NOT IN"] } else { [] }
+
+  expect tab.texts(css("[aria-selected=true] .topic")) == [own.sheet.title]
+  expect tab.texts(css(".sql")) == ["WHERE {work.original}", "WHERE {work.rewrite()}"]
+  expect tab.texts(css(".trail p")) == steps
+  expect tab.texts(css(".solved + .topic")) == ticks
+  expect tab.is_disabled("Undo") == (own.past.get(own.sheet)?.is_empty() else true)
+  expect tab.is_disabled("Redo") == (own.future.get(own.sheet)?.is_empty() else true)
+
+  // Unless the student has chosen a row, the trees show a counterexample whenever there's one.
+  fates = tab.texts(css(".fate"))
+  if not own.is_row_chosen {
+    expect (fates[0] != fates[1]) == headline(tab).starts_with("Not")
+  }
+}
+
+fn run_session(actions: [Action]) {
+  var model = Model {}, front = open_tab("/"), behind = open_tab("/")
+  for action in actions {
+    model.act(front, action)
+    if action == :switch_tab { (front, behind) = (behind, front) }
+    model.expect_shown(front, model.front)
+    model.expect_shown(behind, model.behind)
+  }
+}
+
+test "a tick outlasts Undo, Restart, the sandbox, another tab's work and a reload" {
+  run_session([
+    :open_next, :delete_rewrite, :negate_rewrite, :undo, :redo, :undo, :restart, :edit_in_sandbox,
+    :undo, :switch_tab, :negate_rewrite, :reload,
+  ])
+}
+
+test "a long session agrees with the model" {
+  set_time_limit(180s)
+  var rng = random.new(each(1, 2, 3, 4))
+  run_session(List.filled_by(40, _ => Action.all[rng.below(Action.all.size)]))
+}

@@ -1,5 +1,5 @@
 import test_tabs { css, open_tab }
-import ./driver { field, headline, pick, sql_of }
+import ./driver { field, headline, link, pick, sql_of }
 
 with test_tabs
 
@@ -52,6 +52,22 @@ test "a safe rewrite gives what its menu item showed, and keeps the focus" {
   tab.click("Push NOT into the test")
   expect sql_of(tab, "rewrite") == "WHERE rating < 4"
   expect tab.is_focused(css("#menu-rewrite"))
+}
+
+test "safe rewrites are offered on the rewrite, and not on the original" {
+  side = each("original", "rewrite")
+  tab = open_tab(link("NOT stock = 1", "NOT stock = 1"))
+  tab.click(css("#menu-{side}"))
+  expect tab.is_visible("Remove this NOT")
+  expect tab.is_visible("Push NOT into the test") == (side == "rewrite")
+}
+
+test "a safe rewrite past the limit is refused, with the reason" {
+  tab = open_tab(link("TRUE", "price > 1 AND stock IN (1, 2, 3, 4, 5, 6, 7, 8, 9)"))
+  before = sql_of(tab, "rewrite")
+  pick(tab, "menu-rewrite", css("[aria-label^=Distribute]"))
+  expect tab.has_text(css(".toast"), "up to 16 tests, on 8 levels")
+  expect sql_of(tab, "rewrite") == before and tab.count(css(".trail li")) == 1
 }
 
 test "deleting a part moves the focus to what's left" {

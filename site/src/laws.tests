@@ -27,6 +27,21 @@ test "each offer does something, and something different" {
   ]
 }
 
+fn first_offer(text: Str) -> Text {
+  offer = offers(parse(text))[0]
+  "{offer.title}: {sql.write(offer.outcome)}"
+}
+
+// A law that's never offered is still proved safe, so each has to be seen where it fits.
+test first_offer {
+  "NOT NOT stock = 1"        => "Cancel the double NOT: stock = 1"
+  "NOT stock IS NULL"        => "Push NOT into the test: stock IS NOT NULL"
+  "stock = 1 IS NOT TRUE"    => "Push IS NOT TRUE inward: stock <> 1 OR stock IS NULL"
+  "stock = NULL IS NOT TRUE" => "Push IS NOT TRUE inward: TRUE"
+  "stock = 1 AND TRUE"       => "Simplify TRUE and FALSE: stock = 1"
+  "TRUE OR stock IN (1, 2)"  => "Merge the nested groups: TRUE OR stock = 1 OR stock = 2"
+}
+
 test "the checker confirms every offer, and its SQL reads back" (seed: u32) {
   for node in tree.nodes(random_condition(seed)) {
     for offer in offers(node) {

@@ -1,4 +1,6 @@
+import ./helpers { random_condition }
 import ./parser { parse }
+import ./tree
 
 test "a NOT moves down one level at a time" {
   expect push_not(parse("NOT (price > 1 AND NOT stock = 2)"))
@@ -11,6 +13,12 @@ test "a NOT moves down one level at a time" {
 test "every NOT can be pushed at once" {
   expect push_every_not(parse("NOT (price < 1 OR NOT (stock IS NULL AND NOT rating = 2))"))
     == parse("price >= 1 AND (stock IS NULL AND rating <> 2)")
+}
+
+test "pushing every NOT leaves only those that stand on an IS NOT TRUE" (seed: u32) {
+  for node in tree.nodes(push_every_not(random_condition(seed))) {
+    expect node is not :negation(_) or node is :negation(:not_true(_))
+  }
 }
 
 test "a NOT can be pulled out of a group" {

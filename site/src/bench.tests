@@ -10,6 +10,14 @@ test "the rewrite follows the original only until it's touched" {
   expect bench.pair() == Pair { original: parse("price > 3"), rewrite: parse("price <= 2") }
 }
 
+test "a rewrite that's been edited back to the original doesn't follow it again" {
+  var bench = bench_for("price > 1")
+  bench.set(:rewrite, parse("price > 2"))
+  bench.set(:rewrite, parse("price > 1"))
+  bench.set(:original, parse("price > 3"))
+  expect bench.filter(:rewrite) == parse("price > 1")
+}
+
 test "each law is a step, and so is each run of free edits" {
   var bench = bench_for("NOT price > 1")
   bench.set(:rewrite, parse("NOT price > 1"))

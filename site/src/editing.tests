@@ -35,6 +35,29 @@ test "a test's column, comparison and constant can each be changed" {
   expect sql_of(tab, "rewrite") == "WHERE FALSE"
 }
 
+test "a test for NULL shows in its menus, and keeps its sense in another column" {
+  comparison = each("IS NULL", "IS NOT NULL")
+  tab = open_tab(link("TRUE", "price {comparison}"))
+  tab.type(field("rewrite", "price {comparison}", "Column"), "stock")
+  expect tab.value(field("rewrite", "stock {comparison}", "Comparison")) == comparison
+
+  tab.type(field("rewrite", "stock {comparison}", "Comparison"), "<")
+  expect sql_of(tab, "rewrite") == "WHERE stock < 5"
+}
+
+test "TRUE and FALSE show in the column's menu, and can become a comparison again" {
+  (side, word) = (each("original", "rewrite"), each("TRUE", "FALSE"))
+  other_side = if side == "original" { "rewrite" } else { "original" }
+  tab = open_tab(link("price = 1 OR stock = 2", "price = 1 AND stock = 2"))
+  untouched = sql_of(tab, other_side)
+
+  tab.type(field(side, "price = 1", "Column"), word)
+  expect tab.value(field(side, word, "Column")) == word
+
+  tab.type(field(side, word, "Column"), "rating")
+  expect sql_of(tab, side).starts_with("WHERE rating > 4 ") and sql_of(tab, other_side) == untouched
+}
+
 test "a constant that doesn't fit is explained, and the field goes back" {
   tab = open_tab("/")
   constant = field("rewrite", "rating >= 4", "Constant")

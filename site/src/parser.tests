@@ -42,6 +42,7 @@ test "IN and BETWEEN are spelled out" {
 test "a mistake says where it is" {
   expect parse("") fails Mistake { offset: 0, .. }
   expect parse("price > 1 AND prices > 2") fails Mistake { offset: 14, .. }
+  expect parse(each("price2 > 1", "price_usd > 1")) fails Mistake { offset: 0, .. }
   expect parse("(price > 1") fails Mistake { offset: 10, .. }
   expect parse("price > 1 stock > 2") fails Mistake { offset: 10, .. }
   expect parse("stock > 2.5") fails Mistake { offset: 8, .. }

@@ -66,7 +66,7 @@ test "a mistake is explained until the text changes, and Cancel keeps the filter
 test "SQL that's too large stays in the dialog, to be shortened" {
   set_time_limit(120s)
   tab = open_tab("/")
-  text = "TRUE" + " OR TRUE".repeat(16)
+  text = each("TRUE" + " OR TRUE".repeat(16), "NOT ".repeat(8) + "TRUE")
   type_sql(tab, "rewrite", text)
   expect tab.has_text(css(".alert"), "up to 16 tests") and tab.value("SQL") == text
 }

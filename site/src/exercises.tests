@@ -22,3 +22,17 @@ test "each exercise starts unsolved, and has an answer" {
 test "no exercise is solved by copying its original" {
   for exercise in all_exercises { expect not exercise.is_solved_by(exercise.start.original) }
 }
+
+test "no goal leaves more room than the exercise's answer takes" {
+  for exercise in all_exercises {
+    for goal in exercise.goals {
+      tighter: Goal = match goal {
+        :no_negations => continue
+        :most_tests(limit) => :most_tests(limit - 1)
+        :most_constants(limit) => :most_constants(limit - 1)
+      }
+
+      expect not tighter.is_met_by(parse(answer(exercise.topic)))
+    }
+  }
+}

@@ -1,5 +1,5 @@
 import test_tabs { css, open_tab }
-import ./driver { open_exercise, pick }
+import ./driver { link, open_exercise, pick }
 
 with test_tabs
 
@@ -105,4 +105,24 @@ test "each box has its own words, and the color of its own value" {
   expect tab.texts(css(".side-original .caption"))
     == ["AND", "rating >= 4", "OR", "price <= 20", "price > 20"]
   expect tab.texts(css(".side-original .is-no > * > .caption")) == ["price <= 20"]
+}
+
+test "NOT and IS NOT TRUE are told apart, by their words and by their marks for a missing value" {
+  tab = open_tab(link("NOT stock > 1", "stock > 1 IS NOT TRUE"))
+  expect tab.texts(css(".gate .opener")) == ["NOT", "IS NOT TRUE"]
+  expect tab.texts(css(".side-original .truth")) == ["UNKNOWN", "UNKNOWN"]
+  expect tab.texts(css(".side-rewrite .truth")) == ["TRUE", "UNKNOWN"]
+}
+
+test "a mark has the color of its own value, on the trees and on the map" {
+  (color, word, letter) =
+    each(("yes", "TRUE", "T"), ("no", "FALSE", "F"), ("unknown", "UNKNOWN", "?"))
+  tab = open_tab(link("stock > 1 AND price = NULL", "TRUE"))
+  expect Set.of(tab.texts(css(".truth.is-{color}"))) == Set.of([Text(word)])
+  expect Set.of(tab.texts(css(".half.is-{color}"))) == Set.of([Text(letter)])
+}
+
+test "a column that's only tested for NULL is either missing or present" {
+  tab = open_tab(link("stock IS NULL", "stock = NULL"))
+  expect tab.texts(css(".stop small")) == ["missing", "present"]
 }

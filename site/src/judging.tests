@@ -10,15 +10,26 @@ fn open_on_phone(original: Str, rewrite: Str) -> BrowserTab {
   tab
 }
 
-// The banner's color, the rewrite's badge, and the words and color of the only step.
+// An = is drawn with two strokes, and a ≠ with three.
+fn sign_in(tab: BrowserTab, selector: Str) -> Text {
+  path = tab.attribute(css("{selector} path"), "d") else panic("it has no icon")
+  match path.bytes.count(c => c == 'M') {
+    2 => "="
+    3 => "≠"
+    else => path
+  }
+}
+
+// Reads the banner, the rewrite's badge and the only step, by their words, colors and signs.
 fn expect_all_to_say(tab: BrowserTab, is_equivalent: Bool) {
-  words = if is_equivalent { "equivalent" } else { "not equivalent" }
+  (words, sign) = if is_equivalent { ("equivalent", "=") } else { ("not equivalent", "≠") }
   (badge, step) = if is_equivalent { ("success", "is-yes") } else { ("danger", "is-no") }
 
   expect tab.is_visible(css(".verdict.wrong")) == not is_equivalent
   expect tab.texts(css(".filter .narrow-only")) == [words]
   expect tab.texts(css(".side-rewrite .narrow-only.{badge}")) == [words]
   expect tab.texts(css(".trail .{step} small")) == [words]
+  expect sign_in(tab, ".seal") == sign and sign_in(tab, ".bead") == sign
 }
 
 fn explanation(tab: BrowserTab) -> Text { tab.texts(css(".finding p"))[0] }

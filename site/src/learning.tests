@@ -29,6 +29,21 @@ test "a rewrite that meets the other goals, but passes other rows, gets no tick"
   expect tab.texts(css(".solved + .topic")) == ["Every price"]
 }
 
+test "a solved exercise trades its hint for its lesson, and leads to the one after it" {
+  tab = open_tab("/")
+  open_exercise(tab, "Say it once")
+  tab.click("Hint")
+  expect tab.texts(css(".note")) == ["Both branches of the OR share a test. Click the OR."]
+  expect tab.attribute(css(".goals li:last-child span"), "aria-label") == "To do"
+
+  pick(tab, "menu-rewrite", "Factor out stock > 0")
+  expect tab.has_text(css(".note"), "Solved. Factoring and distributing")
+  expect tab.attribute(css(".goals li:last-child span"), "aria-label") == "Done"
+
+  tab.click("Next")
+  expect tab.texts(css("[aria-selected=true] .topic")) == ["On the edge"]
+}
+
 test "the last exercise can be solved as its hint says, and leads to the sandbox" {
   tab = open_tab("/")
   open_exercise(tab, "The tangle")

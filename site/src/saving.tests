@@ -28,6 +28,17 @@ test "the lab still works when its storage is damaged" {
   expect sql_of(tab, "rewrite") == "WHERE NOT (rating >= 4)"
 }
 
+test "saved work is set aside if a constant in it has too many digits" {
+  (constant, shown) = each(("999999", "NOT (rating >= 99999.9)"), ("1000000", "rating >= 4"))
+  tab = open_tab("/")
+  pick(tab, "menu-rewrite", "Wrap in NOT")
+  saved = tab.stored(:local, "notebook") else panic("nothing was saved")
+  negated = `"negation":{"compare":["rating","at_least",`
+  tab.store(:local, "notebook", saved.replace("{negated}40", "{negated}{constant}"))
+  tab.reload()
+  expect sql_of(tab, "rewrite") == "WHERE {shown}"
+}
+
 test "the lab still works when its storage is full" {
   tab = open_tab("/")
   tab.set_storage_full(true)

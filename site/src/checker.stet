@@ -92,7 +92,10 @@ pub fn Pair.check(self) -> Verdict {
 
   var verdict = Verdict.identical
   for at, row in rows {
+    // Only a counterexample makes the filters different.
     invariant if verdict is :different(found) { found.is_counterexample() }
+
+    // The verdict's trial is a real one, in which the filters disagree.
     invariant if verdict is :different(found) | :same_rows(found) {
       found == @trial(found.row) and found.original != found.rewrite
     }

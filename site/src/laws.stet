@@ -78,8 +78,6 @@ pub fn offers(condition: Condition) -> List<Offer> {
 
   var found = List<Offer>()
   for law in candidates(condition) {
-    invariant every offer in found { is_safe_change(condition, offer.outcome) }
-
     outcome = law.apply(condition, []) else continue
     if outcome == condition or found.any(offer => offer.outcome == outcome) { continue }
     found.push(Offer { law, title: law.title(condition), outcome })

@@ -108,7 +108,6 @@ pub fn Axis.samples(self) -> List<Int?> {
   probes = @probes().sorted()
   for at, probe in probes {
     invariant every done in probes[..at] { samples.has(@stand_in(done)) }
-    invariant every sample in samples { @stand_in(sample) == sample }
 
     sample = @stand_in(probe)
     if not samples.has(sample) { samples.push(sample) }

@@ -12,6 +12,16 @@ test "typed SQL becomes the tree" {
   expect tab.count(css("dialog")) == 0
 }
 
+test "typed SQL can be accepted with the keyboard alone" {
+  set_time_limit(120s)
+  tab = open_tab("/")
+  tab.press_in("Type SQL for the rewrite", "enter")
+  tab.type("SQL", "stock = 1")
+  for key in ["tab", "tab", "enter"] { tab.press(key) }
+  expect sql_of(tab, "rewrite") == "WHERE stock = 1"
+  expect tab.is_focused("Type SQL for the rewrite")
+}
+
 test "the dialog opens on its own filter, and accepting that changes nothing" {
   set_time_limit(120s)
   original = "stock > 0 AND (price < 15 OR rating >= 4.5)"

@@ -17,7 +17,9 @@ test "typed SQL can be accepted with the keyboard alone" {
   tab = open_tab("/")
   tab.press_in("Type SQL for the rewrite", "enter")
   tab.type("SQL", "stock = 1")
-  for key in ["tab", "tab", "enter"] { tab.press(key) }
+  for key in ["tab", "tab"] { tab.press(key) }
+  expect tab.value("SQL") == "stock = 1"
+  tab.press("enter")
   expect sql_of(tab, "rewrite") == "WHERE stock = 1"
   expect tab.is_focused("Type SQL for the rewrite")
 }

@@ -35,6 +35,13 @@ pub view SqlEditor(side: Side, on.close) {
     on.close()
   }
 
+  // A CodeField keeps Tab for indenting until Escape is pressed, but here Escape closes the dialog.
+  fn leave_on_tab(key: KeyEvent) {
+    if key.key != "Tab" { return }
+    key.prevent_default()
+    Window.focus(if key.shift { "use-sql" } else { "cancel-sql" })
+  }
+
   <dialog.AlertDialog class="sql-editor" aria-label="Type the {side.name}" on.close={on.close()}>
     <form on.submit={submit()}>
       <h2>"Type the {side.name}"</h2>
@@ -45,6 +52,7 @@ pub view SqlEditor(side: Side, on.close) {
         marks={@marks}
         value={edit @text}
         autofocus
+        on.keydown={leave_on_tab(event)}
       />
       if @mistake is some(found) { <p class="alert danger" role="alert">{found.message}</p> }
       <p class="muted">
@@ -52,8 +60,8 @@ pub view SqlEditor(side: Side, on.close) {
         "IS NOT NULL, IS NOT TRUE, IN and BETWEEN."
       </p>
       <footer>
-        <button type="button" on.click={on.close()}>"Cancel"</button>
-        <button class="primary">"Use this filter"</button>
+        <button id="cancel-sql" type="button" on.click={on.close()}>"Cancel"</button>
+        <button id="use-sql" class="primary">"Use this filter"</button>
       </footer>
     </form>
   </dialog.AlertDialog>

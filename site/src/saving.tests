@@ -72,6 +72,15 @@ test "a copied link carries every kind of part, each on its own side" {
   expect friend.texts(css(".sql")) == ["WHERE {original}", "WHERE {rewrite}"]
 }
 
+// A test can't serve the site from a folder, so these paths stand in for one.
+test "a link leaves the page at its own path, for a reload and for the next link" {
+  path = each("/", "/index.html", "/sql%20lab.html")
+  tab = open_tab(path + each("?original=TRUE&rewrite=FALSE", "?original=TRUE"))
+  expect tab.address() == path
+  tab.click("Copy link")
+  expect (tab.copied() else "").starts_with("https://page.test{path}?")
+}
+
 test "Undo brings back the sandbox that a link replaced" {
   tab = open_tab("/?original=TRUE&rewrite=FALSE")
   expect tab.texts(css(".tally")) == ["1 counterexample in 1 row"]

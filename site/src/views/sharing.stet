@@ -20,8 +20,9 @@ task open_shared_link {
     )
   }
 
-  // Otherwise a reload would open the link again, over whatever had been done since.
-  router.replace("/")
+  // Otherwise a reload would open the link again, over whatever had been done since. The path
+  // has to stay, since the site may be in any folder.
+  router.replace("?")
 }
 
 // It's none if a filter is missing, can't be read or is too large.

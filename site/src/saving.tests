@@ -94,6 +94,16 @@ test "a broken link says so, and changes nothing" {
   expect sql_of(tab, "rewrite") == "WHERE rating >= 4"
 }
 
+test "a copied link that has lost its last character isn't opened as another filter" {
+  tab = open_tab(link("NOT price > 20", "price <= 20"))
+  tab.click("Copy link")
+  (_, some(query)) = (tab.copied() else "").cut('?') else panic("no link was copied")
+
+  friend = open_tab("/?{query[..query.size - 1]}", browser: "friend")
+  expect sql_of(friend, "rewrite") == "WHERE rating >= 4"
+  expect friend.has_text(css(".toast"), "cut short")
+}
+
 fn wide(tests: Size) -> Text { List.filled(tests, "TRUE").join(" OR ") }
 
 // Groups are the parts that nest deepest when they're saved.

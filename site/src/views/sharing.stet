@@ -1,17 +1,16 @@
-// A link that carries both filters as SQL, and opens them in the sandbox.
+// Copying a link to both filters, and opening one in the sandbox.
 import browser
 import icons { Icon }
 import router
 import widgets/toasts
-import ../bench { Bench }
 import ../lab
-import ../parser
-import ../sql
+import ../links { linked_work, query_for }
 
 task open_shared_link {
-  if router.query("original") is none and router.query("rewrite") is none { return }
+  (original, rewrite) = (router.query("original"), router.query("rewrite"))
+  if original is none and rewrite is none { return }
 
-  if linked_work() is some(work) {
+  if linked_work(original, rewrite) is some(work) {
     lab.open_in_sandbox(work)
   } else {
     toasts.show(
@@ -25,17 +24,10 @@ task open_shared_link {
   router.replace("?")
 }
 
-// It's none if a filter is missing, can't be read or is too large.
-fn linked_work() -> Bench? {
-  (original, rewrite) = (try router.query("original"), try router.query("rewrite"))
-  Bench(parser.parse(original), parser.parse(rewrite)) catch _ { return none }
-}
-
 action copy_link() {
   skip if running
 
-  query: Href = "?original={sql.write(lab.pair.original)}&rewrite={sql.write(lab.pair.rewrite)}"
-  link = "{window.origin}{window.location.pathname}{query}"
+  link = "{window.origin}{window.location.pathname}{query_for(lab.pair)}"
   if await Clipboard.write(link) {
     toasts.show("Copied a link to these two filters.", kind: :success)
   } else {

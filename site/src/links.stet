@@ -4,8 +4,11 @@ import ./checker { Pair }
 import ./parser { parse }
 import ./sql
 
+// The start of a filter is often a filter too. So the last one goes in parentheses, and a link
+// that's been cut short can't be read.
 pub fn query_for(pair: Pair) -> Href {
-  "?original={sql.write(pair.original)}&rewrite={sql.write(pair.rewrite)}"
+  enclosed = "({sql.write(pair.rewrite)})"
+  "?original={sql.write(pair.original)}&rewrite={enclosed}"
 }
 
 // It's none if a filter is missing, can't be read or is too large.

@@ -58,6 +58,14 @@ test "TRUE and FALSE show in the column's menu, and can become a comparison agai
   expect sql_of(tab, side).starts_with("WHERE rating > 4 ") and sql_of(tab, other_side) == untouched
 }
 
+test "a link's rewrite stays as it is, though the original matches it for a moment" {
+  tab = open_tab(link("stock > 1", "stock >= 1"))
+  tab.type(field("original", "stock > 1", "Comparison"), ">=")
+  if each(false, true) { tab.reload() }
+  tab.type(field("original", "stock >= 1", "Comparison"), "<")
+  expect tab.texts(css(".sql")) == ["WHERE stock < 1", "WHERE stock >= 1"]
+}
+
 test "a constant that doesn't fit is explained, and the field goes back" {
   tab = open_tab("/")
   constant = field("rewrite", "rating >= 4", "Constant")

@@ -27,6 +27,10 @@ pub type Bench {
   claim every method {
     if is_within_limit(old self) { is_within_limit(self) }
   }
+  // Once a rewrite stands on its own, no change lets the original overwrite it.
+  claim every method {
+    if @is_following() { old @is_following() }
+  }
 
 pub Bench is Json
 

@@ -22,6 +22,8 @@ pub type Bench {
   pub readonly original: Condition,
   pub readonly earlier: List<Step>,
   pub readonly latest: Step,
+  // The rewrite stands on its own, even if the original has since been edited to match it.
+  is_detached: Bool = false,
 }
   // Other files can't build or change a Bench, so no edit, law or link gets past the size limit.
   claim every method {
@@ -57,7 +59,12 @@ pub fn Bench.started_over(self) -> Bench {
   claim result.original == @original and result.is_following()
   claim if is_within_limit(self) { is_within_limit(result) }
 
-  Bench { ..self, earlier: [], latest: Step { cause: :start, filter: @original } }
+  Bench {
+    ..self,
+    earlier: [],
+    latest: Step { cause: :start, filter: @original },
+    is_detached: false,
+  }
 }
 
 pub fn Bench.pair(self) -> Pair {
@@ -73,8 +80,10 @@ pub fn Bench.filter(self, side: Side) -> Condition {
 
 pub fn Bench.steps(self) -> List<Step> { @earlier + [@latest] }
 
-// Until the rewrite has been touched, it follows the original as that's built.
-pub fn Bench.is_following(self) -> Bool { @earlier.is_empty() and @latest.filter == @original }
+// A rewrite that began as a copy follows the original as that's built, until it's touched.
+pub fn Bench.is_following(self) -> Bool {
+  not @is_detached and @earlier.is_empty() and @latest.filter == @original
+}
 
 // It does nothing if the law doesn't fit that place in the rewrite.
 pub fn Bench.apply_law(edit self, law: Law, place: [Size]) {
@@ -105,6 +114,7 @@ pub fn Bench.set(edit self, side: Side, filter: Condition) {
   if not tree.fits(filter) { fail TooLarge {} }
   if filter == @filter(side) { return }
 
+  @is_detached = side == :rewrite or not @is_following()
   if side == :original {
     if @is_following() { @latest.filter = filter }
     @original = filter

@@ -12,6 +12,17 @@ test "the open exercise, its steps and its tick outlast a reload" {
   expect tab.count(css(".trail li")) == 2 and tab.count(css(".solved")) == 1
 }
 
+test "a sandbox that was saved without is_detached is read, and still follows its original" {
+  filter = `{"compare":["stock","equal",1]}`
+  bench = `{"original":F,"earlier":[],"latest":{"cause":"start","filter":F}}`.replace("F", filter)
+  tab = open_blank_tab()
+  tab.store(:local, "notebook", `{"benches":[["sandbox",B]],"solved":[]}`.replace("B", bench))
+  tab.visit("/")
+  open_exercise(tab, "Sandbox")
+  pick(tab, "menu-original", "Wrap in NOT")
+  expect sql_of(tab, "rewrite") == "WHERE NOT (stock = 1)"
+}
+
 test "two tabs share their work, and Undo in one can't erase the other's" {
   (first, second) = (open_tab("/"), open_tab("/"))
   pick(first, "menu-rewrite", "Wrap in NOT")

@@ -99,6 +99,26 @@ test "Undo brings back the sandbox that a link replaced" {
   expect sql_of(tab, "original") == "WHERE NOT (price > 20 AND (rating < 3 OR stock = 0))"
 }
 
+test "a link asks before it replaces the student's own sandbox" {
+  tab = open_tab("/")
+  open_exercise(tab, "Sandbox")
+  pick(tab, "menu-original", "Remove this NOT")
+  own = sql_of(tab, "original")
+
+  visitor = open_tab(link("stock > 1", "stock > 2"))
+  expect sql_of(tab, "original") == own
+
+  visitor.click("Keep my work")
+  visitor.reload()
+  expect sql_of(tab, "original") == own and visitor.count(css("dialog")) == 0
+
+  visitor.visit(link("stock > 1", "stock > 2"))
+  visitor.click("Replace it")
+  expect sql_of(visitor, "original") == "WHERE stock > 1"
+  visitor.click("Undo")
+  expect sql_of(tab, "original") == own
+}
+
 test "a broken link says so, and changes nothing" {
   tab = open_tab(each("/?original=TRUE", "/?rewrite=TRUE", "/?original=TRUE&rewrite=price"))
   expect tab.has_text(css(".toast"), "couldn't be read")

@@ -49,6 +49,8 @@ data TabState {
 data Model {
   works: Map<Sheet, Work> = Map(),
   has_tick: Bool = false,
+  // The student declines one question, agrees to the next, and so on.
+  will_agree: Bool = false,
   front: TabState = TabState {},
   behind: TabState = TabState {},
 }
@@ -110,13 +112,12 @@ fn Model.act(edit self, tab: BrowserTab, action: Action) {
     }
     :edit_in_sandbox => if sheet != :sandbox {
       tab.click("Edit in sandbox")
-      @open(:sandbox)
-      @change(work)
+      @offer_to_sandbox(tab, work)
     }
     :follow_link => {
       tab.visit(link("stock > 1", "stock > 2"))
-      @front = TabState { sheet: :sandbox }
-      @change(Work { original: "stock > 1", start: "stock > 2" })
+      @front = TabState { sheet }
+      @offer_to_sandbox(tab, Work { original: "stock > 1", start: "stock > 2" })
     }
     :undo => if @front.past.get_or_insert(sheet, []).pop() is some(earlier) {
       tab.click("Undo")
@@ -139,6 +140,18 @@ fn Model.act(edit self, tab: BrowserTab, action: Action) {
   }
 }
 
+fn Model.offer_to_sandbox(edit self, tab: BrowserTab, work: Work) {
+  if not [Sheet.sandbox.fresh(), work].has(@work_on(:sandbox)) {
+    agrees = @will_agree
+    @will_agree = not agrees
+    tab.click(if agrees { "Replace it" } else { "Keep my work" })
+    if not agrees { return }
+  }
+
+  @open(:sandbox)
+  @change(work)
+}
+
 fn Model.open(edit self, sheet: Sheet) {
   @front.sheet = sheet
   @front.is_row_chosen = false
@@ -152,6 +165,7 @@ fn Model.expect_shown(self, tab: BrowserTab, own: TabState) {
   expect tab.texts(css("[aria-selected=true] .topic")) == [own.sheet.title]
   expect tab.texts(css(".sql")) == ["WHERE {work.original}", "WHERE {work.rewrite()}"]
   expect tab.texts(css(".trail p")) == steps
+  expect tab.count(css("dialog")) == 0
   expect tab.texts(css(".solved + .topic")) == ticks
   expect tab.is_disabled("Undo") == (own.past.get(own.sheet)?.is_empty() else true)
   expect tab.is_disabled("Redo") == (own.future.get(own.sheet)?.is_empty() else true)
@@ -163,7 +177,7 @@ fn Model.expect_shown(self, tab: BrowserTab, own: TabState) {
   }
 }
 
-fn run_session(actions: [Action]) {
+fn run_session(actions: [Action]) -> ignorable Model {
   var model = Model {}, front = open_tab("/"), behind = open_tab("/")
   for action in actions {
     model.act(front, action)
@@ -171,6 +185,8 @@ fn run_session(actions: [Action]) {
     model.expect_shown(front, model.front)
     model.expect_shown(behind, model.behind)
   }
+
+  model
 }
 
 test "a tick outlasts Undo, Restart, the sandbox, another tab's work and a reload" {
@@ -178,6 +194,20 @@ test "a tick outlasts Undo, Restart, the sandbox, another tab's work and a reloa
     :open_next, :delete_rewrite, :negate_rewrite, :undo, :redo, :undo, :restart, :edit_in_sandbox,
     :undo, :switch_tab, :negate_rewrite, :reload,
   ])
+}
+
+// The tab behind stays on the sandbox, to watch it.
+test "no action in an exercise changes the sandbox's work without a yes" {
+  set_time_limit(120s)
+  action = Action.all[each(0..Action.all.size)]
+  model = run_session([:edit_in_sandbox, :negate_original, :switch_tab, action])
+  expect model.work_on(:sandbox)
+    == Work { original: "NOT ({Sheet.every_price.original})", start: "rating >= 4" }
+}
+
+test "after a yes, the sandbox is replaced, and Undo brings it back" {
+  action = each(Action.edit_in_sandbox, Action.follow_link)
+  run_session([:edit_in_sandbox, :negate_original, :switch_tab, action, action, :undo])
 }
 
 test "a long session agrees with the model" {

@@ -1,4 +1,5 @@
 import site
+import widgets/dialog
 import widgets/shortcuts { Command }
 import widgets/tabs
 import widgets/toasts
@@ -46,6 +47,7 @@ view Page() {
       <ExerciseTabs/>
       <tabs.Panel id="course"><Workbench key={lab.topic}/></tabs.Panel>
     </main>
+    <dialog.ConfirmDialog/>
     <tooltips.Tooltips/>
     <toasts.ToastList/>
   </div>

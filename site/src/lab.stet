@@ -1,6 +1,7 @@
 // The page's state, and the ways to change it.
 import storage
 import extra/undo { History }
+import widgets/dialog
 import widgets/toasts
 import ./bench { Bench, Side }
 import ./conditions { Condition }
@@ -105,10 +106,24 @@ pub fn open(chosen: Topic) {
   @is_row_chosen = false
 }
 
-// Undo brings back what the sandbox had before.
-pub fn open_in_sandbox(next: Bench) {
+// Undo brings back what the sandbox had before, but only in this tab and until a reload. So this
+// asks first if there's work to lose, and returns false if the student keeps it.
+pub fn open_in_sandbox(take next: Bench) -> Bool {
+  if not [next, Topic.sandbox.exercise().start].has(@notes.bench(:sandbox)) {
+    agrees = await dialog.confirm(
+      "Replace your work in the sandbox?",
+      detail: "These filters open in the sandbox, which already holds other work.",
+      accept: "Replace it",
+      decline: "Keep my work",
+      is_destructive: true,
+    )
+
+    if not agrees { return false }
+  }
+
   open(:sandbox)
   commit(next)
+  true
 }
 
 fn commit(next: Bench) {

@@ -77,7 +77,7 @@ test "the original can be edited only in the sandbox" {
   expect not tab.is_visible("Type SQL for the original")
 
   tab.click("Edit in sandbox")
-  expect tab.is_visible("Type SQL for the original")
+  expect tab.is_visible("Type SQL for the original") and tab.is_focused(css("#brief"))
   pick(tab, "menu-original-1", "Delete")
   expect sql_of(tab, "original") == "WHERE rating >= 4" and headline(tab) == "Equivalent"
 }

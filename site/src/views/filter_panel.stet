@@ -32,10 +32,7 @@ pub view FilterPanel(side: Side) {
           <button
             class="ghost small"
             data-tip="Copy both filters to where the original can be edited"
-            on.click={
-              lab.open_in_sandbox(lab.work)
-              Window.focus("brief")
-            }
+            on.click={edit_in_sandbox()}
           >
             <Icon name={icons.flask_conical}/>"Edit in sandbox"
           </button>
@@ -64,6 +61,12 @@ pub view FilterPanel(side: Side) {
     </div>
     if @is_typing { <SqlEditor side={side} on.close={@is_typing = false}/> }
   </section>
+}
+
+action edit_in_sandbox() {
+  skip if running
+
+  if await lab.open_in_sandbox(lab.work) { Window.focus("brief") }
 }
 
 view RewriteTools() {

@@ -11,7 +11,7 @@ task open_shared_link {
   if original is none and rewrite is none { return }
 
   if linked_work(original, rewrite) is some(work) {
-    lab.open_in_sandbox(work)
+    _ = await lab.open_in_sandbox(work)
   } else {
     toasts.show(
       "The filters in that link couldn't be read. It may have been cut short.",

@@ -4,6 +4,7 @@ import widgets/shortcuts { Command }
 import widgets/tabs
 import widgets/toasts
 import widgets/tooltips
+import ./copier { BrowserCopier, Copier }
 import ./lab
 import ./views/course { Brief, ExerciseTabs }
 import ./views/filter_panel { FilterPanel }
@@ -13,6 +14,8 @@ import ./views/row_picker { RowPicker }
 import ./views/sharing { ShareButton }
 import ./views/trail { Trail }
 import ./views/verdict { VerdictBanner }
+
+with Copier = BrowserCopier {}
 
 const config = site.Config { base: "./" }
 

@@ -3,6 +3,7 @@ import browser
 import icons { Icon }
 import router
 import widgets/toasts
+import ../copier { Copier }
 import ../lab
 import ../links { linked_work, query_for }
 
@@ -28,7 +29,7 @@ action copy_link() {
   skip if running
 
   link = "{window.origin}{window.location.pathname}{query_for(lab.pair)}"
-  if await Clipboard.write(link) {
+  if await Copier.write(link) is :copied {
     toasts.show("Copied a link to these two filters.", kind: :success)
   } else {
     toasts.show(

@@ -1,5 +1,6 @@
 // What the page tests do again and again.
 import test_tabs { BrowserTab, css }
+import ./copier { Copier }
 
 pub fn headline(tab: BrowserTab) -> Text { tab.texts(css(".verdict h2"))[0] }
 
@@ -28,4 +29,10 @@ pub fn open_exercise(tab: BrowserTab, title: Str) { tab.click(css(".topic", text
 // The address that opens these two filters in the sandbox.
 pub fn link(original: Str, rewrite: Str) -> Text {
   "/?original={original}&rewrite={rewrite}".replace(" ", "%20")
+}
+
+pub data RefusingCopier {}
+
+pub RefusingCopier is Copier {
+  fn write(self, _text: Str) -> Copier.write { :refused }
 }

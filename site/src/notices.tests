@@ -1,21 +1,23 @@
 // The notices and dialogs, in a browser that refuses the clipboard.
 import test_tabs { css, open_tab }
 import ./copier { Copier }
-import ./driver { field, link, pick }
+import ./driver { RefusingCopier, field, link, pick }
 
 with test_tabs, Copier = RefusingCopier {}
-
-type RefusingCopier {}
-
-RefusingCopier is Copier {
-  fn write(self, _text: Str) -> Copier.write { :refused }
-}
 
 test "a link that can't be copied is shown in full" {
   set_time_limit(120s)
   tab = open_tab(link("stock IN (1, 2, 3, 4)", "TRUE"))
   tab.click("Copy link")
   expect not tab.overflows_horizontally(css(".toast, dialog", showing: "wouldn't copy"))
+  expect tab.is_focused("Link")
+
+  address = tab.value("Link").replace("https://page.test", "")
+  friend = open_tab(address, browser: "friend")
+  expect friend.texts(css(".sql")) == tab.texts(css(".sql"))
+
+  tab.click("Done")
+  expect tab.count(css("dialog")) == 0 and tab.is_focused("Copy link")
 }
 
 type Notice = uncopied_link | broken_link | too_large | bad_constant | question | editor | primer

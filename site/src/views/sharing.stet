@@ -2,6 +2,7 @@
 import browser
 import icons { Icon }
 import router
+import widgets/dialog
 import widgets/toasts
 import ../copier { Copier }
 import ../lab
@@ -25,21 +26,29 @@ task open_shared_link {
   router.replace("?")
 }
 
-action copy_link() {
-  skip if running
+pub view ShareButton() {
+  var uncopied: Text? = none
 
-  link = "{window.origin}{window.location.pathname}{query_for(lab.pair)}"
-  if await Copier.write(link) is :copied {
-    toasts.show("Copied a link to these two filters.", kind: :success)
-  } else {
-    toasts.show(
-      "This browser wouldn't copy the link, which is {link}",
-      kind: :warning,
-      duration: 0s,
-    )
+  action copy_link() {
+    skip if running
+
+    link = "{window.origin}{window.location.pathname}{query_for(lab.pair)}"
+    if await Copier.write(link) is :copied {
+      toasts.show("Copied a link to these two filters.", kind: :success)
+    } else {
+      @uncopied = link
+    }
   }
+
+  <button class="ghost" on.click={copy_link()}><Icon name={icons.link}/>"Copy link"</button>
+  if @uncopied is some(link) { <CopyByHand link={link} on.close={@uncopied = none}/> }
 }
 
-pub view ShareButton() {
-  <button class="ghost" on.click={copy_link()}><Icon name={icons.link}/>"Copy link"</button>
+view CopyByHand(link: Str, on.close) {
+  <dialog.Dialog aria-label="Copy the link" on.close={on.close()}>
+    <h2>"Copy the link"</h2>
+    <p>"This browser wouldn't copy it, so select it here and copy it yourself."</p>
+    <input aria-label="Link" value={link} readonly autofocus/>
+    <footer><button class="primary" on.click={on.close()}>"Done"</button></footer>
+  </dialog.Dialog>
 }

@@ -27,6 +27,11 @@ test "each offer does something, and something different" {
   ]
 }
 
+test "a repeated group can be dropped, as a repeated test can" {
+  expect titles("(price > 1 AND stock = 2) OR (price > 1 AND stock = 2)")[0]
+    == "Drop the redundant (price > 1 AND stock = 2)"
+}
+
 fn first_offer(text: Str) -> Text {
   offer = offers(parse(text))[0]
   "{offer.title}: {sql.write(offer.outcome)}"

@@ -33,6 +33,13 @@ pub fn fold_fixed(condition: Condition) -> Condition? {
 pub fn absorb(condition: Condition, index: Size) -> Condition? {
   claim if result is some(after) { means_the_same(after, condition) }
 
+  // A part that's repeated can always be dropped, whatever it holds.
+  claim if condition is :group(_, parts) and index < parts.size {
+    every other in 0..parts.size {
+      if other != index and parts[other] == parts[index] { result is not none }
+    }
+  }
+
   :group(joiner, parts) = condition else return none
   dropped = terms(try parts.get(index), joiner.opposite())
   others = parts[..index] + parts[index + 1..]

@@ -43,7 +43,7 @@ pub fn absorb(condition: Condition, index: Size) -> Condition? {
   :group(joiner, parts) = condition else return none
   dropped = terms(try parts.get(index), joiner.opposite())
   others = parts[..index] + parts[index + 1..]
-  if not others.any(other => dropped.has(other)) { return none }
+  if not others.any(other => other == parts[index] or dropped.has(other)) { return none }
   Condition.joining(joiner, others)
 }
 

@@ -82,6 +82,9 @@ pub fn Bench.steps(self) -> List<Step> { @earlier + [@latest] }
 
 // A rewrite that began as a copy follows the original as that's built, until it's touched.
 pub fn Bench.is_following(self) -> Bool {
+  // The other claims go by this, so it mustn't let the original overwrite a different rewrite.
+  claim if result { @latest.filter == @original }
+
   not @is_detached and @earlier.is_empty() and @latest.filter == @original
 }
 

@@ -3,7 +3,7 @@ import json { Json }
 import ./checker { Pair }
 import ./conditions { Condition }
 import ./laws { Law }
-import ./meaning { means_the_same }
+import ./meaning { means_the_same, pass_the_same_rows }
 import ./tree
 
 pub table Side | title: Str {
@@ -33,6 +33,16 @@ pub type Bench {
   claim every method {
     if @is_following() { old @is_following() }
   }
+  // When the rewrite goes from right to wrong, the two filters are the last two steps.
+  claim every method {
+    if @original == old @original and is_right(old self) and not is_right(self) {
+      @earlier == old @earlier + [old @latest]
+    }
+  }
+  // A step that has another after it is never changed.
+  claim every method {
+    @earlier == old @earlier or @earlier == old @earlier + [old @latest]
+  }
 
 pub Bench is Json
 
@@ -41,6 +51,8 @@ spec fn is_within_limit(bench: Bench) -> Bool {
     and tree.fits(bench.latest.filter)
     and every step in bench.earlier { tree.fits(step.filter) }
 }
+
+spec fn is_right(bench: Bench) -> Bool { pass_the_same_rows(bench.original, bench.latest.filter) }
 
 pub data TooLarge {}
 

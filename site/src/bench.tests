@@ -37,3 +37,31 @@ test "a filter may have 16 tests and 8 levels, and no more" {
   expect bench.set(:original, parse("{sixteen} AND TRUE")) fails TooLarge {}
   expect bench.apply_law(:distribute(1), []) fails TooLarge {}
 }
+
+// The first three pass the same rows, though the third is false where the others are unknown.
+table Sample | text: Str {
+  over       | "stock > 0"
+  from_one   | "stock >= 1"
+  known      | "stock > 0 AND stock IS NOT NULL"
+  from_zero  | "stock >= 0"
+  negated    | "NOT stock < 0"
+}
+
+fn Sample.is_like(self, other: Sample) -> Bool { (Int(self) < 3) == (Int(other) < 3) }
+
+test "every turn from right to wrong stays listed" (original: Sample, edits: List<Sample>) {
+  var bench = bench_for(original.text), before = original
+  var turns = List<(Condition, Condition)>()
+  for after in edits {
+    bench.set(:rewrite, parse(after.text))
+    if before.is_like(original) and not after.is_like(original) {
+      turns.push((parse(before.text), parse(after.text)))
+    }
+
+    before = after
+  }
+
+  steps = bench.steps()
+  neighbors = List.filled_by(steps.size - 1, at => (steps[at].filter, steps[at + 1].filter))
+  expect turns.all(turn => neighbors.has(turn))
+}

@@ -11,8 +11,10 @@ pub table Side | title: Str {
   rewrite      | "Rewrite"
 }
 
-pub type Cause = start | by_hand | law(title: Text)
-pub Cause is Json
+// A law's step has the law's title, and a typed one has "Typed SQL". Both are saved as "law", since
+// an older page that's still open in a tab would drop all the work if it met a case that's new.
+pub type Cause = start | by_hand | titled(title: Text)
+pub Cause is Json { titled as "law" }
 
 // The rewrite as it was after one step.
 pub data Step { cause: Cause, filter: Condition }
@@ -24,6 +26,8 @@ pub type Bench {
   pub readonly latest: Step,
   // The rewrite stands on its own, even if the original has since been edited to match it.
   is_detached: Bool = false,
+  // The latest step is a run of free edits, which the next one may join.
+  is_in_run: Bool = false,
 }
   // Other files can't build or change a Bench, so no edit, law or link gets past the size limit.
   claim every method {
@@ -33,10 +37,17 @@ pub type Bench {
   claim every method {
     if @is_following() { old @is_following() }
   }
-  // When the rewrite goes from right to wrong, the two filters are the last two steps.
+  // When the rewrite goes from right to wrong, the two filters are the last two steps, and the
+  // wrong one is finished.
   claim every method {
     if @original == old @original and is_right(old self) and not is_right(self) {
-      @earlier == old @earlier + [old @latest]
+      @earlier == old @earlier + [old @latest] and not @is_in_run
+    }
+  }
+  // A finished step is never changed or reopened, unless it's a copy that follows the original.
+  claim every method {
+    if not old @is_in_run and not old @is_following() {
+      @earlier == old @earlier + [old @latest] or (@latest == old @latest and not @is_in_run)
     }
   }
   // A step that has another after it is never changed.
@@ -76,6 +87,7 @@ pub fn Bench.started_over(self) -> Bench {
     earlier: [],
     latest: Step { cause: :start, filter: @original },
     is_detached: false,
+    is_in_run: false,
   }
 }
 
@@ -111,20 +123,37 @@ pub fn Bench.apply_law(edit self, law: Law, place: [Size]) {
     if tree.fits(after) { succeeds and @latest.filter == after } else { fails }
   }
 
+  // A law's step is finished at once.
+  claim identical(self, old self) or (@earlier == old @earlier + [old @latest] and not @is_in_run)
+
   node = tree.find(@latest.filter, place) else return
   filter = law.apply(@latest.filter, place) else return
   if not tree.fits(filter) { fail TooLarge {} }
 
   @earlier.push(@latest)
-  @latest = Step { cause: :law(law.title(node)), filter }
+  @latest = Step { cause: :titled(law.title(node)), filter }
+  @is_in_run = false
 }
 
-// A run of free edits to the rewrite counts as one step.
-pub fn Bench.set(edit self, side: Side, filter: Condition) {
+// A run of free edits to the rewrite counts as one step. Typed SQL is a step of its own, and so is
+// the edit that makes a right rewrite wrong.
+pub fn Bench.set(edit self, side: Side, filter: Condition, is_typed: Bool = false) {
   claim if fails { identical(self, old self) } else { @filter(side) == filter }
   claim succeeds == tree.fits(filter)
   claim if side == :rewrite { @original == old @original }
   claim if side == :original and not old @is_following() { @latest == old @latest }
+
+  // Only a change to the rewrite makes a step or ends a run.
+  spec is_step = succeeds and side == :rewrite and filter != old @latest.filter
+  claim if not is_step { @earlier == old @earlier and @is_in_run == old @is_in_run }
+
+  spec stands_alone =
+    is_typed or (is_right(old self) and not pass_the_same_rows(old @original, filter))
+  claim if is_step {
+    @latest.cause == (if is_typed { :titled("Typed SQL") } else { :by_hand })
+      and @is_in_run == not stands_alone
+      and (@earlier == old @earlier) == (old @is_in_run and not stands_alone)
+  }
 
   if not tree.fits(filter) { fail TooLarge {} }
   if filter == @filter(side) { return }
@@ -134,7 +163,13 @@ pub fn Bench.set(edit self, side: Side, filter: Condition) {
     if @is_following() { @latest.filter = filter }
     @original = filter
   } else {
-    if @latest.cause != :by_hand { @earlier.push(@latest) }
-    @latest = Step { cause: :by_hand, filter }
+    is_own_step = is_typed or (@accepts(@latest.filter) and not @accepts(filter))
+    if is_own_step or not @is_in_run { @earlier.push(@latest) }
+    @latest = Step { cause: if is_typed { :titled("Typed SQL") } else { :by_hand }, filter }
+    @is_in_run = not is_own_step
   }
+}
+
+fn Bench.accepts(self, rewrite: Condition) -> Bool {
+  Pair { original: @original, rewrite }.check().is_equivalent()
 }

@@ -1,4 +1,5 @@
 import ./parser { parse }
+import ./sql
 
 fn bench_for(text: Str) -> Bench { Bench(parse(text), parse(text)) }
 
@@ -22,9 +23,39 @@ test "each law is a step, and so is each run of free edits" {
   var bench = bench_for("NOT price > 1")
   bench.set(:rewrite, parse("NOT price > 1"))
   bench.apply_law(:push_not, [])
-  bench.set(:rewrite, parse("price < 1"))
-  bench.set(:rewrite, parse("price < 2"))
-  expect bench.steps().map(step => step.cause) == [:start, :law("Push NOT into the test"), :by_hand]
+  bench.set(:rewrite, parse("price < 1.01"))
+  bench.set(:rewrite, parse("NOT price >= 1.01"))
+  expect bench.steps().map(step => step.cause)
+    == [:start, :titled("Push NOT into the test"), :by_hand]
+}
+
+fn listed(bench: Bench) -> List<Text> { bench.steps().map(step => sql.write(step.filter)) }
+
+test "typed SQL overwrites no run, and no run overwrites it" {
+  var bench = bench_for("stock > 0")
+  for number in 1..=6 {
+    bench.set(:rewrite, parse("stock = {number}"), is_typed: number == 4)
+  }
+
+  expect listed(bench) == ["stock > 0", "stock = 1", "stock = 3", "stock = 4", "stock = 6"]
+}
+
+test "an edit is judged against the original as it is when the edit is made" {
+  var bench = bench_for("stock = 0")
+  bench.set(:rewrite, parse("stock = 1"))
+
+  // That mistake is right now, but it's still a step of its own.
+  bench.set(:original, parse("stock = 1"))
+  bench.set(:rewrite, parse("stock IN (1, 1)"))
+
+  // This edit is from wrong to wrong, so it joins the run.
+  bench.set(:original, parse("stock = 3"))
+  bench.set(:rewrite, parse("stock = 2"))
+  expect listed(bench) == ["stock = 0", "stock = 1", "stock = 2"]
+
+  bench.set(:original, parse("stock = 2"))
+  bench.set(:rewrite, parse("stock = 3"))
+  expect listed(bench) == ["stock = 0", "stock = 1", "stock = 2", "stock = 3"]
 }
 
 test "a filter may have 16 tests and 8 levels, and no more" {

@@ -80,9 +80,9 @@ pub fn apply_edit(side: Side, change: Edit, place: [Size]) {
   if change.apply(@work.filter(side), place) is some(filter) { set_filter(side, filter) }
 }
 
-pub fn set_filter(side: Side, filter: Condition) {
+pub fn set_filter(side: Side, filter: Condition, is_typed: Bool = false) {
   var next = copy @work
-  next.set(side, filter) catch _ { return toasts.show(size_advice) }
+  next.set(side, filter, is_typed: is_typed) catch _ { return toasts.show(size_advice) }
   commit(next)
 }
 

@@ -157,3 +157,21 @@ test "a link is refused if either filter is past the size limit" {
   open_exercise(tab, "Sandbox")
   expect sql_of(tab, "rewrite") == "WHERE NOT (price > 20 AND (rating < 3 OR stock = 0))"
 }
+
+// The page saved this before it kept a mistake as a step of its own.
+const older_save: Str = embed "golden/saved_before_runs.json"
+
+test "an older page's work opens with all its steps and ticks, and no edit overwrites them" {
+  tab = open_blank_tab()
+  tab.store(:local, "notebook", older_save)
+  tab.visit("/")
+  expect tab.texts(css(".trail p")) == ["rating >= 4", "NOT (rating >= 4)"]
+  expect tab.texts(css(".solved + .topic")) == ["Push the NOT"] and tab.count(css(".toast")) == 0
+
+  open_exercise(tab, "Push the NOT")
+  expect tab.texts(css(".trail strong")) == ["Start", "Push every NOT all the way in"]
+
+  open_exercise(tab, "Sandbox")
+  pick(tab, "menu-rewrite", "Delete")
+  expect tab.texts(css(".trail p"))[1..] == ["price > 20 AND (rating < 3 OR stock = 0)", "TRUE"]
+}

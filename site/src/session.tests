@@ -2,6 +2,7 @@
 // text.
 import random
 import test_tabs { BrowserTab, css, open_tab }
+import ./checker { Pair }
 import ./driver { headline, link, open_exercise, pick }
 import ./parser { parse }
 import ./tree
@@ -31,10 +32,23 @@ type Action =
   | choose_row
   | reload
 
-// `edited` is the rewrite, once it has been changed by hand.
-data Work { original: Text, start: Text, edited: Text? = none }
+// `edits` are the steps after the start. If `is_in_run`, the next edit may overwrite the last.
+data Work { original: Text, start: Text, edits: List<Text> = [], is_in_run: Bool = false }
 
-fn Work.rewrite(self) -> Text { @edited else @start }
+fn Work.rewrite(self) -> Text { @edits.last() else @start }
+
+fn Work.is_right(self, rewrite: Str) -> Bool {
+  Pair { original: parse(@original), rewrite: parse(rewrite) }.check().is_equivalent()
+}
+
+fn Work.edited_to(self, rewrite: Text) -> Work {
+  if @is_right(@rewrite()) and not @is_right(rewrite) {
+    return Work { ..self, edits: @edits + [rewrite], is_in_run: false }
+  }
+
+  kept = if @is_in_run { @edits[..@edits.size - 1] } else { @edits[..] }
+  Work { ..self, edits: kept + [rewrite], is_in_run: true }
+}
 
 fn Sheet.fresh(self) -> Work { Work { original: @original, start: @rewrite } }
 
@@ -96,11 +110,11 @@ fn Model.act(edit self, tab: BrowserTab, action: Action) {
     }
     :negate_rewrite => {
       pick(tab, "menu-rewrite", "Wrap in NOT")
-      @change(Work { ..work, edited: "NOT ({work.rewrite()})" })
+      @change(work.edited_to("NOT ({work.rewrite()})"))
     }
     :delete_rewrite => {
       pick(tab, "menu-rewrite", "Delete")
-      if work.rewrite() != "TRUE" { @change(Work { ..work, edited: "TRUE" }) }
+      if work.rewrite() != "TRUE" { @change(work.edited_to("TRUE")) }
     }
     :from_original => if work != copied {
       tab.click("From original")
@@ -159,12 +173,11 @@ fn Model.open(edit self, sheet: Sheet) {
 
 fn Model.expect_shown(self, tab: BrowserTab, own: TabState) {
   work = @work_on(own.sheet)
-  steps: List<Text> = if work.edited is some(edited) { [work.start, edited] } else { [work.start] }
   ticks: List<Text> = if @has_tick { ["NOT IN"] } else { [] }
 
   expect tab.texts(css("[aria-selected=true] .topic")) == [own.sheet.title]
   expect tab.texts(css(".sql")) == ["WHERE {work.original}", "WHERE {work.rewrite()}"]
-  expect tab.texts(css(".trail p")) == steps
+  expect tab.texts(css(".trail p")) == [work.start] + work.edits
   expect tab.count(css("dialog")) == 0
   expect tab.texts(css(".solved + .topic")) == ticks
   expect tab.is_disabled("Undo") == (own.past.get(own.sheet)?.is_empty() else true)

@@ -31,7 +31,7 @@ pub view SqlEditor(side: Side, on.close) {
       return
     }
 
-    lab.set_filter(side, filter)
+    lab.set_filter(side, filter, is_typed: true)
     on.close()
   }
 

@@ -36,7 +36,7 @@ view TrailStep(step: Step, original: Condition) {
         match step.cause {
           :start => "Start"
           :by_hand => "Edited freely"
-          :law(title) => "{title}"
+          :titled(title) => "{title}"
         }
       </strong>
       <small>

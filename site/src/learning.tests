@@ -1,5 +1,5 @@
 import test_tabs { css, open_tab }
-import ./driver { field, headline, open_exercise, pick, sql_of }
+import ./driver { field, headline, open_exercise, pick, sql_of, type_sql }
 
 with test_tabs
 
@@ -91,6 +91,26 @@ test "in the sandbox, the rewrite follows the original until it's changed" {
   pick(tab, "menu-rewrite", "Push NOT into the test")
   pick(tab, "menu-original", "Remove this NOT")
   expect sql_of(tab, "rewrite") == "WHERE price <= 20"
+}
+
+test "Restart asks first in the sandbox, and declining changes nothing" {
+  set_time_limit(120s)
+  tab = open_tab("/")
+  open_exercise(tab, "Sandbox")
+  type_sql(tab, "original", "stock > 7 and price < 3")
+  saved = tab.stored(:local, "notebook")
+
+  tab.click("Restart")
+  expect tab.count(css("dialog")) == 1
+  if each(true, false) { tab.click("Keep my work") } else { tab.press("escape") }
+  expect sql_of(tab, "original") == "WHERE stock > 7 AND price < 3"
+  expect tab.stored(:local, "notebook") == saved
+
+  tab.click("Restart")
+  tab.click("Replace it")
+  expect sql_of(tab, "original") == "WHERE NOT (price > 20 AND (rating < 3 OR stock = 0))"
+  tab.click("Undo")
+  expect sql_of(tab, "original") == "WHERE stock > 7 AND price < 3"
 }
 
 test "the primer has SQL's truth tables" {

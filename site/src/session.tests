@@ -122,7 +122,7 @@ fn Model.act(edit self, tab: BrowserTab, action: Action) {
     }
     :restart => if work != sheet.fresh() {
       tab.click("Restart")
-      @change(sheet.fresh())
+      if sheet != :sandbox or @answer(tab) { @change(sheet.fresh()) }
     }
     :edit_in_sandbox => if sheet != :sandbox {
       tab.click("Edit in sandbox")
@@ -154,13 +154,15 @@ fn Model.act(edit self, tab: BrowserTab, action: Action) {
   }
 }
 
+fn Model.answer(edit self, tab: BrowserTab) -> Bool {
+  agrees = @will_agree
+  @will_agree = not agrees
+  tab.click(if agrees { "Replace it" } else { "Keep my work" })
+  agrees
+}
+
 fn Model.offer_to_sandbox(edit self, tab: BrowserTab, work: Work) {
-  if not [Sheet.sandbox.fresh(), work].has(@work_on(:sandbox)) {
-    agrees = @will_agree
-    @will_agree = not agrees
-    tab.click(if agrees { "Replace it" } else { "Keep my work" })
-    if not agrees { return }
-  }
+  if not [Sheet.sandbox.fresh(), work].has(@work_on(:sandbox)) and not @answer(tab) { return }
 
   @open(:sandbox)
   @change(work)
@@ -216,6 +218,13 @@ test "no action in an exercise changes the sandbox's work without a yes" {
   model = run_session([:edit_in_sandbox, :negate_original, :switch_tab, action])
   expect model.work_on(:sandbox)
     == Work { original: "NOT ({Sheet.every_price.original})", start: "rating >= 4" }
+}
+
+test "no action in the sandbox but Undo loses its original without a yes" {
+  set_time_limit(120s)
+  actions = Action.all.filter(action => action != :undo)
+  model = run_session([:edit_in_sandbox, :negate_original, actions[each(0..actions.size)]])
+  expect model.work_on(:sandbox).original.contains("NOT ({Sheet.every_price.original})")
 }
 
 test "after a yes, the sandbox is replaced, and Undo brings it back" {

@@ -88,7 +88,13 @@ pub fn set_filter(side: Side, filter: Condition, is_typed: Bool = false) {
 
 pub fn copy_original() { commit(@work.started_over()) }
 
-pub fn restart() { commit(@topic.exercise().start) }
+pub action restart() {
+  skip if running
+
+  detail = "Restart clears both filters and your steps, and puts back the sandbox's first filter."
+  if @topic == :sandbox and not await may_replace_sandbox(detail) { return }
+  commit(@topic.exercise().start)
+}
 
 pub fn step_back() {
   var earlier = copy @work
@@ -106,19 +112,23 @@ pub fn open(chosen: Topic) {
   @is_row_chosen = false
 }
 
-// Undo brings back what the sandbox had before, but only in this tab and until a reload. So this
-// asks first if there's work to lose, and returns false if the student keeps it.
+// Undo brings back what the sandbox had before, but only in this tab and until a reload. So the
+// student is asked first.
+fn may_replace_sandbox(detail: Str) -> Bool {
+  await dialog.confirm(
+    "Replace your work in the sandbox?",
+    detail: detail,
+    accept: "Replace it",
+    decline: "Keep my work",
+    is_destructive: true,
+  )
+}
+
+// It asks if there's work to lose, and returns false if the student keeps it.
 pub fn open_in_sandbox(take next: Bench) -> Bool {
   if not [next, Topic.sandbox.exercise().start].has(@notes.bench(:sandbox)) {
-    agrees = await dialog.confirm(
-      "Replace your work in the sandbox?",
-      detail: "These filters open in the sandbox, which already holds other work.",
-      accept: "Replace it",
-      decline: "Keep my work",
-      is_destructive: true,
-    )
-
-    if not agrees { return false }
+    detail = "These filters open in the sandbox, which already holds other work."
+    if not await may_replace_sandbox(detail) { return false }
   }
 
   open(:sandbox)

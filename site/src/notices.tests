@@ -20,7 +20,15 @@ test "a link that can't be copied is shown in full" {
   expect tab.count(css("dialog")) == 0 and tab.is_focused("Copy link")
 }
 
-type Notice = uncopied_link | broken_link | too_large | bad_constant | question | editor | primer
+type Notice =
+  | uncopied_link
+  | broken_link
+  | too_large
+  | bad_constant
+  | question
+  | restart
+  | editor
+  | primer
 
 test "every notice and dialog fits a phone, with the largest filters" {
   set_time_limit(180s)
@@ -37,6 +45,7 @@ test "every notice and dialog fits a phone, with the largest filters" {
       tab.press("enter")
     }
     :question => tab.visit(link("TRUE", "TRUE"))
+    :restart => tab.click("Restart")
     :editor => tab.click("Type SQL for the rewrite")
     :primer => tab.click("How NULL works")
   }

@@ -1,0 +1,50 @@
+// What another tab's work does to Undo and Redo.
+import test_tabs { BrowserTab, css, open_tab }
+import ./driver { open_exercise, pick, sql_of, type_sql }
+
+with test_tabs
+
+test "another tab's change forgets Undo and Redo only for its own exercise" {
+  set_time_limit(120s)
+  first = open_tab("/")
+  open_exercise(first, "Sandbox")
+  type_sql(first, "original", "stock > 7 and price < 3")
+  first.click("Restart")
+  first.click("Replace it")
+
+  second = open_tab("/")
+  pick(second, "menu-rewrite", "Wrap in NOT")
+  expect first.is_enabled("Undo")
+  first.click("Undo")
+  expect sql_of(first, "original") == "WHERE stock > 7 AND price < 3"
+  open_exercise(first, "Every price")
+  for tab in [first, second] { expect sql_of(tab, "rewrite") == "WHERE NOT (rating >= 4)" }
+
+  for tab in [first, second] { open_exercise(tab, "Sandbox") }
+  expect first.is_enabled("Undo") and first.is_enabled("Redo")
+  pick(second, "menu-rewrite", "Wrap in NOT")
+  expect first.is_disabled("Undo") and first.is_disabled("Redo")
+}
+
+// A tab that has something to undo and to redo in Every price, and hasn't heard that the rewrite
+// of this exercise was then deleted elsewhere. A frozen tab misses a save like that.
+fn tab_that_missed(title: Str) -> BrowserTab {
+  tab = open_tab("/")
+  for _ in 0..2 { pick(tab, "menu-rewrite", "Wrap in NOT") }
+  tab.click("Undo")
+
+  other = open_tab("/", browser: "other")
+  other.store(:local, "notebook", tab.stored(:local, "notebook"))
+  open_exercise(other, title)
+  pick(other, "menu-rewrite", "Delete")
+  tab.store(:local, "notebook", other.stored(:local, "notebook"), is_heard: false)
+  tab
+}
+
+test "Undo doesn't erase work that this tab hasn't heard of" {
+  tab = tab_that_missed("Every price")
+  tab.click("Undo")
+  expect sql_of(tab, "rewrite") == "WHERE TRUE" and tab.is_disabled("Undo")
+  tab.reload()
+  expect tab.texts(css(".trail p")) == ["rating >= 4", "TRUE"]
+}

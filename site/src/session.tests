@@ -74,7 +74,9 @@ fn Model.work_on(self, sheet: Sheet) -> Work { @works.get(sheet) else sheet.fres
 fn Model.save(edit self, work: Work) {
   @works[@front.sheet] = work
   @front.is_row_chosen = false
-  @behind = TabState { sheet: @behind.sheet }
+  @behind.is_row_chosen = false
+  @behind.past[@front.sheet] = []
+  @behind.future[@front.sheet] = []
 
   // These actions can solve only NOT IN, by putting TRUE under an odd number of NOTs.
   is_false = work.rewrite().contains("TRUE") and work.rewrite().bytes.count(c => c == '(') % 2 == 1
@@ -230,6 +232,15 @@ test "no action in the sandbox but Undo loses its original without a yes" {
 test "after a yes, the sandbox is replaced, and Undo brings it back" {
   action = each(Action.edit_in_sandbox, Action.follow_link)
   run_session([:edit_in_sandbox, :negate_original, :switch_tab, action, action, :undo])
+}
+
+test "each action in another tab leaves Undo and Redo to the exercises that it doesn't change" {
+  set_time_limit(120s)
+  action = Action.all[each(0..Action.all.size)]
+  run_session([
+    :negate_rewrite, :edit_in_sandbox, :negate_original, :undo, :switch_tab, action, :switch_tab,
+    :redo, :open_next, :undo,
+  ])
 }
 
 test "a long session agrees with the model" {

@@ -48,3 +48,22 @@ test "Undo doesn't erase work that this tab hasn't heard of" {
   tab.reload()
   expect tab.texts(css(".trail p")) == ["rating >= 4", "TRUE"]
 }
+
+test "after a missed save, no number of Undos or Redos erases it" {
+  set_time_limit(120s)
+  title = each("Every price", "NOT IN")
+  tab = tab_that_missed(title)
+  edits_first = each(false, true)
+  if edits_first { pick(tab, "menu-rewrite", "Wrap in IS NOT TRUE") }
+
+  for _ in 0..3 {
+    tab.press(if edits_first { "control+z" } else { "control+shift+z" })
+  }
+
+  for _ in 0..3 { tab.press("control+z") }
+  tab.reload()
+  expect sql_of(tab, "rewrite")
+    == if title == "Every price" { "WHERE TRUE" } else { "WHERE rating >= 4" }
+  open_exercise(tab, title)
+  expect sql_of(tab, "rewrite") == "WHERE TRUE"
+}

@@ -17,6 +17,9 @@ pub const size_advice =
 
 var histories = Map<Topic, History<Bench>>()
 
+// Each exercise's work as this tab last left it, which is where its history leads.
+var own_work = Map<Topic, Bench>()
+
 live saved_notes = storage.slot(
   "notebook",
   Notebook(),
@@ -60,10 +63,13 @@ fn release_row() {
   @is_row_chosen = false
 }
 
-// Once another tab has changed the work, an Undo here would erase that, and a row that was chosen
+// Once another tab has changed an exercise, an Undo here would erase that, and a row that was chosen
 // here would hide its counterexample.
 fn follow_other_tab() {
-  @histories.clear()
+  for changed, left in @own_work {
+    if left != @notes.bench(changed) { _ = @histories.swap_remove(changed) }
+  }
+
   @is_row_chosen = false
 }
 
@@ -96,12 +102,15 @@ pub action restart() {
   commit(@topic.exercise().start)
 }
 
+// A tab that was frozen may have missed a save, so each use of a history looks for one first.
 pub fn step_back() {
+  @saved_notes.read_again()
   var earlier = copy @work
   if @histories.get_or_insert(@topic, History.new()).undo(edit earlier) { show(earlier) }
 }
 
 pub fn step_forward() {
+  @saved_notes.read_again()
   var later = copy @work
   if @histories.get_or_insert(@topic, History.new()).redo(edit later) { show(later) }
 }
@@ -137,8 +146,9 @@ pub fn open_in_sandbox(take next: Bench) -> Bool {
 }
 
 fn commit(next: Bench) {
+  if next == @work { return }
+  @saved_notes.read_again()
   before = @work
-  if next == before { return }
   @histories.get_or_insert(@topic, History.new()).record(before)
   show(next)
 }
@@ -146,5 +156,6 @@ fn commit(next: Bench) {
 fn show(next: Bench) {
   release_row()
   open_topic = @topic
+  @own_work[open_topic] = next
   @saved_notes.change(it => it.keep(open_topic, next))
 }

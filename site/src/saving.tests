@@ -57,6 +57,8 @@ test "the lab still works when its storage is full" {
   pick(tab, "menu-rewrite", "Wrap in NOT")
   pick(tab, "menu-rewrite", "Push NOT into the test")
   expect sql_of(tab, "rewrite") == "WHERE stock = 0"
+  tab.click("Undo")
+  expect sql_of(tab, "rewrite") == "WHERE NOT (stock <> 0)"
 }
 
 test "a copied link opens both filters in a friend's sandbox, just once" {

@@ -1,0 +1,88 @@
+// What the page does with saved work that's been damaged.
+import json
+import test_tabs { BrowserTab, css, open_blank_tab, open_tab }
+import ./driver { open_exercise, pick, sql_of }
+import ./parser { parse }
+
+with test_tabs
+
+// It has work in Every price, and has solved Push the NOT, which is open.
+fn tab_with_work() -> BrowserTab {
+  tab = open_tab("/")
+  pick(tab, "menu-rewrite", "Wrap in NOT")
+  open_exercise(tab, "Push the NOT")
+  pick(tab, "menu-rewrite", "Push every NOT all the way in")
+  tab
+}
+
+fn spoiled(tab: BrowserTab, piece: Str, replacement: Str) -> Text {
+  saved = tab.stored(:local, "notebook") else panic("nothing was saved")
+  expect saved.contains(piece)
+  saved.replace(piece, replacement)
+}
+
+// This writes while the page is closed, so that it finds the text as it opens.
+fn reopen_with(tab: BrowserTab, saved: Text) {
+  tab.store(:local, "notebook", saved, is_heard: false)
+  tab.reload()
+}
+
+fn ticks(tab: BrowserTab) -> List<Text> { tab.texts(css(".solved + .topic")) }
+
+fn notices(tab: BrowserTab) -> List<Text> {
+  tab.texts(css(".toast")).map(text => Text(text.strip_suffix("×") else text))
+}
+
+fn expect_solved_work(tab: BrowserTab) {
+  open_exercise(tab, "Push the NOT")
+  expect ticks(tab) == ["Push the NOT"] and tab.count(css(".trail li")) == 2
+  expect sql_of(tab, "rewrite") == "WHERE price <= 50 AND (rating >= 3 OR stock = 0)"
+}
+
+const negated = `"negation":{"compare":["rating","at_least",`
+const every_price_notice = "The saved work for “Every price” couldn't be read, so it starts afresh."
+
+test "a spoiled constant costs only its own exercise, which a notice names" {
+  set_time_limit(120s)
+  tab = tab_with_work()
+  reopen_with(tab, spoiled(tab, "{negated}40", negated + each("1000000", "4o")))
+  expect notices(tab) == [every_price_notice]
+  expect_solved_work(tab)
+
+  open_exercise(tab, "Every price")
+  expect sql_of(tab, "rewrite") == "WHERE rating >= 4"
+  pick(tab, "menu-rewrite", "Delete")
+  tab.reload()
+  expect sql_of(tab, "rewrite") == "WHERE TRUE" and notices(tab) == []
+  expect_solved_work(tab)
+}
+
+test "an earlier step past the size limit costs its exercise's work, but not its tick" {
+  tests = each(17, 16)
+  tab = tab_with_work()
+  filter = json.encode_deep(parse("TRUE" + " OR TRUE".repeat(tests - 1)))
+  step = `{"cause":"by_hand","filter":F}`.replace("F", filter)
+  latest = `],"latest":{"cause":{"law"`
+  reopen_with(tab, spoiled(tab, latest, ",{step}{latest}"))
+
+  expect ticks(tab) == ["Push the NOT"]
+  if tests == 17 {
+    expect notices(tab) == [every_price_notice.replace("Every price", "Push the NOT")]
+    expect tab.texts(css(".trail strong")) == ["Start"]
+  } else {
+    expect notices(tab) == [] and tab.count(css(".trail li")) == 3
+  }
+}
+
+test "a notice says so if none of the saved work can be read" {
+  tab = open_blank_tab()
+  tab.store(:local, "notebook", each("[oops", "", "null", "[]", `{"other":1}`))
+  tab.visit("/")
+  expect notices(tab) == ["Your saved work couldn't be read, so the lab starts afresh."]
+
+  pick(tab, "menu-rewrite", "Wrap in NOT")
+  tab.reload()
+  expect sql_of(tab, "rewrite") == "WHERE NOT (rating >= 4)" and notices(tab) == []
+}
+
+test "a first visit shows no notice" { expect notices(open_tab("/")) == [] }

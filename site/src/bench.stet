@@ -57,7 +57,7 @@ pub type Bench {
 
 pub Bench is Json
 
-spec fn is_within_limit(bench: Bench) -> Bool {
+pub spec fn is_within_limit(bench: Bench) -> Bool {
   tree.fits(bench.original)
     and tree.fits(bench.latest.filter)
     and every step in bench.earlier { tree.fits(step.filter) }

@@ -23,6 +23,7 @@ var own_work = Map<Topic, Bench>()
 live saved_notes = storage.slot(
   "notebook",
   Notebook(),
+  from_text: notebook.from_json,
   to_text: notebook.to_json,
   on.outside_change: follow_other_tab(),
 )
@@ -63,8 +64,8 @@ fn release_row() {
   @is_row_chosen = false
 }
 
-// Once another tab has changed an exercise, an Undo here would erase that, and a row that was chosen
-// here would hide its counterexample.
+// Once another tab has changed an exercise, an Undo here would erase that, and a row that was
+// chosen here would hide its counterexample.
 fn follow_other_tab() {
   for changed, left in @own_work {
     if left != @notes.bench(changed) { _ = @histories.swap_remove(changed) }

@@ -1,7 +1,7 @@
 // All of a student's work: a bench for each exercise that they've touched, and those they've
 // solved.
 import json { Json }
-import ./bench { Bench }
+import ./bench { Bench, is_within_limit }
 import ./exercises { Topic }
 import ./meaning { pass_the_same_rows }
 
@@ -56,6 +56,15 @@ pub fn Notebook.keep(edit self, topic: Topic, work: Bench) {
   if not @solved.has(topic) and topic.exercise().is_solved_by(@bench(topic).latest.filter) {
     @solved.push(topic)
   }
+}
+
+pub fn from_json(text: Str) -> Notebook? {
+  // Whatever is in storage, no filter that's read from it is past the size limit.
+  claim if result is some(notes) {
+    every _, work in notes.benches { is_within_limit(work) }
+  }
+
+  json.try_decode<Notebook>(text)
 }
 
 pub fn to_json(notes: Notebook) -> Text {

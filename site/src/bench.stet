@@ -65,6 +65,15 @@ pub spec fn is_within_limit(bench: Bench) -> Bool {
 
 spec fn is_right(bench: Bench) -> Bool { pass_the_same_rows(bench.original, bench.latest.filter) }
 
+// Only a bench that was read from storage can be past the size limit.
+pub fn Bench.fits(self) -> Bool {
+  claim result == is_within_limit(self)
+
+  tree.fits(@original)
+    and tree.fits(@latest.filter)
+    and @earlier.all(step => tree.fits(step.filter))
+}
+
 pub data TooLarge {}
 
 pub fn Bench.new(original: Condition, rewrite: Condition) -> Bench {

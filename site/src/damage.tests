@@ -1,6 +1,6 @@
 // What the page does with saved work that's been damaged.
 import json
-import test_tabs { BrowserTab, css, open_blank_tab, open_tab }
+import test_tabs { BrowserTab, css, open_blank_tab, open_tab, wait }
 import ./driver { open_exercise, pick, sql_of }
 import ./parser { parse }
 
@@ -30,7 +30,7 @@ fn reopen_with(tab: BrowserTab, saved: Text) {
 fn ticks(tab: BrowserTab) -> List<Text> { tab.texts(css(".solved + .topic")) }
 
 fn notices(tab: BrowserTab) -> List<Text> {
-  tab.texts(css(".toast")).map(text => Text(text.strip_suffix("×") else text))
+  tab.texts(css(".toast")).map(text => Text(text.strip_suffix(" ×") else text))
 }
 
 fn expect_solved_work(tab: BrowserTab) {
@@ -83,6 +83,45 @@ test "a notice says so if none of the saved work can be read" {
   pick(tab, "menu-rewrite", "Wrap in NOT")
   tab.reload()
   expect sql_of(tab, "rewrite") == "WHERE NOT (rating >= 4)" and notices(tab) == []
+}
+
+test "one notice names each damaged exercise, and stays until it's dismissed" {
+  tab = tab_with_work()
+  reopen_with(tab, spoiled(tab, `"start"`, `"begin"`))
+  wait(1m)
+  expect notices(tab) == [
+    "The saved work for these couldn't be read, so they start afresh: “Every price”, “Push the NOT”.",
+  ]
+  expect ticks(tab) == ["Push the NOT"]
+}
+
+test "damage that can't be put down to an exercise gets a notice too" {
+  tab = tab_with_work()
+  reopen_with(tab, spoiled(tab, "every_price", "every_prize"))
+  expect notices(tab) == ["Part of your saved work couldn't be read. The rest is kept."]
+  expect_solved_work(tab)
+}
+
+test "damage that's done while the page is open costs just as little" {
+  tab = tab_with_work()
+  tab.store(
+    :local,
+    "notebook",
+    spoiled(tab, "{negated}40", "{negated}4o"),
+    is_heard: each(true, false),
+  )
+  tab.click("Undo")
+  tab.click("Redo")
+  expect notices(tab) == [every_price_notice]
+  tab.reload()
+  expect_solved_work(tab)
+}
+
+test "a tick that's written by hand is trusted" {
+  tab = open_blank_tab()
+  tab.store(:local, "notebook", each(`{"solved":["tangle"]}`, `{"benches":[],"solved":["tangle"]}`))
+  tab.visit("/")
+  expect ticks(tab) == ["The tangle"] and notices(tab) == []
 }
 
 test "a first visit shows no notice" { expect notices(open_tab("/")) == [] }

@@ -72,6 +72,24 @@ fn follow_other_tab() {
   }
 
   @is_row_chosen = false
+  report_damage()
+}
+
+task check_saved_work { report_damage() }
+
+fn report_damage() {
+  titles = @notes.damage.set_aside.map(damaged => "“{damaged.exercise().title}”")
+  notice: Text = match titles {
+    [title] => "The saved work for {title} couldn't be read, so it starts afresh."
+    [_, ..] =>
+      "The saved work for these couldn't be read, so they start afresh: {titles.join(", ")}."
+    [] if @saved_notes.is_unreadable =>
+      "Your saved work couldn't be read, so the lab starts afresh."
+    [] if @notes.damage.is_garbled => "Part of your saved work couldn't be read. The rest is kept."
+    [] => return
+  }
+
+  toasts.show(notice, kind: :warning, duration: 0s)
 }
 
 // An exercise's original is its question, so that can't be changed.

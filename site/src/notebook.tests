@@ -66,4 +66,49 @@ test "damage to one exercise's text costs no other its work, and none its tick" 
   found = from_json(saved.replace(entry, damaged)) else panic("all the work was lost")
   expect found.solved == notes.solved
   expect Topic.all.all(other => other == topic or found.bench(other) == notes.bench(other))
+  expect found.damage.set_aside.all(other => other == topic)
+
+  // Work never goes without a notice.
+  if found.bench(topic) == topic.exercise().start { expect found.damage != Damage {} }
+}
+
+test "what's saved reads back, with no damage" {
+  expect from_json(to_json(full_notebook())) == full_notebook()
+}
+
+test "a filter past the limit sets its exercise aside, wherever in the work it is" {
+  (large, fits) = each(
+    (json.encode_deep(parse("TRUE" + " OR TRUE".repeat(15))), true),
+    (json.encode_deep(parse("TRUE" + " OR TRUE".repeat(16))), false),
+    (json.encode_deep(parse("NOT ".repeat(7) + "TRUE")), true),
+    (json.encode_deep(parse("NOT ".repeat(8) + "TRUE")), false),
+    (`{"negation":`.repeat(100_000) + `{"fixed":true}` + `}`.repeat(100_000), false),
+  )
+
+  place = each("A", "B", "C")
+  var work = `{"original":A,"earlier":[{"cause":"start","filter":B}],`
+    + `"latest":{"cause":"by_hand","filter":C}}`
+  for other in ["A", "B", "C"] {
+    work = work.replace(other, if other == place { large } else { `{"fixed":false}` })
+  }
+
+  saved = `{"benches":[["sandbox",W]],"solved":["tangle"]}`.replace("W", work)
+  found = from_json(saved) else panic("all the work was lost")
+  expect found.solved == [:tangle]
+  expect (found.bench(:sandbox) != Topic.sandbox.exercise().start) == fits
+  expect found.damage.set_aside == if fits { [] } else { [:sandbox] }
+}
+
+test "work whose original has been spoiled is reported, though it can be read" {
+  saved = to_json(full_notebook()).replace(`"greater",5000`, `"greater",5001`)
+  expect from_json(saved)?.damage == Damage { set_aside: [:de_morgan] }
+}
+
+test "work is found in a damaged text that's been laid out and reordered by hand" {
+  notes = full_notebook()
+  benches = json.pretty(json.encode_deep(notes.benches)).replace("1500", "x")
+  saved = `{ "solved" : [ "boundary", 7, "not_in" ], "benches" : B }`.replace("B", benches)
+  found = from_json(saved) else panic("all the work was lost")
+  expect found.solved == notes.solved and found.damage.set_aside == [:factoring]
+  expect Topic.all.all(topic => topic == :factoring or found.bench(topic) == notes.bench(topic))
 }

@@ -1,7 +1,9 @@
 // The notices and dialogs, in a browser that refuses the clipboard.
+import json
 import test_tabs { css, open_tab }
 import ./copier { Copier }
 import ./driver { RefusingCopier, field, link, pick }
+import ./exercises { Topic }
 
 with test_tabs, Copier = RefusingCopier {}
 
@@ -29,6 +31,7 @@ type Notice =
   | restart
   | editor
   | primer
+  | damage
 
 test "every notice and dialog fits a phone, with the largest filters" {
   set_time_limit(180s)
@@ -48,6 +51,7 @@ test "every notice and dialog fits a phone, with the largest filters" {
     :restart => tab.click("Restart")
     :editor => tab.click("Type SQL for the rewrite")
     :primer => tab.click("How NULL works")
+    :damage => tab.store(:local, "notebook", json.encode(Topic.all.map(topic => (topic, 0))))
   }
 
   notice = css(".toast, dialog")

@@ -1,13 +1,14 @@
 // The page at 360 px wide.
 import test_tabs { BoundingBox, BrowserTab, css, open_blank_tab }
-import ./driver { open_exercise }
+import ./driver { link, open_exercise, pick }
+import ./exercises { Topic }
 
 with test_tabs
 
-fn open_on_phone(address: Str) -> BrowserTab {
+fn open_on_phone(address: Str, has_touch: Bool = true) -> BrowserTab {
   tab = open_blank_tab()
   tab.resize(360, 740)
-  tab.add_touch_screen()
+  if has_touch { tab.add_touch_screen() }
   tab.visit(address)
   tab
 }
@@ -48,4 +49,37 @@ test "the tab of The tangle is in sight after a reload" {
   open_exercise(tab, "The tangle")
   tab.reload()
   expect_tab_in_sight(tab, "The tangle")
+}
+
+test "every exercise opens with both trees and its tab in sight" {
+  set_time_limit(180s)
+  tab = open_on_phone("/", has_touch: each(true, false))
+  for topic in Topic.all {
+    title = topic.exercise().title
+    open_exercise(tab, title)
+    expect_tab_in_sight(tab, title)
+    tab.reload()
+    expect_tab_in_sight(tab, title)
+    expect_whole_trees(tab)
+  }
+}
+
+type Way = next | by_link | edit_in_sandbox | end_key
+
+test "the open tab is in sight, however it was opened" {
+  set_time_limit(120s)
+  tab = open_on_phone("/")
+  way = Way.all[each(0..Way.all.size)]
+  match way {
+    :next => {
+      open_exercise(tab, "Say it once")
+      pick(tab, "menu-rewrite", "Factor out stock > 0")
+      tab.click("Next")
+    }
+    :by_link => tab.visit(link("stock > 1", "stock > 2"))
+    :edit_in_sandbox => tab.click("Edit in sandbox")
+    :end_key => tab.press_in(css("[aria-selected=true]"), "end")
+  }
+
+  expect_tab_in_sight(tab, if way == :next { "On the edge" } else { "Sandbox" })
 }

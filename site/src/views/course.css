@@ -9,6 +9,9 @@
   font-weight: 700;
 }
 
+/* A tab that's scrolled into sight shows a little of its neighbor, so that the row is seen to go on. */
+:global([role=tab]) { scroll-margin-inline: 2.5rem; }
+
 :global([aria-selected=true]) .medal { background: var(--primary); color: var(--primary-foreground); }
 :global([role=tab]) .medal.solved { background: var(--yes); color: var(--card); animation: pop 0.4s; }
 

@@ -5,6 +5,13 @@ import ../exercises { Exercise, Topic }
 import ../lab
 
 pub view ExerciseTabs() {
+  // A narrow row of tabs scrolls. The widget gives this id to the selected one.
+  task show_open_tab {
+    restart on lab.topic
+
+    Window.scroll_into_view("course-tab")
+  }
+
   <tabs.Tabs
     id="course"
     aria-label="Exercises"

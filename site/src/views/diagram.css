@@ -62,6 +62,12 @@
 .parts > .node::after { top: 0; bottom: 0; border-left: var(--trunk); }
 .parts > .node:last-child::after { bottom: calc(100% - var(--joint)); }
 
+/* On a phone, the exercises' deepest tests fit only with shorter wires and less space. */
+@media (max-width: 30rem) {
+  .diagram { --reach: 0.45rem; padding-inline: 0.3rem; }
+  .test { gap: 0.15rem; padding-inline: 0.25rem; }
+}
+
 /* Given the room, a tree branches from left to right. Otherwise it's an outline. */
 @container (min-width: 1em) {
   .circuit .node { --joint: 50%; display: flex; align-items: center; }

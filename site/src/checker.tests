@@ -33,7 +33,8 @@ test "false and unknown drop the same rows, until they're negated" {
 }
 
 test "a value beyond the largest constant is tried" {
-  expect verdict("stock > 999999", "FALSE") is :different(trial) and trial.row.stock == 1_000_000
+  expect verdict("stock > 999999999", "FALSE") is :different(trial)
+    and trial.row.stock == 1_000_000_000
 }
 
 test "the verdict matches a search of every nearby row" (first: u32, second: u32) {

@@ -45,7 +45,7 @@ const every_price_notice = "The saved work for “Every price” couldn't be rea
 test "a spoiled constant costs only its own exercise, which a notice names" {
   set_time_limit(120s)
   tab = tab_with_work()
-  reopen_with(tab, spoiled(tab, "{negated}40", negated + each("1000000", "4o")))
+  reopen_with(tab, spoiled(tab, "{negated}40", negated + each("1000000000", "4o")))
   expect notices(tab) == [every_price_notice]
   expect_solved_work(tab)
 

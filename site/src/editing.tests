@@ -71,7 +71,7 @@ test "a constant that doesn't fit is explained, and the field goes back" {
   constant = field("rewrite", "rating >= 4", "Constant")
   tab.type(constant, each("", "four", "4.25"))
   tab.press("enter")
-  expect tab.has_text(css(".toast"), "from -99999.9 to 99999.9 in steps of 0.1")
+  expect tab.has_text(css(".toast"), "from -99999999.9 to 99999999.9 in steps of 0.1")
   expect tab.value(constant) == "4"
 }
 

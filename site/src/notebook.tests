@@ -46,7 +46,7 @@ fn full_notebook() -> Notebook {
 }
 
 const scraps: List<Text> = [
-  "", "0", "9999999", "x", "null", `"`, `\`, ",", ":", "[", "]", `{`, `}`, `}]],`, `"tangle"`,
+  "", "0", "9999999999", "x", "null", `"`, `\`, ",", ":", "[", "]", `{`, `}`, `}]],`, `"tangle"`,
   `"solved"`, `"solved":[`, `["de_morgan",{}]`,
 ]
 

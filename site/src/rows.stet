@@ -13,8 +13,8 @@ pub table Column | places: Size | one: Int | typical: Constant | kind: Str {
 
 pub Column is Json
 
-// A number in a filter has up to six digits, so that it fits its field. A row's have no limit.
-const largest_constant = 999_999
+// A number in a filter has up to nine digits, so that it fits its field. A row's have no limit.
+const largest_constant = 999_999_999
 
 pub type Constant = Int where -largest_constant <= it <= largest_constant
 

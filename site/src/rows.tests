@@ -17,7 +17,7 @@ test "a number may have spare zeros, or nothing before its point" {
 
 test "a number that doesn't fit its column is refused, and never rounded" {
   expect Column.stock.parse("2.5") is none
-  expect Column.price.parse(each("1.005", "10000", "99999999999999999999999")) is none
+  expect Column.price.parse(each("1.005", "10000000", "99999999999999999999999")) is none
   expect Column.price.parse(each("", "-", ".", "1.2.3", "--1", "1e3", "ten", "1.é")) is none
 }
 
@@ -31,13 +31,13 @@ test "one more decimal than the column has is refused, unless it's a zero" (
   for digit in 1..=9 { expect column.parse("{padded}{digit}") is none }
 }
 
-test "a constant has up to six digits, counting its column's decimals" {
+test "a constant has up to nine digits, counting its column's decimals" {
   (column, largest, too_large) = each(
-    (Column.price, "9999.99", "10000"),
-    (Column.rating, "99999.9", "100000"),
-    (Column.stock, "999999", "1000000"),
+    (Column.price, "9999999.99", "10000000"),
+    (Column.rating, "99999999.9", "100000000"),
+    (Column.stock, "999999999", "1000000000"),
   )
 
-  expect column.parse(largest) == 999_999 and column.parse("-{largest}") == -999_999
+  expect column.parse(largest) == 999_999_999 and column.parse("-{largest}") == -999_999_999
   expect column.parse(too_large) is none and column.parse("-{too_large}") is none
 }

@@ -40,7 +40,8 @@ test "the lab still works when its storage is damaged" {
 }
 
 test "saved work is set aside if a constant in it has too many digits" {
-  (constant, shown) = each(("999999", "NOT (rating >= 99999.9)"), ("1000000", "rating >= 4"))
+  (constant, shown) =
+    each(("999999999", "NOT (rating >= 99999999.9)"), ("1000000000", "rating >= 4"))
   tab = open_tab("/")
   pick(tab, "menu-rewrite", "Wrap in NOT")
   saved = tab.stored(:local, "notebook") else panic("nothing was saved")

@@ -18,5 +18,5 @@ select {
   background-size: 4px 4px;
 }
 
-input { min-width: 2.4rem; max-width: 5.2rem; text-align: center; }
+input { min-width: 2.4rem; max-width: 13rem; text-align: center; }
 select:hover, input:hover { border-color: var(--input); }

@@ -4,6 +4,7 @@ import ./checker { Pair }
 import ./conditions { Condition }
 import ./laws { Law }
 import ./meaning { means_the_same, pass_the_same_rows }
+import ./tables { Table, shop }
 import ./tree
 
 pub table Side | title: Str {
@@ -100,11 +101,13 @@ pub fn Bench.started_over(self) -> Bench {
   }
 }
 
+pub fn Bench.table(self) -> read Table { shop }
+
 pub fn Bench.pair(self) -> Pair {
   // The filters that are checked are those that are drawn.
   claim result.original == @filter(:original) and result.rewrite == @filter(:rewrite)
 
-  Pair { original: @original, rewrite: @latest.filter }
+  Pair { table: @table(), original: @original, rewrite: @latest.filter }
 }
 
 pub fn Bench.filter(self, side: Side) -> Condition {
@@ -139,8 +142,9 @@ pub fn Bench.apply_law(edit self, law: Law, place: [Size]) {
   filter = law.apply(@latest.filter, place) else return
   if not tree.fits(filter) { fail TooLarge {} }
 
+  title = law.title(node, @table())
   @earlier.push(@latest)
-  @latest = Step { cause: :titled(law.title(node)), filter }
+  @latest = Step { cause: :titled(title), filter }
   @is_in_run = false
 }
 
@@ -180,5 +184,5 @@ pub fn Bench.set(edit self, side: Side, filter: Condition, is_typed: Bool = fals
 }
 
 fn Bench.accepts(self, rewrite: Condition) -> Bool {
-  Pair { original: @original, rewrite }.check().is_equivalent()
+  Pair { table: @table(), original: @original, rewrite }.check().is_equivalent()
 }

@@ -1,5 +1,4 @@
-import ./parser { parse }
-import ./sql
+import ./helpers { parse, written }
 
 fn bench_for(text: Str) -> Bench { Bench(parse(text), parse(text)) }
 
@@ -8,7 +7,8 @@ test "the rewrite follows the original only until it's touched" {
   bench.set(:original, parse("NOT price > 2"))
   bench.apply_law(:push_not, [])
   bench.set(:original, parse("price > 3"))
-  expect bench.pair() == Pair { original: parse("price > 3"), rewrite: parse("price <= 2") }
+  expect bench.pair()
+    == Pair { table: shop, original: parse("price > 3"), rewrite: parse("price <= 2") }
 }
 
 test "a rewrite that's been edited back to the original doesn't follow it again" {
@@ -29,7 +29,7 @@ test "each law is a step, and so is each run of free edits" {
     == [:start, :titled("Push NOT into the test"), :by_hand]
 }
 
-fn listed(bench: Bench) -> List<Text> { bench.steps().map(step => sql.write(step.filter)) }
+fn listed(bench: Bench) -> List<Text> { bench.steps().map(step => written(step.filter)) }
 
 test "typed SQL overwrites no run, and no run overwrites it" {
   var bench = bench_for("stock > 0")

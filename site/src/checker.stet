@@ -3,11 +3,12 @@ import ./conditions { Condition }
 import ./meaning { comes_out, means_the_same, pass_the_same_rows, passes_just_one }
 import ./rows { Column, Row }
 import ./samples { Axis, Mark, has_mark, look_alike, marks }
+import ./tables { Table }
 import ./truth { Truth }
 
 part lemmas/checker
 
-pub data Pair { original: Condition, rewrite: Condition }
+pub data Pair { table: Table, original: Condition, rewrite: Condition }
 
 // What each filter says of one row.
 pub data Trial { row: Row, original: Truth, rewrite: Truth }
@@ -23,7 +24,11 @@ pub fn Verdict.is_equivalent(self) -> Bool { self is not :different(_) }
 pub fn Trial.is_counterexample(self) -> Bool { (@original == :yes) != (@rewrite == :yes) }
 
 pub fn Pair.axis(self, column: Column) -> Axis {
-  Axis { column, marks: marks(@original, column) + marks(@rewrite, column) }
+  Axis {
+    column,
+    definition: @table.get(column),
+    marks: marks(@original, column) + marks(@rewrite, column),
+  }
 }
 
 pub fn Pair.trial(self, row: Row) -> Trial {
@@ -38,9 +43,10 @@ pub fn Pair.trial(self, row: Row) -> Trial {
 // The sample row that's tried in place of this one.
 pub fn Pair.stand_in(self, row: Row) -> Row {
   Row {
-    price: @axis(:price).stand_in(row.price),
-    rating: @axis(:rating).stand_in(row.rating),
-    stock: @axis(:stock).stand_in(row.stock),
+    first: @axis(:first).stand_in(row.first),
+    second: @axis(:second).stand_in(row.second),
+    third: @axis(:third).stand_in(row.third),
+    fourth: @axis(:fourth).stand_in(row.fourth),
   }
 }
 
@@ -48,19 +54,13 @@ pub fn Pair.sample_rows(self) -> List<Row> {
   claim every row: Row { result.has(@stand_in(row)) }
   claim every row in result { @stand_in(row) == row }
 
-  every_mix(@axis(:price).samples(), @axis(:rating).samples(), @axis(:stock).samples())
-}
-
-fn every_mix(prices: [Int?], ratings: [Int?], stocks: [Int?]) -> List<Row> {
-  claim every row: Row {
-    result.has(row) == (prices.has(row.price) and ratings.has(row.rating) and stocks.has(row.stock))
+  var rows: List<Row> = [@table.typical_row()]
+  for column in Column.all {
+    samples = @axis(column).samples()
+    rows = rows.flat_map(row => samples.map(sample => row.with_value(column, sample)))
   }
 
-  prices.flat_map(price => ratings.flat_map(rating => stocks.map(stock => Row {
-    price,
-    rating,
-    stock,
-  })))
+  rows
 }
 
 pub fn Pair.check(self) -> Verdict {

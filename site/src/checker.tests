@@ -1,30 +1,30 @@
-import ./helpers { nearby_rows, random_condition }
-import ./parser { parse }
+import ./helpers { nearby_rows, parse, random_condition, shop_row }
+import ./tables { shop }
 
 fn verdict(original: Str, rewrite: Str) -> Verdict {
-  Pair { original: parse(original), rewrite: parse(rewrite) }.check()
+  Pair { table: shop, original: parse(original), rewrite: parse(rewrite) }.check()
 }
 
 test "a test or its opposite isn't always true" {
-  row = Row { price: none, rating: 40, stock: 5 }
+  row = shop_row(none, 40, 5)
   expect verdict("price > 20 OR price <= 20", "TRUE")
     == :different(Trial { row, original: :unknown, rewrite: :yes })
 }
 
 test "a row with no missing value is preferred" {
   expect verdict("price < 20", "price <= 20 OR price IS NULL") is :different(trial)
-    and trial.row.price == 2000
+    and trial.row.first == 2000
 }
 
 test "a negative value is shown only if no other will do" {
-  expect verdict("stock <= 0", "FALSE") is :different(plain) and plain.row.stock == 0
-  expect verdict("stock < 0", "FALSE") is :different(odd) and odd.row.stock == -1
+  expect verdict("stock <= 0", "FALSE") is :different(plain) and plain.row.third == 0
+  expect verdict("stock < 0", "FALSE") is :different(odd) and odd.row.third == -1
 }
 
 test "a gap between constants counts only if the column has values in it" {
   expect verdict("stock > 3", "stock >= 4") == :identical
   expect verdict("price > 3", "price >= 3.01") == :identical
-  expect verdict("price > 3", "price >= 3.02") is :different(trial) and trial.row.price == 301
+  expect verdict("price > 3", "price >= 3.02") is :different(trial) and trial.row.first == 301
 }
 
 test "false and unknown drop the same rows, until they're negated" {
@@ -34,7 +34,7 @@ test "false and unknown drop the same rows, until they're negated" {
 
 test "a value beyond the largest constant is tried" {
   expect verdict("stock > 999999999", "FALSE") is :different(trial)
-    and trial.row.stock == 1_000_000_000
+    and trial.row.third == 1_000_000_000
 }
 
 test "the verdict matches a search of every nearby row" (first: u32, second: u32) {
@@ -42,5 +42,5 @@ test "the verdict matches a search of every nearby row" (first: u32, second: u32
   rewrite = Condition.group(:any_of, [original, random_condition(second)])
   differs = nearby_rows().any(row => original.passes(row) != rewrite.passes(row))
 
-  expect (Pair { original, rewrite }.check() is :different(_)) == differs
+  expect (Pair { table: shop, original, rewrite }.check() is :different(_)) == differs
 }

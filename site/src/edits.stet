@@ -1,6 +1,7 @@
 // The free edits. Unlike the laws, these may change which rows pass.
 import ./conditions { Condition }
 import ./rows { Column }
+import ./tables { Table }
 import ./tree { find, replace_at }
 import ./truth { Joiner }
 
@@ -15,14 +16,12 @@ pub type Edit =
   | move_down
   | delete
 
-const new_test = Condition.compare(:price, :greater, Column.price.typical)
-
 // Returns the whole filter, or none if the edit doesn't fit what's at that place.
-pub fn Edit.apply(self, filter: Condition, place: [Size]) -> Condition? {
+pub fn Edit.apply(self, filter: Condition, place: [Size], table: Table) -> Condition? {
   node = try find(filter, place)
   match (self, node) {
     (:replace(other), _) => replace_at(filter, place, other)
-    (:add_test(joiner), _) => add_test(filter, place, joiner)
+    (:add_test(joiner), _) => add_test(filter, place, joiner, table)
     (:wrap_in_not, _) => replace_at(filter, place, :negation(node))
     (:wrap_in_not_true, _) => replace_at(filter, place, :not_true(node))
     (:unwrap, :negation(inner) | :not_true(inner)) => replace_at(filter, place, inner)
@@ -38,19 +37,19 @@ pub fn Edit.apply(self, filter: Condition, place: [Size]) -> Condition? {
 fn parent_of(place: [Size]) -> [Size] { place[..place.size - 1] }
 
 // The test joins the group at this place, or the one round it. Failing those, it starts a new one.
-fn add_test(filter: Condition, place: [Size], joiner: Joiner) -> Condition? {
+fn add_test(filter: Condition, place: [Size], joiner: Joiner, table: Table) -> Condition? {
   node = try find(filter, place)
   if node is :group(own, parts) and own == joiner {
-    return replace_at(filter, place, :group(joiner, parts + [new_test]))
+    return replace_at(filter, place, :group(joiner, parts + [starting_test(:first, table)]))
   }
 
   if not place.is_empty()
       and find(filter, parent_of(place)) is some(:group(outer, _))
       and outer == joiner {
-    return add_test(filter, parent_of(place), joiner)
+    return add_test(filter, parent_of(place), joiner, table)
   }
 
-  replace_at(filter, place, :group(joiner, [node, new_test]))
+  replace_at(filter, place, :group(joiner, [node, starting_test(:first, table)]))
 }
 
 fn move_by(filter: Condition, place: [Size], distance: Int) -> Condition? {
@@ -72,12 +71,20 @@ fn delete(filter: Condition, place: [Size]) -> Condition? {
 }
 
 // The same test of another column. It keeps its number if that column can hold it.
-pub fn with_column(test: Condition, column: Column) -> Condition {
+pub fn with_column(test: Condition, column: Column, table: Table) -> Condition {
+  kind = table.get(column).kind
   match test {
     :compare(_, operator, none) => :compare(column, operator, none)
-    :compare(before, operator, some(constant)) =>
-      :compare(column, operator, column.parse(before.write(constant)) else column.typical)
+    :compare(before, operator, some(constant)) => :compare(
+      column,
+      operator,
+      kind.parse(table.get(before).kind.write(constant)) else kind.typical,
+    )
     :null_test(_, is_null) => :null_test(column, is_null)
-    else => :compare(column, :greater, column.typical)
+    else => starting_test(column, table)
   }
+}
+
+fn starting_test(column: Column, table: Table) -> Condition {
+  :compare(column, :greater, table.get(column).kind.typical)
 }

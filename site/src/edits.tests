@@ -1,9 +1,8 @@
-import ./helpers { random_condition }
-import ./parser { parse }
-import ./sql
+import ./helpers { parse, random_condition, rating, stock, written }
+import ./tables { shop }
 
 fn edited(text: Str, change: Edit, place: [Size]) -> Text? {
-  change.apply(parse(text), place).map(sql.write)
+  change.apply(parse(text), place, shop).map(written)
 }
 
 test "a new test joins the nearest group that has its joiner, or starts one" {
@@ -27,9 +26,9 @@ test "a part moves within its group, and no further" {
 }
 
 test "a test keeps its number in another column, if it fits there" {
-  expect with_column(parse("price < 4.5"), :rating) == parse("rating < 4.5")
-  expect with_column(parse("price < 4.5"), :stock) == parse("stock < 5")
-  expect with_column(parse("price = NULL"), :stock) == parse("stock = NULL")
+  expect with_column(parse("price < 4.5"), rating, shop) == parse("rating < 4.5")
+  expect with_column(parse("price < 4.5"), stock, shop) == parse("stock < 5")
+  expect with_column(parse("price = NULL"), stock, shop) == parse("stock = NULL")
 }
 
 test "any edit at any place gives a tree that SQL can spell" (
@@ -39,6 +38,6 @@ test "any edit at any place gives a tree that SQL can spell" (
 ) {
   if change is :replace(_) { return }
   place: List<Size> = turns.map(is_second => if is_second { 1 } else { 0 })
-  after = change.apply(random_condition(seed), place[..min(place.size, 2)]) else return
-  expect parse(sql.write(after)) == after
+  after = change.apply(random_condition(seed), place[..min(place.size, 2)], shop) else return
+  expect parse(written(after)) == after
 }

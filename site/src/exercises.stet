@@ -7,6 +7,7 @@ import ./goals { Goal }
 import ./meaning { pass_the_same_rows }
 import ./parser { parse }
 import ./rows { Row }
+import ./tables { shop }
 
 pub type Topic =
   | every_price
@@ -43,12 +44,14 @@ pub fn Exercise.is_solved_by(self, rewrite: Condition) -> Bool {
   claim result == (meets_goals and pass_the_same_rows(@start.original, rewrite))
 
   if @goals.is_empty() or not @goals.all(goal => goal.is_met_by(rewrite)) { return false }
-  Pair { original: @start.original, rewrite }.check().is_equivalent()
+  Pair { table: shop, original: @start.original, rewrite }.check().is_equivalent()
 }
 
 fn untouched(original: Str) -> Bench { attempt(original, original) }
 
-fn attempt(original: Str, rewrite: Str) -> Bench { Bench(parse(original), parse(rewrite)) }
+fn attempt(original: Str, rewrite: Str) -> Bench {
+  Bench(parse(original, shop), parse(rewrite, shop))
+}
 
 pub fn Topic.exercise(self) -> read Exercise { all_exercises[Int(self)] }
 

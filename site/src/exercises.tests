@@ -15,7 +15,7 @@ expect all_exercises.map(exercise => exercise.topic) == Topic.all
 test "each exercise starts unsolved, and has an answer" {
   for exercise in all_exercises.filter(it => it.topic != :sandbox) {
     expect not exercise.is_solved_by(exercise.start.latest.filter)
-    expect exercise.is_solved_by(parse(answer(exercise.topic)))
+    expect exercise.is_solved_by(parse(answer(exercise.topic), shop))
   }
 }
 
@@ -32,7 +32,7 @@ test "no goal leaves more room than the exercise's answer takes" {
         :most_constants(limit) => :most_constants(limit - 1)
       }
 
-      expect not tighter.is_met_by(parse(answer(exercise.topic)))
+      expect not tighter.is_met_by(parse(answer(exercise.topic), shop))
     }
   }
 }

@@ -1,4 +1,4 @@
-import ./parser { parse }
+import ./helpers { parse }
 
 test "a negation is found at any depth, and IS NOT NULL isn't one" {
   expect Goal.no_negations.is_met_by(parse("price <> 1 AND stock IS NOT NULL"))

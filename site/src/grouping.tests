@@ -1,4 +1,4 @@
-import ./parser { parse }
+import ./helpers { parse }
 
 // Reads a condition in which A to D stand for four different tests.
 fn shape(text: Str) -> Condition {

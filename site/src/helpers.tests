@@ -1,11 +1,27 @@
-// Random conditions for the tests. They draw on a few tests, so that their parts often repeat.
+// The shop's table and random conditions, for the tests.
 import random
 import ./conditions { Condition, Operator }
+import ./parser
 import ./rows { Column, Constant, Row }
+import ./sql
+import ./tables { shop }
 import ./truth { Joiner }
+
+pub const price = Column.first
+pub const rating = Column.second
+pub const stock = Column.third
+
+pub fn parse(text: Str) -> Condition { parser.parse(text, shop) }
+
+pub fn written(condition: Condition) -> Text { sql.write(condition, shop) }
+
+pub fn shop_row(first: Int?, second: Int?, third: Int?) -> Row {
+  Row { ..shop.typical_row(), first, second, third }
+}
 
 const constants: List<Constant?> = [none, -1, 0, 0, 2, 2, 5]
 
+// It draws on a few tests, so that its parts often repeat.
 pub fn random_condition(seed: u32) -> Condition {
   var rng = random.new(seed)
   var pool = List<Condition>()
@@ -39,9 +55,5 @@ fn random_test(edit rng: random.Rng) -> Condition {
 // Every row whose values are missing, or anywhere from just below those constants to just above.
 pub fn nearby_rows() -> List<Row> {
   values: List<Int?> = [none, -2, -1, 0, 1, 2, 3, 4, 5, 6]
-  values.flat_map(price => values.flat_map(rating => values.map(stock => Row {
-    price,
-    rating,
-    stock,
-  })))
+  values.flat_map(a => values.flat_map(b => values.map(c => shop_row(a, b, c))))
 }

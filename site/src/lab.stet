@@ -9,7 +9,8 @@ import ./edits { Edit }
 import ./exercises { Topic }
 import ./laws { Law }
 import ./notebook { Notebook }
-import ./rows { Row, typical_row }
+import ./rows { Row }
+import ./tables { shop }
 import ./tree
 
 pub const size_advice =
@@ -35,6 +36,7 @@ live saved_topic = storage.slot("topic", Topic.every_price, area: :session)
 pub live topic = @saved_topic.value
 
 pub live work = @notes.bench(@topic)
+pub live table = @work.table()
 pub live pair = @work.pair()
 pub live verdict = @pair.check()
 pub live is_solved = @topic.exercise().is_solved_by(@pair.rewrite)
@@ -42,7 +44,7 @@ pub live can_undo = @histories.get(@topic)?.can_undo() else false
 pub live can_redo = @histories.get(@topic)?.can_redo() else false
 
 // Until there's a better row to show, a missing price puts some unknowns on the trees.
-const first_row = Row { ..typical_row, price: none }
+const first_row = Row { ..shop.typical_row(), first: none }
 
 var last_row = first_row
 var is_row_chosen = false
@@ -102,7 +104,7 @@ pub fn apply_law(law: Law, place: [Size]) {
 }
 
 pub fn apply_edit(side: Side, change: Edit, place: [Size]) {
-  if change.apply(@work.filter(side), place) is some(filter) { set_filter(side, filter) }
+  if change.apply(@work.filter(side), place, @table) is some(filter) { set_filter(side, filter) }
 }
 
 pub fn set_filter(side: Side, filter: Condition, is_typed: Bool = false) {

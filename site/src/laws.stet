@@ -5,6 +5,7 @@ import ./meaning { means_the_same }
 import ./negation
 import ./rows { Row }
 import ./sql
+import ./tables { Table }
 import ./tree { parts_of, with_part }
 import ./truth { Joiner }
 
@@ -50,7 +51,7 @@ fn Law.apply_at_top(self, condition: Condition) -> Condition? {
 }
 
 // What a law is called when it's applied to this condition.
-pub fn Law.title(self, condition: Condition) -> Text {
+pub fn Law.title(self, condition: Condition, table: Table) -> Text {
   match self {
     :push_not => match condition {
       :negation(:negation(_)) => "Cancel the double NOT"
@@ -62,9 +63,9 @@ pub fn Law.title(self, condition: Condition) -> Text {
     :spell_out => "Push IS NOT TRUE inward"
     :flatten => "Merge the nested groups"
     :fold_fixed => "Simplify TRUE and FALSE"
-    :absorb(index) => "Drop the redundant {sql.write_part(parts_of(condition)[index])}"
-    :factor(shared) => "Factor out {sql.write_part(shared)}"
-    :distribute(index) => "Distribute over {sql.write_part(parts_of(condition)[index])}"
+    :absorb(index) => "Drop the redundant {sql.write_part(parts_of(condition)[index], table)}"
+    :factor(shared) => "Factor out {sql.write_part(shared, table)}"
+    :distribute(index) => "Distribute over {sql.write_part(parts_of(condition)[index], table)}"
   }
 }
 
@@ -72,7 +73,7 @@ pub data Offer { law: Law, title: Text, outcome: Condition }
 
 // The laws that would change this condition. Of several with one outcome, only the first is
 // offered.
-pub fn offers(condition: Condition) -> List<Offer> {
+pub fn offers(condition: Condition, table: Table) -> List<Offer> {
   // What the menu previews under "Safe rewrites" is safe, and isn't what's there already.
   claim every offer in result { is_safe_change(condition, offer.outcome) }
 
@@ -80,7 +81,7 @@ pub fn offers(condition: Condition) -> List<Offer> {
   for law in candidates(condition) {
     outcome = law.apply(condition, []) else continue
     if outcome == condition or found.any(offer => offer.outcome == outcome) { continue }
-    found.push(Offer { law, title: law.title(condition), outcome })
+    found.push(Offer { law, title: law.title(condition, table), outcome })
   }
 
   found

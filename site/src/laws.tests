@@ -1,8 +1,8 @@
 import ./checker { Pair }
-import ./helpers { random_condition }
-import ./parser { parse }
+import ./helpers { parse, random_condition, written }
+import ./tables { shop }
 
-fn titles(text: Str) -> List<Text> { offers(parse(text)).map(offer => offer.title) }
+fn titles(text: Str) -> List<Text> { offers(parse(text), shop).map(offer => offer.title) }
 
 test "a law changes only the place that it's applied to" {
   filter = parse("NOT price > 1 AND NOT (stock = 2 OR NOT price > 1)")
@@ -33,8 +33,8 @@ test "a repeated group can be dropped, as a repeated test can" {
 }
 
 fn first_offer(text: Str) -> Text {
-  offer = offers(parse(text))[0]
-  "{offer.title}: {sql.write(offer.outcome)}"
+  offer = offers(parse(text), shop)[0]
+  "{offer.title}: {written(offer.outcome)}"
 }
 
 // A law that's never offered is still proved safe, so each has to be seen where it fits.
@@ -49,9 +49,9 @@ test first_offer {
 
 test "the checker confirms every offer, and its SQL reads back" (seed: u32) {
   for node in tree.nodes(random_condition(seed)) {
-    for offer in offers(node) {
-      expect Pair { original: node, rewrite: offer.outcome }.check() == :identical
-      expect parse(sql.write(offer.outcome)) == offer.outcome
+    for offer in offers(node, shop) {
+      expect Pair { table: shop, original: node, rewrite: offer.outcome }.check() == :identical
+      expect parse(written(offer.outcome)) == offer.outcome
     }
   }
 }

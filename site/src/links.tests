@@ -7,7 +7,7 @@ fn opened(query: Str) -> Pair? {
 }
 
 test "a whole link opens its own filters, and no shorter piece of it opens any" (a: u32, b: u32) {
-  pair = Pair { original: random_condition(a), rewrite: random_condition(b) }
+  pair = Pair { table: shop, original: random_condition(a), rewrite: random_condition(b) }
   fits = tree.fits(pair.original) and tree.fits(pair.rewrite)
 
   link = "{query_for(pair)}"

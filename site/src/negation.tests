@@ -1,5 +1,4 @@
-import ./helpers { random_condition }
-import ./parser { parse }
+import ./helpers { parse, random_condition }
 import ./tree
 
 test "a NOT moves down one level at a time" {

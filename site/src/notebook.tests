@@ -1,5 +1,5 @@
 import random
-import ./parser { parse }
+import ./helpers { parse }
 
 fn answering(topic: Topic, rewrite: Str) -> Bench {
   Bench(topic.exercise().start.original, parse(rewrite))

@@ -2,6 +2,7 @@
 import scan { Scanner }
 import ./conditions { Condition, Operator }
 import ./rows { Column, Constant }
+import ./tables { Table }
 import ./truth { Joiner }
 
 // The offset is in bytes from the start of the text.
@@ -13,136 +14,143 @@ const number_letters = ascii_set("0123456789.")
 // An operator comes before any shorter one that it starts with.
 const longest_first: List<Operator> = [:unequal, :at_most, :at_least, :equal, :less, :greater]
 
-pub fn parse(text: Str) -> Condition fails Mistake {
-  lowered = text.lower_ascii()
-  var input = scan.new(lowered, scan.Comments { line: "--" })
+type Parser { input: Scanner, table: read Table }
 
-  parse_clause(edit input) catch error {
+pub fn parse(text: Str, table: Table) -> Condition fails Mistake {
+  lowered = text.lower_ascii()
+  var parser = Parser { input: scan.new(lowered, scan.Comments { line: "--" }), table }
+
+  parser.parse_clause() catch error {
     match error {
       scan.ParseError(it) => fail Mistake { message: it.message, offset: it.offset }
-      TooDeep(_) => fail Mistake { message: "That's nested too deeply.", offset: input.offset() }
+      TooDeep(_) => fail Mistake {
+        message: "That's nested too deeply.",
+        offset: parser.input.offset(),
+      }
     }
   }
 }
 
-fn parse_clause(edit input: Scanner) -> Condition {
-  _ = eat(edit input, "where")
-  condition = parse_group(edit input, :any_of)
-  _ = input.eat_token(";")
-  if input.skip_to_token() is not none { fail input.error("Expected AND, OR or the end.") }
+fn Parser.parse_clause(edit self) -> Condition {
+  _ = @eat("where")
+  condition = @parse_group(:any_of)
+  _ = @input.eat_token(";")
+  if @input.skip_to_token() is not none { fail @input.error("Expected AND, OR or the end.") }
 
   condition
 }
 
 // AND binds more tightly than OR, so the parts of an OR are read as groups of ANDs.
-fn parse_group(edit input: Scanner, joiner: Joiner) -> Condition {
+fn Parser.parse_group(edit self, joiner: Joiner) -> Condition {
   max_depth 150
 
   var parts = List<Condition>()
   loop {
-    parts.push(
-      if joiner == :any_of { parse_group(edit input, :all_of) } else { parse_part(edit input) }
-    )
-    if not eat(edit input, joiner.label.lower_ascii()) { return Condition.joining(joiner, parts) }
+    parts.push(if joiner == :any_of { @parse_group(:all_of) } else { @parse_part() })
+    if not @eat(joiner.label.lower_ascii()) { return Condition.joining(joiner, parts) }
   }
 }
 
-fn parse_part(edit input: Scanner) -> Condition {
+fn Parser.parse_part(edit self) -> Condition {
   max_depth 150
 
-  if eat(edit input, "not") { return :negation(parse_part(edit input)) }
+  if @eat("not") { return :negation(@parse_part()) }
 
-  inner = parse_simple(edit input)
-  if not eat(edit input, "is") { return inner }
-  if eat(edit input, "not") and eat(edit input, "true") { return :not_true(inner) }
+  inner = @parse_simple()
+  if not @eat("is") { return inner }
+  if @eat("not") and @eat("true") { return :not_true(inner) }
 
-  fail input.error("After a condition, the lab only knows IS NOT TRUE.")
+  fail @input.error("After a condition, the lab only knows IS NOT TRUE.")
 }
 
-fn parse_simple(edit input: Scanner) -> Condition {
-  if input.eat_token("(") {
-    inner = parse_group(edit input, :any_of)
-    if not input.eat_token(")") { fail input.error("Expected a closing parenthesis.") }
+fn Parser.parse_simple(edit self) -> Condition {
+  if @input.eat_token("(") {
+    inner = @parse_group(:any_of)
+    if not @input.eat_token(")") { fail @input.error("Expected a closing parenthesis.") }
     return inner
   }
 
-  if eat(edit input, "true") { return :fixed(true) }
-  if eat(edit input, "false") { return :fixed(false) }
-  for column in Column.all {
-    if eat(edit input, column.name) { return parse_test(edit input, column) }
+  if @eat("true") { return :fixed(true) }
+  if @eat("false") { return :fixed(false) }
+  for column in @table.columns() {
+    if @eat(@table.get(column).name) { return @parse_test(column) }
   }
 
-  fail input.error("Expected a column: price, rating or stock.")
+  fail @input.error("Expected a column: {@table.names_in_words()}.")
 }
 
 // Reads what follows a column's name.
-fn parse_test(edit input: Scanner, column: Column) -> Condition {
-  if eat(edit input, "is") {
-    is_null = not eat(edit input, "not")
-    if not eat(edit input, "null") { fail input.error("Expected IS NULL or IS NOT NULL.") }
+fn Parser.parse_test(edit self, column: Column) -> Condition {
+  if @eat("is") {
+    is_null = not @eat("not")
+    if not @eat("null") { fail @input.error("Expected IS NULL or IS NOT NULL.") }
     return :null_test(column, is_null)
   }
 
-  if parse_operator(edit input) is some(operator) {
-    return :compare(column, operator, parse_constant(edit input, column))
+  if @parse_operator() is some(operator) {
+    return :compare(column, operator, @parse_constant(column))
   }
 
-  if eat(edit input, "not") { return :negation(parse_shorthand(edit input, column)) }
-  parse_shorthand(edit input, column)
+  if @eat("not") { return :negation(@parse_shorthand(column)) }
+  @parse_shorthand(column)
 }
 
-fn parse_shorthand(edit input: Scanner, column: Column) -> Condition {
-  if eat(edit input, "between") { return parse_range(edit input, column) }
-  if eat(edit input, "in") { return parse_list(edit input, column) }
+fn Parser.parse_shorthand(edit self, column: Column) -> Condition {
+  if @eat("between") { return @parse_range(column) }
+  if @eat("in") { return @parse_list(column) }
 
-  fail input.error("Expected a comparison such as >, or else IS, IN or BETWEEN.")
+  fail @input.error("Expected a comparison such as >, or else IS, IN or BETWEEN.")
 }
 
-fn parse_range(edit input: Scanner, column: Column) -> Condition {
-  low = parse_constant(edit input, column)
-  if not eat(edit input, "and") { fail input.error("Expected the AND of BETWEEN.") }
-  high = parse_constant(edit input, column)
+fn Parser.parse_range(edit self, column: Column) -> Condition {
+  low = @parse_constant(column)
+  if not @eat("and") { fail @input.error("Expected the AND of BETWEEN.") }
+  high = @parse_constant(column)
 
   :group(:all_of, [:compare(column, :at_least, low), :compare(column, :at_most, high)])
 }
 
-fn parse_list(edit input: Scanner, column: Column) -> Condition {
-  if not input.eat_token("(") { fail input.error("Expected a list, such as (1, 2).") }
+fn Parser.parse_list(edit self, column: Column) -> Condition {
+  if not @input.eat_token("(") { fail @input.error("Expected a list, such as (1, 2).") }
 
   var parts = List<Condition>()
   loop {
-    parts.push(:compare(column, :equal, parse_constant(edit input, column)))
-    if input.eat_token(")") { return Condition.joining(:any_of, parts) }
-    if not input.eat_token(",") {
-      fail input.error("Expected a comma or a closing parenthesis.")
+    parts.push(:compare(column, :equal, @parse_constant(column)))
+    if @input.eat_token(")") { return Condition.joining(:any_of, parts) }
+    if not @input.eat_token(",") {
+      fail @input.error("Expected a comma or a closing parenthesis.")
     }
   }
 }
 
-fn parse_operator(edit input: Scanner) -> Operator? {
-  if input.eat_token("!=") { return :unequal }
+fn Parser.parse_operator(edit self) -> Operator? {
+  if @input.eat_token("!=") { return :unequal }
   for operator in longest_first {
-    if input.eat_token(operator.symbol) { return operator }
+    if @input.eat_token(operator.symbol) { return operator }
   }
 
   none
 }
 
 // NULL is read as none.
-fn parse_constant(edit input: Scanner, column: Column) -> Constant? {
-  if eat(edit input, "null") { return none }
+fn Parser.parse_constant(edit self, column: Column) -> Constant? {
+  if @eat("null") { return none }
 
   // A dash after the digits isn't part of the number, and may begin a comment.
-  start = input.offset()
-  _ = input.eat("-")
-  input.skip_while(number_letters)
-  constant = column.parse(input.text_since(start))
-  if constant is none { fail input.error_at(start, column.advice()) }
+  start = @input.offset()
+  _ = @input.eat("-")
+  @input.skip_while(number_letters)
+  definition = @table.get(column)
+  constant = definition.kind.parse(@input.text_since(start))
+  if constant is none {
+    fail @input.error_at(start, definition.kind.advice(definition.name))
+  }
+
   constant
 }
 
 // If the keyword isn't next, this still skips the spaces, so that a mistake points at a word.
-fn eat(edit input: Scanner, keyword: Str) -> Bool {
-  _ = input.skip_to_token()
-  input.eat_keyword(keyword, word_letters)
+fn Parser.eat(edit self, keyword: Str) -> Bool {
+  _ = @input.skip_to_token()
+  @input.eat_keyword(keyword, word_letters)
 }

@@ -1,22 +1,25 @@
-import ./helpers { random_condition }
+import ./helpers { random_condition, written }
 import ./sql
+import ./tables { shop }
 
-fn reworded(text: Str) -> Text { sql.write(parse(text)) }
+fn parsed(text: Str) -> Condition { parse(text, shop) }
+
+fn reworded(text: Str) -> Text { written(parsed(text)) }
 
 test "what's written reads back as the same tree" (seed: u32) {
   condition = random_condition(seed)
-  expect parse(sql.write(condition)) == condition
+  expect parsed(written(condition)) == condition
 }
 
 test "the text that Type SQL opens on reads back as the same tree" (seed: u32) {
   condition = random_condition(seed)
-  expect parse(sql.write_lines(condition)) == condition
-  expect sql.write_lines(condition).replace("\n", " ") == sql.write(condition)
+  expect parsed(sql.write_lines(condition, shop)) == condition
+  expect sql.write_lines(condition, shop).replace("\n", " ") == written(condition)
 }
 
-test "any comparison reads back" (column: Column, operator: Operator, constant: Constant?) {
-  comparison = Condition.compare(column, operator, constant)
-  expect parse(sql.write(comparison)) == comparison
+test "any comparison reads back" (operator: Operator, constant: Constant?) {
+  comparison = Condition.compare(shop.columns()[each(0..3)], operator, constant)
+  expect parsed(written(comparison)) == comparison
 }
 
 test "IS binds most tightly, then NOT, AND and OR" {
@@ -40,19 +43,19 @@ test "IN and BETWEEN are spelled out" {
 }
 
 test "a mistake says where it is" {
-  expect parse("") fails Mistake { offset: 0, .. }
-  expect parse("price > 1 AND prices > 2") fails Mistake { offset: 14, .. }
-  expect parse(each("price2 > 1", "price_usd > 1")) fails Mistake { offset: 0, .. }
-  expect parse("(price > 1") fails Mistake { offset: 10, .. }
-  expect parse("price > 1 stock > 2") fails Mistake { offset: 10, .. }
-  expect parse("stock > 2.5") fails Mistake { offset: 8, .. }
-  expect parse("stock IS 2") fails Mistake { offset: 9, .. }
-  expect parse("(".repeat(5000)) fails Mistake { message: "That's nested too deeply.", .. }
+  expect parsed("") fails Mistake { offset: 0, .. }
+  expect parsed("price > 1 AND prices > 2") fails Mistake { offset: 14, .. }
+  expect parsed(each("price2 > 1", "price_usd > 1")) fails Mistake { offset: 0, .. }
+  expect parsed("(price > 1") fails Mistake { offset: 10, .. }
+  expect parsed("price > 1 stock > 2") fails Mistake { offset: 10, .. }
+  expect parsed("stock > 2.5") fails Mistake { offset: 8, .. }
+  expect parsed("stock IS 2") fails Mistake { offset: 9, .. }
+  expect parsed("(".repeat(5000)) fails Mistake { message: "That's nested too deeply.", .. }
 }
 
 test "SQL that's unfinished, or that the lab doesn't know, is never read as something else" {
   ending = each("IS TRUE", "IS FALSE", "IS NOT FALSE", "IS NULL", "IS NOT", "IS", "AND", "; TRUE")
-  expect parse("(stock > 1) {ending}") fails Mistake { .. }
+  expect parsed("(stock > 1) {ending}") fails Mistake { .. }
 }
 
 test "a malformed test is refused" {
@@ -61,9 +64,9 @@ test "a malformed test is refused" {
     "BETWEEN 1 OR 2", "IN 1)", "IN ()", "IN (1 2)", "IN (1,)", "IN (1",
   ]
 
-  for rest in tests { expect parse("stock {rest}") fails Mistake { .. } }
+  for rest in tests { expect parsed("stock {rest}") fails Mistake { .. } }
 }
 
 test "no text makes the parser panic" (text: Text) {
-  _ = parse(text) catch _ { return }
+  _ = parsed(text) catch _ { return }
 }

@@ -1,8 +1,6 @@
 // The proofs take meaning.stet on trust, and don't cover the reader or the writer of SQL. So this
 // compares them all with a real database, whose answers golden/ask_sqlite.py recorded.
-import ./parser { parse }
-import ./rows { Row }
-import ./sql
+import ./helpers { parse, shop_row, written }
 
 const recorded: [u8] = embed "golden/sqlite_answers.txt"
 
@@ -17,7 +15,7 @@ fn answers(clause: Str) -> Text {
   for price in prices {
     for rating in ratings {
       for stock in stocks {
-        letters.add(condition.evaluate(Row { price, rating, stock }).letter)
+        letters.add(condition.evaluate(shop_row(price, rating, stock)).letter)
       }
     }
   }
@@ -32,6 +30,6 @@ test "a clause means what it does in SQLite, as it's typed and as it's written b
   for line in lines {
     (expected, some(clause)) = line.cut(' ') else panic("each line has a clause")
     expect "{answers(clause)} {clause}" == line
-    expect answers(sql.write(parse(clause))) == expected
+    expect answers(written(parse(clause))) == expected
   }
 }

@@ -1,17 +1,24 @@
-// The table that every filter is about: products, with a price, a rating and a stock count.
+// Rows, and the values in them.
 //
 // A number counts its column's smallest steps. So a price of 19.99 is 1999, a rating of 4.5 is 45,
 // and no stock count lies between 4 and 5.
 import json { Json }
 
-// `one` is the number 1 in those steps, and `typical` is a value to start from.
-pub table Column | places: Size | one: Int | typical: Constant | kind: Str {
-  price          | 2            | 100      | 2000              | "two decimals"
-  rating         | 1            | 10       | 40                | "one decimal"
-  stock          | 0            | 1        | 5                 | "whole number"
+// A column is known by its place in the table. Saved work calls the places by the shop's names.
+pub type Column = first | second | third | fourth
+
+pub Column is Json {
+  first as "price"
+  second as "rating"
+  third as "stock"
 }
 
-pub Column is Json
+// `one` is the number 1 in those steps, and `typical` is a value to start from.
+pub table Kind | places: Size | one: Int | typical: Constant | label: Str {
+  whole        | 0            | 1        | 5                 | "whole number"
+  one_decimal  | 1            | 10       | 40                | "one decimal"
+  two_decimals | 2            | 100      | 2000              | "two decimals"
+}
 
 // A number in a filter has up to nine digits, so that it fits its field. A row's have no limit.
 const largest_constant = 999_999_999
@@ -19,22 +26,17 @@ const largest_constant = 999_999_999
 pub type Constant = Int where -largest_constant <= it <= largest_constant
 
 // A missing value, which SQL calls NULL, is none.
-pub data Row { price: Int?, rating: Int?, stock: Int? }
-
-pub const typical_row = Row {
-  price: Column.price.typical,
-  rating: Column.rating.typical,
-  stock: Column.stock.typical,
-}
+pub data Row { first: Int?, second: Int?, third: Int?, fourth: Int? }
 
 pub fn Row.get(self, column: Column) -> Int? {
   // Both the code and meaning.stet read a row through this, so they'd share a slip in it.
-  claim result == [@price, @rating, @stock][Int(column)]
+  claim result == [@first, @second, @third, @fourth][Int(column)]
 
   match column {
-    :price => @price
-    :rating => @rating
-    :stock => @stock
+    :first => @first
+    :second => @second
+    :third => @third
+    :fourth => @fourth
   }
 }
 
@@ -44,9 +46,10 @@ pub fn Row.with_value(self, column: Column, value: Int?) -> Row {
   }
 
   match column {
-    :price => Row { ..self, price: value }
-    :rating => Row { ..self, rating: value }
-    :stock => Row { ..self, stock: value }
+    :first => Row { ..self, first: value }
+    :second => Row { ..self, second: value }
+    :third => Row { ..self, third: value }
+    :fourth => Row { ..self, fourth: value }
   }
 }
 
@@ -54,7 +57,7 @@ pub fn Row.missing_count(self) -> Size {
   // The verdict goes by this when it says whether NULL is to blame.
   claim (result == 0) == every column: Column { @get(column) is not none }
 
-  Int(@price is none) + Int(@rating is none) + Int(@stock is none)
+  Int(@first is none) + Int(@second is none) + Int(@third is none) + Int(@fourth is none)
 }
 
 pub fn Row.negative_count(self) -> Int {
@@ -62,7 +65,7 @@ pub fn Row.negative_count(self) -> Int {
 }
 
 // Writes a value as SQL would, without zeros at the end of its decimals.
-pub fn Column.write(self, value: Int?) -> Text {
+pub fn Kind.write(self, value: Int?) -> Text {
   steps = value else return "NULL"
   sign = if steps < 0 { "-" } else { "" }
   var decimals = (steps % @one).abs().zero_pad(@places)
@@ -73,7 +76,7 @@ pub fn Column.write(self, value: Int?) -> Text {
 }
 
 // Reads a number such as "-19.5". It's none if the column can't hold that number exactly.
-pub fn Column.parse(self, text: Str) -> Constant? {
+pub fn Kind.parse(self, text: Str) -> Constant? {
   (whole, after_point) = (text.strip_prefix("-") else text).cut('.')
   var decimals: Text = after_point else ""
   if whole.is_empty() and decimals.is_empty() { return none }
@@ -86,7 +89,7 @@ pub fn Column.parse(self, text: Str) -> Constant? {
 }
 
 // What to tell someone whose number `parse` refused.
-pub fn Column.advice(self) -> Text {
+pub fn Kind.advice(self, column_name: Str) -> Text {
   largest = @write(largest_constant)
-  "Compare {@name} with NULL, or a number from -{largest} to {largest} in steps of {@write(1)}."
+  "Compare {column_name} with NULL, or a number from -{largest} to {largest} in steps of {@write(1)}."
 }

@@ -1,43 +1,43 @@
 test "a value is written in its column's decimals" {
-  expect [1999, 1950, 2000, 5, -5, 0].map(n => Column.price.write(n))
+  expect [1999, 1950, 2000, 5, -5, 0].map(n => Kind.two_decimals.write(n))
     == ["19.99", "19.5", "20", "0.05", "-0.05", "0"]
-  expect Column.rating.write(-45) == "-4.5"
-  expect Column.stock.write(100) == "100"
-  expect Column.stock.write(none) == "NULL"
+  expect Kind.one_decimal.write(-45) == "-4.5"
+  expect Kind.whole.write(100) == "100"
+  expect Kind.whole.write(none) == "NULL"
 }
 
-test "what's written reads back" (column: Column, constant: Constant) {
-  expect column.parse(column.write(constant)) == constant
+test "what's written reads back" (kind: Kind, constant: Constant) {
+  expect kind.parse(kind.write(constant)) == constant
 }
 
 test "a number may have spare zeros, or nothing before its point" {
-  expect Column.stock.parse("05.00") == 5
-  expect Column.price.parse(".5") == 50
+  expect Kind.whole.parse("05.00") == 5
+  expect Kind.two_decimals.parse(".5") == 50
 }
 
 test "a number that doesn't fit its column is refused, and never rounded" {
-  expect Column.stock.parse("2.5") is none
-  expect Column.price.parse(each("1.005", "10000000", "99999999999999999999999")) is none
-  expect Column.price.parse(each("", "-", ".", "1.2.3", "--1", "1e3", "ten", "1.é")) is none
+  expect Kind.whole.parse("2.5") is none
+  expect Kind.two_decimals.parse(each("1.005", "10000000", "99999999999999999999999")) is none
+  expect Kind.two_decimals.parse(each("", "-", ".", "1.2.3", "--1", "1e3", "ten", "1.é")) is none
 }
 
 test "one more decimal than the column has is refused, unless it's a zero" (
-  column: Column,
+  kind: Kind,
   constant: Constant,
 ) {
-  (whole, decimals) = column.write(constant).cut('.')
-  padded = "{whole}.{(decimals else "").pad_end(column.places, fill: '0')}"
-  expect column.parse("{padded}0") == constant
-  for digit in 1..=9 { expect column.parse("{padded}{digit}") is none }
+  (whole, decimals) = kind.write(constant).cut('.')
+  padded = "{whole}.{(decimals else "").pad_end(kind.places, fill: '0')}"
+  expect kind.parse("{padded}0") == constant
+  for digit in 1..=9 { expect kind.parse("{padded}{digit}") is none }
 }
 
 test "a constant has up to nine digits, counting its column's decimals" {
-  (column, largest, too_large) = each(
-    (Column.price, "9999999.99", "10000000"),
-    (Column.rating, "99999999.9", "100000000"),
-    (Column.stock, "999999999", "1000000000"),
+  (kind, largest, too_large) = each(
+    (Kind.two_decimals, "9999999.99", "10000000"),
+    (Kind.one_decimal, "99999999.9", "100000000"),
+    (Kind.whole, "999999999", "1000000000"),
   )
 
-  expect column.parse(largest) == 999_999_999 and column.parse("-{largest}") == -999_999_999
-  expect column.parse(too_large) is none and column.parse("-{too_large}") is none
+  expect kind.parse(largest) == 999_999_999 and kind.parse("-{largest}") == -999_999_999
+  expect kind.parse(too_large) is none and kind.parse("-{too_large}") is none
 }

@@ -4,6 +4,7 @@
 // has a stand-in among these samples, which no test can tell from it.
 import ./conditions { Condition }
 import ./rows { Column, Constant }
+import ./tables { Definition }
 
 part lemmas/samples
 
@@ -41,14 +42,14 @@ pub fn marks(condition: Condition, column: Column) -> List<Mark> {
 }
 
 // One column's number line, with the marks of both filters on it.
-pub data Axis { column: Column, marks: List<Mark> }
+pub data Axis { column: Column, definition: Definition, marks: List<Mark> }
 
 // The sample that's tried in place of this value.
 pub fn Axis.stand_in(self, value: Int?) -> Int? {
   claim every mark in @marks { look_alike(value, result, mark) }
   claim if result is none { value is none }
 
-  if @marks.is_empty() { return Int(@column.typical) }
+  if @marks.is_empty() { return Int(@definition.kind.typical) }
   number = try value
   @pick(@nearest_below(number), @nearest_above(number))
 }
@@ -56,9 +57,9 @@ pub fn Axis.stand_in(self, value: Int?) -> Int? {
 fn Axis.pick(self, below: Constant?, above: Constant?) -> Int {
   match (below, above) {
     (some(low), some(high)) => low + (high - low) / 2
-    (some(low), none) => low + @column.one
-    (none, some(high)) => high - @column.one
-    (none, none) => @column.typical
+    (some(low), none) => low + @definition.kind.one
+    (none, some(high)) => high - @definition.kind.one
+    (none, none) => @definition.kind.typical
   }
 }
 

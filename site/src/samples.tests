@@ -1,21 +1,24 @@
-import ./parser { parse }
+import ./helpers { parse, price, rating, stock }
+import ./tables { shop }
 
 fn tried(text: Str, column: Column) -> List<Text> {
-  Axis { column, marks: marks(parse(text), column) }.samples().map(value => column.write(value))
+  definition = shop.get(column)
+  axis = Axis { column, definition, marks: marks(parse(text), column) }
+  axis.samples().map(value => definition.kind.write(value))
 }
 
 test "the samples are missing, and on, between and beyond the constants" {
-  expect tried("price < 50 AND NOT (price = 10 OR price > 50)", :price)
+  expect tried("price < 50 AND NOT (price = 10 OR price > 50)", price)
     == ["NULL", "9", "10", "30", "50", "51"]
 }
 
 test "there's a sample between two constants only if the column can hold one" {
-  expect tried("rating IN (3, 4)", :rating) == ["NULL", "2", "3", "3.5", "4", "5"]
-  expect tried("stock IN (3, 4)", :stock) == ["NULL", "2", "3", "4", "5"]
-  expect tried("stock IN (-3, -1)", :stock) == ["NULL", "-4", "-3", "-2", "-1", "0"]
+  expect tried("rating IN (3, 4)", rating) == ["NULL", "2", "3", "3.5", "4", "5"]
+  expect tried("stock IN (3, 4)", stock) == ["NULL", "2", "3", "4", "5"]
+  expect tried("stock IN (-3, -1)", stock) == ["NULL", "-4", "-3", "-2", "-1", "0"]
 }
 
 test "a column with no constants is tried with a value, and without one if it's tested" {
-  expect tried(each("price IS NULL", "price = NULL"), :price) == ["NULL", "20"]
-  expect tried("price IS NULL", :stock) == ["5"]
+  expect tried(each("price IS NULL", "price = NULL"), price) == ["NULL", "20"]
+  expect tried("price IS NULL", stock) == ["5"]
 }

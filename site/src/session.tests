@@ -4,7 +4,8 @@ import random
 import test_tabs { BrowserTab, css, open_tab }
 import ./checker { Pair }
 import ./driver { headline, link, open_exercise, pick }
-import ./parser { parse }
+import ./helpers { parse }
+import ./tables { shop }
 import ./tree
 
 with test_tabs
@@ -38,7 +39,7 @@ data Work { original: Text, start: Text, edits: List<Text> = [], is_in_run: Bool
 fn Work.rewrite(self) -> Text { @edits.last() else @start }
 
 fn Work.is_right(self, rewrite: Str) -> Bool {
-  Pair { original: parse(@original), rewrite: parse(rewrite) }.check().is_equivalent()
+  Pair { table: shop, original: parse(@original), rewrite: parse(rewrite) }.check().is_equivalent()
 }
 
 fn Work.edited_to(self, rewrite: Text) -> Work {

@@ -87,6 +87,6 @@ fn caption(node: Condition) -> Text {
     :group(joiner, _) => joiner.label
     :not_true(_) => "IS NOT TRUE"
     :negation(_) => "NOT"
-    else => sql.write(node)
+    else => sql.write(node, lab.table)
   }
 }

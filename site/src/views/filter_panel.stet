@@ -43,7 +43,7 @@ pub view FilterPanel(side: Side) {
     <div class="foot">
       <div class="sql">
         <code_view.Lines
-          text="WHERE {sql.write(@filter)}"
+          text="WHERE {sql.write(@filter, lab.table)}"
           language="sql"
           line_numbers={false}
           wrap

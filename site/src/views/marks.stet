@@ -1,4 +1,5 @@
 // The small marks that the other views share.
+import ../lab
 import ../rows { Column }
 import ../truth { Truth }
 
@@ -7,5 +8,5 @@ pub view TruthTag(truth: Truth) {
 }
 
 pub view Value(column: Column, value: Int?) {
-  <span class="value" class.null={value is none}>{column.write(value)}</span>
+  <span class="value" class.null={value is none}>{lab.table.get(column).kind.write(value)}</span>
 }

@@ -15,7 +15,11 @@ const free_edits: List<Edit> = [
 ]
 
 pub view NodeMenu(side: Side, node: Condition, place: Place, children: view()) {
-  <menus.Menu id={menu_id(side, place)} class="ghost opener" aria-label="Change {sql.write(node)}">
+  <menus.Menu
+    id={menu_id(side, place)}
+    class="ghost opener"
+    aria-label="Change {sql.write(node, lab.table)}"
+  >
     view label() { children() }
     if side == :rewrite { <Laws node={node} place={place}/> }
     <FreeEdits side={side} node={node} place={place}/>
@@ -23,7 +27,7 @@ pub view NodeMenu(side: Side, node: Condition, place: Place, children: view()) {
 }
 
 view Laws(node: Condition, place: Place) {
-  live offers = laws.offers(node)
+  live offers = laws.offers(node, lab.table)
 
   if not @offers.is_empty() {
     <div class="heading safe"><Icon name={icons.shield_check}/>"Safe rewrites"</div>
@@ -36,7 +40,9 @@ view Laws(node: Condition, place: Place) {
         refocus(:rewrite, place)
       }
     >
-      <span class="offer"><span>{offer.title}</span><small>{sql.write(offer.outcome)}</small></span>
+      <span class="offer">
+        <span>{offer.title}</span><small>{sql.write(offer.outcome, lab.table)}</small>
+      </span>
     </menus.MenuItem>
   }
 }
@@ -44,7 +50,7 @@ view Laws(node: Condition, place: Place) {
 view FreeEdits(side: Side, node: Condition, place: Place) {
   <div class="heading"><Icon name={icons.pencil}/>"Free edits"</div>
   for index, change in free_edits key index {
-    if change.apply(lab.work.filter(side), place) is none { continue }
+    if change.apply(lab.work.filter(side), place, lab.table) is none { continue }
     <menus.MenuItem
       on.click={
         lab.apply_edit(side, change, place)
@@ -58,7 +64,7 @@ view FreeEdits(side: Side, node: Condition, place: Place) {
 
 fn edit_title(change: Edit, node: Condition) -> Text {
   match change {
-    :replace(other) => "Replace with {sql.write(other)}"
+    :replace(other) => "Replace with {sql.write(other, lab.table)}"
     :add_test(joiner) => "Add a test with {joiner.label}"
     :wrap_in_not => "Wrap in NOT"
     :wrap_in_not_true => "Wrap in IS NOT TRUE"

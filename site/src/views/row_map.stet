@@ -2,7 +2,7 @@
 // right.
 import ../checker { Trial }
 import ../lab
-import ../rows { Column, Row, typical_row }
+import ../rows { Column, Row }
 import ../samples { Axis }
 import ../truth { Truth }
 import ./marks { Value }
@@ -36,19 +36,17 @@ pub view RowMap() {
         for index, sample in @layers key index {
           <figure>
             if not @axes[2].marks.is_empty() {
-              <figcaption>"{@layered.name} " <Value column={@layered} value={sample}/></figcaption>
+              <figcaption>
+                "{@axes[2].definition.name} " <Value column={@layered} value={sample}/>
+              </figcaption>
             }
-            <Layer
-              across={@axes[0]}
-              down={@axes[1]}
-              base={typical_row.with_value(@layered, sample)}
-            />
+            <Layer across={@axes[0]} down={@axes[1]} base={lab.row.with_value(@layered, sample)}/>
           </figure>
         }
       </div>
       if @is_crowded {
         <p class="muted">
-          "That's too many to draw at once. Pick another {@layered.name} to see its layer."
+          "That's too many to draw at once. Pick another {@axes[2].definition.name} to see its layer."
         </p>
       }
       <Legend/>
@@ -59,7 +57,7 @@ pub view RowMap() {
 view Layer(across: Axis, down: Axis, base: Row) {
   <div class="layer">
     <div class="line">
-      <span class="side-label">{across.column.name}</span>
+      <span class="side-label">{across.definition.name}</span>
       for index, x in across.samples() key index {
         <span class="top-label"><Value column={across.column} value={x}/></span>
       }
@@ -68,7 +66,7 @@ view Layer(across: Axis, down: Axis, base: Row) {
       <div class="line">
         <span class="side-label">
           if not down.marks.is_empty() {
-            if line == 0 { "{down.column.name} " }
+            if line == 0 { "{down.definition.name} " }
             <Value column={down.column} value={y}/>
           }
         </span>
@@ -84,7 +82,7 @@ view Layer(across: Axis, down: Axis, base: Row) {
 // Tab skips the tiles, since the number lines reach the same rows in far fewer stops.
 view Tile(trial: Trial) {
   live values =
-    Column.all.map(column => "{column.name} {column.write(trial.row.get(column))}").join(", ")
+    lab.table.columns().map(column => describe(column, trial.row.get(column))).join(", ")
   live label = "{@values}: original {trial.original.label}, rewrite {trial.rewrite.label}"
 
   <button
@@ -99,6 +97,11 @@ view Tile(trial: Trial) {
     <Half truth={trial.original}/>
     <Half truth={trial.rewrite}/>
   </button>
+}
+
+fn describe(column: Column, value: Int?) -> Text {
+  definition = lab.table.get(column)
+  "{definition.name} {definition.kind.write(value)}"
 }
 
 view Half(truth: Truth) {

@@ -1,6 +1,5 @@
 // A number line for each column, on which to choose the row that's marked on the trees.
 import ../lab
-import ../rows { Column }
 import ../samples { Axis }
 import ./marks { Value }
 
@@ -11,16 +10,17 @@ pub view RowPicker() {
       <span class="muted">"Pick other values, and watch the marks change."</span>
     </header>
     <div class="panel-body">
-      for column in Column.all { <NumberLine axis={lab.pair.axis(column)}/> }
+      for column in lab.table.columns() { <NumberLine axis={lab.pair.axis(column)}/> }
     </div>
   </section>
 }
 
 view NumberLine(axis: Axis) {
   live column = axis.column
+  live name = axis.definition.name
 
-  <div class="axis" role="group" aria-label="Values of {@column.name}">
-    <div class="name">{@column.name}<small>{@column.kind}</small></div>
+  <div class="axis" role="group" aria-label="Values of {@name}">
+    <div class="name">{@name}<small>{axis.definition.kind.label}</small></div>
     if axis.marks.is_empty() {
       <p class="muted">"Neither filter tests it, so any value will do."</p>
     } else {
@@ -29,7 +29,7 @@ view NumberLine(axis: Axis) {
           zone = axis.zone(sample)
           <button
             class="plain stop zone-{zone.name}"
-            aria-label="Try {@column.name} {@column.write(sample)}"
+            aria-label="Try {@name} {axis.definition.kind.write(sample)}"
             aria-pressed={lab.row.get(@column) == sample}
             on.click={lab.choose_row(lab.row.with_value(@column, sample))}
           >

@@ -8,7 +8,7 @@ import ../sql
 import ../tree
 
 pub view SqlEditor(side: Side, on.close) {
-  var text = sql.write_lines(lab.work.filter(side))
+  var text = sql.write_lines(lab.work.filter(side), lab.table)
 
   // A mistake is shown only until the text changes, so that half a word isn't scolded.
   var refused: (Text, Mistake)? = none
@@ -21,7 +21,7 @@ pub view SqlEditor(side: Side, on.close) {
   live marks: List<Mark> = if @mistake is some(found) { [mark_at(@text, found.offset)] } else { [] }
 
   fn submit() {
-    filter = parser.parse(@text) catch found {
+    filter = parser.parse(@text, lab.table) catch found {
       @refused = (@text, found)
       return
     }
@@ -56,8 +56,8 @@ pub view SqlEditor(side: Side, on.close) {
       />
       if @mistake is some(found) { <p class="alert danger" role="alert">{found.message}</p> }
       <p class="muted">
-        "Compare price, rating or stock with a number or NULL. You can use AND, OR, NOT, IS NULL, "
-        "IS NOT NULL, IS NOT TRUE, IN and BETWEEN."
+        "Compare {lab.table.names_in_words()} with a number or NULL. You can use AND, OR, NOT, "
+        "IS NULL, IS NOT NULL, IS NOT TRUE, IN and BETWEEN."
       </p>
       <footer>
         <button id="cancel-sql" type="button" on.click={on.close()}>"Cancel"</button>

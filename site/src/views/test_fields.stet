@@ -2,8 +2,10 @@
 import widgets/toasts
 import ../conditions { Condition, Operator }
 import ../edits { with_column }
+import ../lab
 import ../rows { Column, Constant }
 import ../sql
+import ../tables { Definition }
 
 const is_null_label = "IS NULL"
 const is_not_null_label = "IS NOT NULL"
@@ -15,16 +17,18 @@ pub view TestFields(test: Condition, on.replace: Condition) {
   }
 
   fn choose_subject(word: Str) {
-    chosen = Column.from_name(word) else return on.replace(:fixed(word == "TRUE"))
-    on.replace(with_column(test, chosen))
+    chosen = lab.table.find(word) else return on.replace(:fixed(word == "TRUE"))
+    on.replace(with_column(test, chosen, lab.table))
   }
 
   <select
     aria-label="Column"
-    value={@column?.name else sql.write(test)}
+    value={
+      if @column is some(tested) { lab.table.get(tested).name } else { sql.write(test, lab.table) }
+    }
     on.change={choose_subject(value)}
   >
-    for choice in Column.all { <option>{choice.name}</option> }
+    for choice in lab.table.definitions key choice.name { <option>{choice.name}</option> }
     <option>"TRUE"</option>
     <option>"FALSE"</option>
   </select>
@@ -33,7 +37,7 @@ pub view TestFields(test: Condition, on.replace: Condition) {
   }
   if test is :compare(tested, operator, constant) {
     <ConstantField
-      column={tested}
+      definition={lab.table.get(tested)}
       constant={constant}
       on.enter={on.replace(:compare(tested, operator, value))}
     />
@@ -51,7 +55,12 @@ view ComparisonMenu(test: Condition, column: Column, on.replace: Condition) {
     operator = Operator.all.first_where(it => it.symbol == label)
       else return on.replace(:null_test(column, label == is_null_label))
 
-    constant = if test is :compare(_, _, kept) { kept } else { some(column.typical) }
+    constant = if test is :compare(_, _, kept) {
+      kept
+    } else {
+      some(lab.table.get(column).kind.typical)
+    }
+
     on.replace(:compare(column, operator, constant))
   }
 
@@ -63,13 +72,14 @@ view ComparisonMenu(test: Condition, column: Column, on.replace: Condition) {
 }
 
 // Text that isn't a constant is thrown away, so that the field never disagrees with the verdict.
-view ConstantField(column: Column, constant: Constant?, on.enter: Constant?) {
+view ConstantField(definition: Definition, constant: Constant?, on.enter: Constant?) {
   var typed: Text? = none
 
   fn finish(text: Str) {
     @typed = none
     if text.equals_no_case_ascii("null") { return on.enter(none) }
-    number = column.parse(text) else return toasts.show(column.advice())
+    number =
+      definition.kind.parse(text) else return toasts.show(definition.kind.advice(definition.name))
     on.enter(number)
   }
 
@@ -77,7 +87,7 @@ view ConstantField(column: Column, constant: Constant?, on.enter: Constant?) {
     aria-label="Constant"
     autocomplete="off"
     spellcheck="false"
-    value={@typed else column.write(constant.map(it => Int(it)))}
+    value={@typed else definition.kind.write(constant.map(it => Int(it)))}
     on.input={@typed = value}
     on.change={finish(value.trim())}
     on.blur={@typed = none}

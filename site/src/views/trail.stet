@@ -25,7 +25,8 @@ pub view Trail() {
 }
 
 view TrailStep(step: Step, original: Condition) {
-  live is_wrong = not Pair { original, rewrite: step.filter }.check().is_equivalent()
+  live is_wrong =
+    not Pair { table: lab.table, original, rewrite: step.filter }.check().is_equivalent()
 
   <li class={if @is_wrong { "is-no" } else { "is-yes" }}>
     <span class="bead">
@@ -42,7 +43,7 @@ view TrailStep(step: Step, original: Condition) {
       <small>
         if @is_wrong { "not equivalent" } else { "equivalent" }
       </small>
-      <p>{sql.write(step.filter)}</p>
+      <p>{sql.write(step.filter, lab.table)}</p>
     </div>
   </li>
 }

@@ -2,7 +2,7 @@
 import icons { Icon }
 import ../checker { Trial }
 import ../lab
-import ../rows { Column, Row }
+import ../rows { Row }
 import ./marks { TruthTag, Value }
 
 pub view VerdictBanner() {
@@ -69,8 +69,11 @@ view Witness(row: Row) {
     <button class="small" on.click={lab.choose_row(row)}>"Mark it on the trees"</button>
   }
   <dl class="witness">
-    for column in Column.all {
-      <div><dt>{column.name}</dt><dd><Value column={column} value={row.get(column)}/></dd></div>
+    for column in lab.table.columns() {
+      <div>
+        <dt>{lab.table.get(column).name}</dt>
+        <dd><Value column={column} value={row.get(column)}/></dd>
+      </div>
     }
   </dl>
 }

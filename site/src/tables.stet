@@ -1,0 +1,44 @@
+// The table that a pair of filters is about: what its columns are called, and what they hold.
+import ./rows { Column, Kind, Row }
+
+pub data Definition { name: Text, kind: Kind }
+
+pub data Table { definitions: List<Definition> }
+
+// The exercises are about products, with a price, a rating and a stock count.
+pub const shop = Table {
+  definitions: [
+    Definition { name: "price", kind: :two_decimals },
+    Definition { name: "rating", kind: :one_decimal },
+    Definition { name: "stock", kind: :whole },
+  ],
+}
+
+// A row always has four places. Those that its table doesn't use are never tested or shown.
+const unused = Definition { name: "unused", kind: :whole }
+
+pub fn Table.columns(self) -> List<Column> { Column.all[..@definitions.size] }
+
+pub fn Table.get(self, column: Column) -> read Definition {
+  if Int(column) < @definitions.size { @definitions[Int(column)] } else { unused }
+}
+
+pub fn Table.find(self, name: Str) -> Column? {
+  @columns().first_where(column => @get(column).name == name)
+}
+
+// Such as "price, rating or stock".
+pub fn Table.names_in_words(self) -> Text {
+  names = @definitions.map(definition => definition.name)
+  last = names.size - 1
+  if last == 0 { names[0] } else { "{names[..last].join(", ")} or {names[last]}" }
+}
+
+pub fn Table.typical_row(self) -> Row {
+  Row {
+    first: @get(:first).kind.typical,
+    second: @get(:second).kind.typical,
+    third: @get(:third).kind.typical,
+    fourth: @get(:fourth).kind.typical,
+  }
+}

@@ -3,6 +3,7 @@ import ./conditions { Condition }
 import ./meaning { comes_out, means_the_same, pass_the_same_rows, passes_just_one }
 import ./rows { Column, Row }
 import ./samples { Axis, Mark, has_mark, look_alike, marks }
+import ./search { Branch, branch_out }
 import ./tables { Table }
 import ./truth { Truth }
 
@@ -50,17 +51,25 @@ pub fn Pair.stand_in(self, row: Row) -> Row {
   }
 }
 
-pub fn Pair.sample_rows(self) -> List<Row> {
-  claim every row: Row { result.has(@stand_in(row)) }
-  claim every row in result { @stand_in(row) == row }
-
-  var rows: List<Row> = [@table.typical_row()]
+// Between them, these stand for every mix of the samples.
+fn Pair.branches(self) -> List<Branch> {
+  var branches: List<Branch> = [
+    Branch { row: @table.typical_row(), count: 1, original: @original, rewrite: @rewrite },
+  ]
   for column in Column.all {
-    samples = @axis(column).samples()
-    rows = rows.flat_map(row => samples.map(sample => row.with_value(column, sample)))
+    branches = branch_out(branches, column, @axis(column).samples())
   }
 
-  rows
+  branches
+}
+
+// How many sample rows there are, and how many of them pass just one filter.
+pub data Tally { rows: Int, counterexamples: Int }
+
+pub fn Pair.tally(self) -> Tally {
+  branches = @branches()
+  wrong = branches.filter(branch => @trial(branch.row).is_counterexample())
+  Tally { rows: branches.sum(it => it.count), counterexamples: wrong.sum(it => it.count) }
 }
 
 pub fn Pair.check(self) -> Verdict {
@@ -85,7 +94,7 @@ pub fn Pair.check(self) -> Verdict {
     trial == @trial(trial.row) and trial.original != trial.rewrite
   }
 
-  rows = @sample_rows()
+  rows = @branches().map(branch => branch.row)
   prove every row: Row { stands_for(self, @stand_in(row), row) } by {
     stand_in_is_faithful(self, row)
   }
@@ -116,11 +125,7 @@ fn is_news(trial: Trial, verdict: Verdict) -> Bool {
   match verdict {
     :identical => trial.original != trial.rewrite
     :same_rows(best) => trial.is_counterexample()
-      or (trial.original != trial.rewrite and oddness(trial.row) < oddness(best.row))
-    :different(best) => trial.is_counterexample() and oddness(trial.row) < oddness(best.row)
+      or (trial.original != trial.rewrite and trial.row.oddness() < best.row.oddness())
+    :different(best) => trial.is_counterexample() and trial.row.oddness() < best.row.oddness()
   }
 }
-
-// Missing values count most, since NULL shouldn't get the blame for a rewrite that's wrong without
-// it. Then come negative ones, which a student might dismiss as impossible.
-fn oddness(row: Row) -> (Int, Int) { (row.missing_count(), row.negative_count()) }

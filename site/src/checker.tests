@@ -1,5 +1,5 @@
 import ./helpers { nearby_rows, parse, random_condition, shop_row }
-import ./tables { shop }
+import ./tables { Definition, shop }
 
 fn verdict(original: Str, rewrite: Str) -> Verdict {
   Pair { table: shop, original: parse(original), rewrite: parse(rewrite) }.check()
@@ -43,4 +43,34 @@ test "the verdict matches a search of every nearby row" (first: u32, second: u32
   differs = nearby_rows().any(row => original.passes(row) != rewrite.passes(row))
 
   expect (Pair { table: shop, original, rewrite }.check() is :different(_)) == differs
+}
+
+// The slow way to check a pair, which judges each mix of the samples by itself.
+fn every_trial(pair: Pair) -> List<Trial> {
+  var rows: List<Row> = [pair.table.typical_row()]
+  for column in pair.table.columns() {
+    samples = pair.axis(column).samples()
+    rows = rows.flat_map(row => samples.map(sample => row.with_value(column, sample)))
+  }
+
+  rows.map(row => pair.trial(row))
+}
+
+test "merging rows changes neither the verdict's row nor the tally" (first: u32, second: u32) {
+  table = Table { definitions: shop.definitions + [Definition { name: "age", kind: :whole }] }
+  (original, rewrite) =
+    (random_condition(first, table: table), random_condition(second, table: table))
+  pair = Pair { table, original, rewrite }
+
+  trials = every_trial(pair).sorted_by(trial => trial.row.oddness())
+  wrong = trials.filter(trial => trial.is_counterexample())
+  expect pair.tally() == Tally { rows: trials.size, counterexamples: wrong.size }
+
+  expected: Verdict = match (wrong.first(), trials.first_where(it => it.original != it.rewrite)) {
+    (some(trial), _) => :different(trial)
+    (none, some(trial)) => :same_rows(trial)
+    (none, none) => :identical
+  }
+
+  expect pair.check() == expected
 }

@@ -4,7 +4,7 @@ import ./conditions { Condition, Operator }
 import ./parser
 import ./rows { Column, Constant, Row }
 import ./sql
-import ./tables { shop }
+import ./tables { Table, shop }
 import ./truth { Joiner }
 
 pub const price = Column.first
@@ -22,10 +22,10 @@ pub fn shop_row(first: Int?, second: Int?, third: Int?) -> Row {
 const constants: List<Constant?> = [none, -1, 0, 0, 2, 2, 5]
 
 // It draws on a few tests, so that its parts often repeat.
-pub fn random_condition(seed: u32) -> Condition {
+pub fn random_condition(seed: u32, table: Table = shop) -> Condition {
   var rng = random.new(seed)
   var pool = List<Condition>()
-  for _ in 0..4 { pool.push(random_test(edit rng)) }
+  for _ in 0..4 { pool.push(random_test(edit rng, table)) }
 
   random_tree(edit rng, pool, 3)
 }
@@ -43,8 +43,8 @@ fn random_tree(edit rng: random.Rng, pool: [Condition], depth: Int) -> Condition
   }
 }
 
-fn random_test(edit rng: random.Rng) -> Condition {
-  column = Column.all[rng.below(3)]
+fn random_test(edit rng: random.Rng, table: Table) -> Condition {
+  column = table.columns()[rng.below(table.definitions.size)]
   match rng.below(10) {
     0 => :fixed(rng.below(2) == 0)
     1 | 2 => :null_test(column, rng.below(2) == 0)

@@ -39,6 +39,7 @@ pub live work = @notes.bench(@topic)
 pub live table = @work.table()
 pub live pair = @work.pair()
 pub live verdict = @pair.check()
+pub live tally = @pair.tally()
 pub live is_solved = @topic.exercise().is_solved_by(@pair.rewrite)
 pub live can_undo = @histories.get(@topic)?.can_undo() else false
 pub live can_redo = @histories.get(@topic)?.can_redo() else false

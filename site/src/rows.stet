@@ -60,8 +60,10 @@ pub fn Row.missing_count(self) -> Size {
   Int(@first is none) + Int(@second is none) + Int(@third is none) + Int(@fourth is none)
 }
 
-pub fn Row.negative_count(self) -> Int {
-  Column.all.count(column => @get(column) is some(value) and value < 0)
+// Missing values count most, since NULL shouldn't get the blame for a rewrite that's wrong without
+// it. Then come negative ones, which a student might dismiss as impossible.
+pub fn Row.oddness(self) -> (Int, Int) {
+  (@missing_count(), Column.all.count(column => @get(column) is some(value) and value < 0))
 }
 
 // Writes a value as SQL would, without zeros at the end of its decimals.

@@ -14,25 +14,25 @@ const most_tiles = 600
 const most_large_tiles = 36
 
 pub view RowMap() {
-  live tried = lab.pair.sample_rows()
-  live wrong_count = @tried.count(row => lab.pair.trial(row).is_counterexample())
+  live tried = lab.tally.rows
+  live wrong_count = lab.tally.counterexamples
 
   // The column with the most samples runs across, the next runs down, and the last has the layers.
   live axes =
     Column.all.map(column => lab.pair.axis(column)).sorted_by(axis => -axis.samples().size)
   live layered = @axes[2].column
-  live is_crowded = @tried.size > most_tiles and not @axes[2].marks.is_empty()
+  live is_crowded = @tried > most_tiles and not @axes[2].marks.is_empty()
   live layers: List<Int?> = if @is_crowded { [lab.row.get(@layered)] } else { @axes[2].samples() }
 
   <section class="panel" aria-label="Every row tried">
     <header>
       <h2>"Every row tried"</h2>
       <span class="tally muted">
-        "{@wrong_count.with_noun("counterexample", "counterexamples")} in {@tried.size.with_noun("row", "rows")}"
+        "{@wrong_count.with_noun("counterexample", "counterexamples")} in {@tried.with_noun("row", "rows")}"
       </span>
     </header>
     <div class="panel-body">
-      <div class="layers" class.roomy={@tried.size <= most_large_tiles and @layers.size == 1}>
+      <div class="layers" class.roomy={@tried <= most_large_tiles and @layers.size == 1}>
         for index, sample in @layers key index {
           <figure>
             if not @axes[2].marks.is_empty() {

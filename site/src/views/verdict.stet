@@ -21,7 +21,7 @@ pub view VerdictBanner() {
 }
 
 view Identical() {
-  live tried = lab.pair.sample_rows().size
+  live tried = lab.tally.rows
 
   <div class="finding">
     <h2>"Equivalent"</h2>

@@ -1,5 +1,5 @@
-import ./helpers { nearby_rows, parse, random_condition, shop_row }
-import ./tables { Definition, shop }
+import ./helpers { nearby_rows, number, parse, people, random_condition, shop_row }
+import ./tables { shop }
 
 fn verdict(original: Str, rewrite: Str) -> Verdict {
   Pair { table: shop, original: parse(original), rewrite: parse(rewrite) }.check()
@@ -13,18 +13,19 @@ test "a test or its opposite isn't always true" {
 
 test "a row with no missing value is preferred" {
   expect verdict("price < 20", "price <= 20 OR price IS NULL") is :different(trial)
-    and trial.row.first == 2000
+    and trial.row.first == number(2000)
 }
 
 test "a negative value is shown only if no other will do" {
-  expect verdict("stock <= 0", "FALSE") is :different(plain) and plain.row.third == 0
-  expect verdict("stock < 0", "FALSE") is :different(odd) and odd.row.third == -1
+  expect verdict("stock <= 0", "FALSE") is :different(plain) and plain.row.third == number(0)
+  expect verdict("stock < 0", "FALSE") is :different(odd) and odd.row.third == number(-1)
 }
 
 test "a gap between constants counts only if the column has values in it" {
   expect verdict("stock > 3", "stock >= 4") == :identical
   expect verdict("price > 3", "price >= 3.01") == :identical
-  expect verdict("price > 3", "price >= 3.02") is :different(trial) and trial.row.first == 301
+  expect verdict("price > 3", "price >= 3.02") is :different(trial)
+    and trial.row.first == number(301)
 }
 
 test "false and unknown drop the same rows, until they're negated" {
@@ -34,7 +35,7 @@ test "false and unknown drop the same rows, until they're negated" {
 
 test "a value beyond the largest constant is tried" {
   expect verdict("stock > 999999999", "FALSE") is :different(trial)
-    and trial.row.third == 1_000_000_000
+    and trial.row.third == number(1_000_000_000)
 }
 
 test "the verdict matches a search of every nearby row" (first: u32, second: u32) {
@@ -57,7 +58,7 @@ fn every_trial(pair: Pair) -> List<Trial> {
 }
 
 test "merging rows changes neither the verdict's row nor the tally" (first: u32, second: u32) {
-  table = Table { definitions: shop.definitions + [Definition { name: "age", kind: :whole }] }
+  table = people
   (original, rewrite) =
     (random_condition(first, table: table), random_condition(second, table: table))
   pair = Pair { table, original, rewrite }

@@ -1,7 +1,7 @@
 // A filter's condition, as a tree, and its value for a row.
 import json { Json }
 import ./meaning { comes_out }
-import ./rows { Column, Constant, Row }
+import ./rows { Column, Constant, Kind, Number, Row, ShortText }
 import ./truth { Joiner, Truth }
 
 pub table Operator | symbol: Str {
@@ -15,15 +15,49 @@ pub table Operator | symbol: Str {
 
 pub Operator is Json
 
+// Texts have no order here, since each database has its own.
+pub fn Operator.suits(self, kind: Kind) -> Bool { kind != :text or self is :equal | :unequal }
+
 pub type Condition =
-  | fixed(Bool)                           // TRUE or FALSE
-  | compare(Column, Operator, Constant?)  // price > 20, or price = NULL
-  | null_test(Column, is_null: Bool)      // price IS NULL, or price IS NOT NULL
-  | negation(Condition)                   // NOT (…)
-  | not_true(Condition)                   // (…) IS NOT TRUE
+  | fixed(Bool)                                   // TRUE or FALSE
+  | compare(Column, Operator, Number?)            // price > 20, or price = NULL
+  | text_test(Column, is_equal: Bool, ShortText)  // status = 'closed', or status <> 'closed'
+  | null_test(Column, is_null: Bool)              // price IS NULL, or price IS NOT NULL
+  | negation(Condition)                           // NOT (…)
+  | not_true(Condition)                           // (…) IS NOT TRUE
   | group(Joiner, List<Condition>)
 
 pub Condition is Json
+
+// A comparison as it's written, whatever its kind of constant. NULL is none.
+pub data Comparison { column: Column, operator: Operator, constant: Constant? }
+
+pub fn Condition.comparison(self) -> Comparison? {
+  match self {
+    :compare(column, operator, none) => Comparison { column, operator, constant: none }
+    :compare(column, operator, some(steps)) => Comparison {
+      column,
+      operator,
+      constant: :number(steps),
+    }
+    :text_test(column, is_equal, text) => Comparison {
+      column,
+      operator: if is_equal { :equal } else { :unequal },
+      constant: :text(text),
+    }
+    else => none
+  }
+}
+
+pub fn Condition.comparing(column: Column, operator: Operator, constant: Constant?) -> Condition {
+  require constant is not some(:text(_)) or operator.suits(:text)
+
+  match constant {
+    none => :compare(column, operator, none)
+    some(:number(steps)) => :compare(column, operator, steps)
+    some(:text(text)) => :text_test(column, operator == :equal, text)
+  }
+}
 
 fn Operator.accepts(self, value: Int, constant: Int) -> Bool {
   match self {
@@ -43,8 +77,12 @@ pub fn Condition.evaluate(self, row: Row) -> Truth {
   match self {
     :fixed(is_true) => Truth.from_bool(is_true)
     :compare(column, operator, constant) => {
-      (some(left), some(right)) = (row.get(column), constant) else return :unknown
+      (some(:number(left)), some(right)) = (row.get(column), constant) else return :unknown
       Truth.from_bool(operator.accepts(left, right))
+    }
+    :text_test(column, is_equal, constant) => {
+      some(:text(text)) = row.get(column) else return :unknown
+      Truth.from_bool((text == constant) == is_equal)
     }
     :null_test(column, is_null) => Truth.from_bool((row.get(column) is none) == is_null)
     :negation(inner) => inner.evaluate(row).negated()

@@ -1,5 +1,5 @@
 // The free edits. Unlike the laws, these may change which rows pass.
-import ./conditions { Condition }
+import ./conditions { Condition, Operator }
 import ./rows { Column }
 import ./tables { Table }
 import ./tree { find, replace_at }
@@ -70,21 +70,21 @@ fn delete(filter: Condition, place: [Size]) -> Condition? {
   replace_at(filter, parent, Condition.joining(joiner, parts[..index] + parts[index + 1..]))
 }
 
-// The same test of another column. It keeps its number if that column can hold it.
+// The same test of another column. It keeps its comparison and its constant if they suit that one.
 pub fn with_column(test: Condition, column: Column, table: Table) -> Condition {
-  kind = table.get(column).kind
-  match test {
-    :compare(_, operator, none) => :compare(column, operator, none)
-    :compare(before, operator, some(constant)) => :compare(
-      column,
-      operator,
-      kind.parse(table.get(before).kind.write(constant)) else kind.typical,
-    )
-    :null_test(_, is_null) => :null_test(column, is_null)
-    else => starting_test(column, table)
-  }
+  if test is :null_test(_, is_null) { return :null_test(column, is_null) }
+  before = test.comparison() else return starting_test(column, table)
+
+  definition = table.get(column)
+  operator = if before.operator.suits(definition.kind) { before.operator } else { Operator.equal }
+  if before.constant is none { return :compare(column, operator, none) }
+
+  written = table.get(before.column).kind.write(before.constant)
+  Condition.comparing(column, operator, definition.kind.parse(written) else definition.typical())
 }
 
 fn starting_test(column: Column, table: Table) -> Condition {
-  :compare(column, :greater, table.get(column).kind.typical)
+  definition = table.get(column)
+  operator: Operator = if definition.kind == :text { :equal } else { :greater }
+  Condition.comparing(column, operator, definition.typical())
 }

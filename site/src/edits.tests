@@ -1,4 +1,6 @@
-import ./helpers { parse, random_condition, rating, stock, written }
+import ./helpers { parse, people, random_condition, rating, stock, written }
+import ./parser
+import ./sql
 import ./tables { shop }
 
 fn edited(text: Str, change: Edit, place: [Size]) -> Text? {
@@ -40,4 +42,17 @@ test "any edit at any place gives a tree that SQL can spell" (
   place: List<Size> = turns.map(is_second => if is_second { 1 } else { 0 })
   after = change.apply(random_condition(seed), place[..min(place.size, 2)], shop) else return
   expect parse(written(after)) == after
+}
+
+fn moved(text: Str, name: Str) -> Text {
+  column = people.find(name) else panic("there's no such column")
+  sql.write(with_column(parser.parse(text, people), column, people), people)
+}
+
+test moved {
+  "age > 18", "name"   => "name = 'abc'"
+  "age <> 18", "name"  => "name <> 'abc'"
+  "age > NULL", "name" => "name = NULL"
+  "TRUE", "name"       => "name = 'abc'"
+  "name <> '3'", "age" => "age <> 5"
 }

@@ -2,24 +2,41 @@
 import random
 import ./conditions { Condition, Operator }
 import ./parser
-import ./rows { Column, Constant, Row }
+import ./rows { Column, Constant, Number, Row, Value }
 import ./sql
-import ./tables { Table, shop }
+import ./tables { Definition, Table, shop }
 import ./truth { Joiner }
 
 pub const price = Column.first
 pub const rating = Column.second
 pub const stock = Column.third
 
+// It has a column of each kind.
+pub const people = Table {
+  definitions: [
+    Definition { name: "name", kind: :text },
+    Definition { name: "age", kind: :whole },
+    Definition { name: "weight", kind: :one_decimal },
+    Definition { name: "salary", kind: :two_decimals },
+  ],
+}
+
 pub fn parse(text: Str) -> Condition { parser.parse(text, shop) }
 
 pub fn written(condition: Condition) -> Text { sql.write(condition, shop) }
 
 pub fn shop_row(first: Int?, second: Int?, third: Int?) -> Row {
-  Row { ..shop.typical_row(), first, second, third }
+  Row { ..shop.typical_row(), first: number(first), second: number(second), third: number(third) }
 }
 
-const constants: List<Constant?> = [none, -1, 0, 0, 2, 2, 5]
+pub fn number(steps: Int?) -> Value? { steps.map(it => Value.number(it)) }
+
+const numbers: List<Number?> = [none, -1, 0, 0, 2, 2, 5]
+
+// These might be taken for NULL, for SQL, for a part of a link or for the text that isn't named.
+const texts: List<Constant?> = [
+  none, :text(""), :text("NULL"), :text("other"), :text("O'Neil') -- é"), :text("&rewrite=(TRUE)"),
+]
 
 // It draws on a few tests, so that its parts often repeat.
 pub fn random_condition(seed: u32, table: Table = shop) -> Condition {
@@ -48,7 +65,9 @@ fn random_test(edit rng: random.Rng, table: Table) -> Condition {
   match rng.below(10) {
     0 => :fixed(rng.below(2) == 0)
     1 | 2 => :null_test(column, rng.below(2) == 0)
-    else => :compare(column, Operator.all[rng.below(6)], constants[rng.below(constants.size)])
+    _ if table.get(column).kind == :text =>
+      Condition.comparing(column, Operator.all[rng.below(2)], texts[rng.below(texts.size)])
+    else => :compare(column, Operator.all[rng.below(6)], numbers[rng.below(numbers.size)])
   }
 }
 

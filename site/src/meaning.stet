@@ -9,9 +9,13 @@ pub spec fn comes_out(condition: Condition, row: Row, answer: Bool) -> Bool {
   match condition {
     :fixed(is_true) => is_true == answer
     :compare(column, operator, constant) => {
-      left = row.get(column) else return false
+      some(:number(left)) = row.get(column) else return false
       right = constant else return false
       is_in_order(left, operator, right) == answer
+    }
+    :text_test(column, is_equal, right) => {
+      some(:text(left)) = row.get(column) else return false
+      if left == right { answer == is_equal } else { answer != is_equal }
     }
     :null_test(column, is_null) => ((row.get(column) is none) == is_null) == answer
     :negation(inner) => comes_out(inner, row, not answer)

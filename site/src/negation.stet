@@ -18,6 +18,7 @@ fn opposite(condition: Condition) -> Condition {
   match condition {
     :fixed(is_true) => :fixed(not is_true)
     :compare(column, operator, constant) => :compare(column, flipped(operator), constant)
+    :text_test(column, is_equal, text) => :text_test(column, not is_equal, text)
     :null_test(column, is_null) => :null_test(column, not is_null)
     :negation(inner) => inner
     :not_true(_) => :negation(condition)
@@ -67,7 +68,8 @@ pub fn spell_out(condition: Condition) -> Condition? {
   match inner {
     :fixed(_) | :null_test(_, _) => opposite(inner)
     :compare(_, _, none) => Condition.fixed(true)
-    :compare(column, _, _) => Condition.group(:any_of, [opposite(inner), :null_test(column, true)])
+    :compare(column, _, _) | :text_test(column, _, _) =>
+      Condition.group(:any_of, [opposite(inner), :null_test(column, true)])
     :group(joiner, parts) =>
       Condition.group(joiner.opposite(), parts.map(part => Condition.not_true(part)))
     :negation(_) | :not_true(_) => none

@@ -14,11 +14,12 @@ const number_letters = ascii_set("0123456789.")
 // An operator comes before any shorter one that it starts with.
 const longest_first: List<Operator> = [:unequal, :at_most, :at_least, :equal, :less, :greater]
 
-type Parser { input: Scanner, table: read Table }
+// The input is in lower case, so a text is read from the same offsets in what was `typed`.
+type Parser { input: Scanner, typed: Str, table: read Table }
 
 pub fn parse(text: Str, table: Table) -> Condition fails Mistake {
   lowered = text.lower_ascii()
-  var parser = Parser { input: scan.new(lowered, scan.Comments { line: "--" }), table }
+  var parser = Parser { input: scan.new(lowered, scan.Comments { line: "--" }), typed: text, table }
 
   parser.parse_clause() catch error {
     match error {
@@ -87,8 +88,10 @@ fn Parser.parse_test(edit self, column: Column) -> Condition {
     return :null_test(column, is_null)
   }
 
+  start = @input.offset()
   if @parse_operator() is some(operator) {
-    return :compare(column, operator, @parse_constant(column))
+    @check_suits(operator, column, start)
+    return Condition.comparing(column, operator, @parse_constant(column))
   }
 
   if @eat("not") { return :negation(@parse_shorthand(column)) }
@@ -96,7 +99,13 @@ fn Parser.parse_test(edit self, column: Column) -> Condition {
 }
 
 fn Parser.parse_shorthand(edit self, column: Column) -> Condition {
-  if @eat("between") { return @parse_range(column) }
+  _ = @input.skip_to_token()
+  start = @input.offset()
+  if @eat("between") {
+    @check_suits(:at_least, column, start)
+    return @parse_range(column)
+  }
+
   if @eat("in") { return @parse_list(column) }
 
   fail @input.error("Expected a comparison such as >, or else IS, IN or BETWEEN.")
@@ -107,7 +116,10 @@ fn Parser.parse_range(edit self, column: Column) -> Condition {
   if not @eat("and") { fail @input.error("Expected the AND of BETWEEN.") }
   high = @parse_constant(column)
 
-  :group(:all_of, [:compare(column, :at_least, low), :compare(column, :at_most, high)])
+  :group(:all_of, [
+    Condition.comparing(column, :at_least, low),
+    Condition.comparing(column, :at_most, high),
+  ])
 }
 
 fn Parser.parse_list(edit self, column: Column) -> Condition {
@@ -115,12 +127,20 @@ fn Parser.parse_list(edit self, column: Column) -> Condition {
 
   var parts = List<Condition>()
   loop {
-    parts.push(:compare(column, :equal, @parse_constant(column)))
+    parts.push(Condition.comparing(column, :equal, @parse_constant(column)))
     if @input.eat_token(")") { return Condition.joining(:any_of, parts) }
     if not @input.eat_token(",") {
       fail @input.error("Expected a comma or a closing parenthesis.")
     }
   }
+}
+
+fn Parser.check_suits(self, operator: Operator, column: Column, start: Size) {
+  definition = @table.get(column)
+  if operator.suits(definition.kind) { return }
+
+  advice = "{definition.name} holds text, so it takes only =, <>, IN and IS NULL."
+  fail @input.error_at(start, advice)
 }
 
 fn Parser.parse_operator(edit self) -> Operator? {
@@ -136,17 +156,26 @@ fn Parser.parse_operator(edit self) -> Operator? {
 fn Parser.parse_constant(edit self, column: Column) -> Constant? {
   if @eat("null") { return none }
 
-  // A dash after the digits isn't part of the number, and may begin a comment.
   start = @input.offset()
-  _ = @input.eat("-")
-  @input.skip_while(number_letters)
+  @skip_constant()
   definition = @table.get(column)
-  constant = definition.kind.parse(@input.text_since(start))
-  if constant is none {
-    fail @input.error_at(start, definition.kind.advice(definition.name))
+  constant = definition.kind.parse(@typed[start..@input.offset()])
+  if constant is none { fail @input.error_at(start, definition.advice()) }
+  constant
+}
+
+fn Parser.skip_constant(edit self) {
+  if @input.peek_byte() != '\'' {
+    // A dash after the digits isn't part of the number, and may begin a comment.
+    _ = @input.eat("-")
+    return @input.skip_while(number_letters)
   }
 
-  constant
+  // A doubled quote looks like the end of one text and the start of the next.
+  while @input.eat("'") {
+    _ = @input.eat_until('\'')
+    _ = @input.eat("'")
+  }
 }
 
 // If the keyword isn't next, this still skips the spaces, so that a mistake points at a word.

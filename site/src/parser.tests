@@ -1,4 +1,5 @@
-import ./helpers { random_condition, written }
+import ./helpers { people, random_condition, written }
+import ./rows { Number }
 import ./sql
 import ./tables { shop }
 
@@ -17,7 +18,7 @@ test "the text that Type SQL opens on reads back as the same tree" (seed: u32) {
   expect sql.write_lines(condition, shop).replace("\n", " ") == written(condition)
 }
 
-test "any comparison reads back" (operator: Operator, constant: Constant?) {
+test "any comparison reads back" (operator: Operator, constant: Number?) {
   comparison = Condition.compare(shop.columns()[each(0..3)], operator, constant)
   expect parsed(written(comparison)) == comparison
 }
@@ -69,4 +70,39 @@ test "a malformed test is refused" {
 
 test "no text makes the parser panic" (text: Text) {
   _ = parsed(text) catch _ { return }
+}
+
+fn reworded_for_people(text: Str) -> Text { sql.write(parse(text, people), people) }
+
+test "what's written for a table with text reads back as the same tree" (seed: u32) {
+  condition = random_condition(seed, table: people)
+  expect parse(sql.write(condition, people), people) == condition
+  expect parse(sql.write_lines(condition, people), people) == condition
+}
+
+test reworded_for_people {
+  "NAME = 'O''Neil'"               => "name = 'O''Neil'"
+  "name != ' A -- b;'--c"          => "name <> ' A -- b;'"
+  "name NOT IN ('', 'NULL', NULL)" => "NOT (name = '' OR name = 'NULL' OR name = NULL)"
+  "-- it's\nname='É'AND age>18"    => "name = 'É' AND age > 18"
+}
+
+test "a text isn't put in order, and a constant has to be of its column's kind" {
+  (text, offset) = each(
+    ("name < 'b'", 5),
+    ("name >= NULL", 5),
+    ("name BETWEEN 'a' AND 'b'", 5),
+    ("name NOT BETWEEN 'a' AND 'b'", 9),
+    ("name = 3", 7),
+    ("name = closed", 7),
+    ("name = 'open", 7),
+    ("name = 'a''", 7),
+    ("name = 'a' 'b'", 11),
+    ("name IN ('a', 3)", 14),
+    ("name = '{"a".repeat(21)}'", 7),
+    ("age = '3'", 6),
+    ("price > 1", 0),
+  )
+
+  expect parse(text, people) fails Mistake { offset: found, .. } and found == offset
 }

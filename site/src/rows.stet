@@ -13,22 +13,36 @@ pub Column is Json {
   third as "stock"
 }
 
-// `one` is the number 1 in those steps, and `typical` is a value to start from.
-pub table Kind | places: Size | one: Int | typical: Constant | label: Str {
-  whole        | 0            | 1        | 5                 | "whole number"
-  one_decimal  | 1            | 10       | 40                | "one decimal"
-  two_decimals | 2            | 100      | 2000              | "two decimals"
+pub type Value = number(Int) | text(Text)
+
+// What's written in a filter is short enough to fit its field. A row's values have no limit.
+const largest_number = 999_999_999
+const longest_text = 20
+
+pub type Number = Int where -largest_number <= it <= largest_number
+pub type ShortText = Text where it.char_count() <= longest_text
+pub type Constant = Value where is_short(it)
+
+fn is_short(value: Value) -> Bool {
+  match value {
+    :number(steps) => -largest_number <= steps <= largest_number
+    :text(text) => text.char_count() <= longest_text
+  }
 }
 
-// A number in a filter has up to nine digits, so that it fits its field. A row's have no limit.
-const largest_constant = 999_999_999
-
-pub type Constant = Int where -largest_constant <= it <= largest_constant
+// `one` is the number 1 in a column's steps, and `typical` is a number to start from. Text uses
+// neither.
+pub table Kind | places: Size | one: Int | typical: Number | label: Str {
+  whole        | 0            | 1        | 5               | "whole number"
+  one_decimal  | 1            | 10       | 40              | "one decimal"
+  two_decimals | 2            | 100      | 2000            | "two decimals"
+  text         | 0            | 1        | 0               | "text"
+}
 
 // A missing value, which SQL calls NULL, is none.
-pub data Row { first: Int?, second: Int?, third: Int?, fourth: Int? }
+pub data Row { first: Value?, second: Value?, third: Value?, fourth: Value? }
 
-pub fn Row.get(self, column: Column) -> Int? {
+pub fn Row.get(self, column: Column) -> Value? {
   // Both the code and meaning.stet read a row through this, so they'd share a slip in it.
   claim result == [@first, @second, @third, @fourth][Int(column)]
 
@@ -40,7 +54,7 @@ pub fn Row.get(self, column: Column) -> Int? {
   }
 }
 
-pub fn Row.with_value(self, column: Column, value: Int?) -> Row {
+pub fn Row.with_value(self, column: Column, value: Value?) -> Row {
   claim every other: Column {
     result.get(other) == if other == column { value } else { @get(other) }
   }
@@ -63,12 +77,20 @@ pub fn Row.missing_count(self) -> Size {
 // Missing values count most, since NULL shouldn't get the blame for a rewrite that's wrong without
 // it. Then come negative ones, which a student might dismiss as impossible.
 pub fn Row.oddness(self) -> (Int, Int) {
-  (@missing_count(), Column.all.count(column => @get(column) is some(value) and value < 0))
+  (@missing_count(), Column.all.count(column => @get(column) is some(:number(steps)) and steps < 0))
 }
 
-// Writes a value as SQL would, without zeros at the end of its decimals.
-pub fn Kind.write(self, value: Int?) -> Text {
-  steps = value else return "NULL"
+// Writes a value as SQL would.
+pub fn Kind.write(self, value: Value?) -> Text {
+  match value {
+    none => "NULL"
+    some(:number(steps)) => @write_number(steps)
+    some(:text(text)) => "'{text.replace("'", "''")}'"
+  }
+}
+
+// It leaves no zeros at the end of the decimals.
+pub fn Kind.write_number(self, steps: Int) -> Text {
   sign = if steps < 0 { "-" } else { "" }
   var decimals = (steps % @one).abs().zero_pad(@places)
   while decimals.ends_with("0") { decimals.truncate(decimals.size - 1) }
@@ -77,8 +99,17 @@ pub fn Kind.write(self, value: Int?) -> Text {
   if decimals.is_empty() { whole } else { "{whole}.{decimals}" }
 }
 
-// Reads a number such as "-19.5". It's none if the column can't hold that number exactly.
+// Reads a number, or a text in its quotes. It's none if that isn't a constant of this kind.
 pub fn Kind.parse(self, text: Str) -> Constant? {
+  if self != :text { return Constant.of(:number(try @parse_number(text))) }
+
+  inside = try (try text.strip_prefix("'")).strip_suffix("'")
+  if inside.replace("''", "").has('\'') { return none }
+  Constant.of(:text(inside.replace("''", "'")))
+}
+
+// Reads a number such as "-19.5". It's none if the column can't hold that number exactly.
+pub fn Kind.parse_number(self, text: Str) -> Number? {
   (whole, after_point) = (text.strip_prefix("-") else text).cut('.')
   var decimals: Text = after_point else ""
   if whole.is_empty() and decimals.is_empty() { return none }
@@ -87,11 +118,15 @@ pub fn Kind.parse(self, text: Str) -> Constant? {
   if decimals.size > @places { return none }
 
   steps = try "0{whole}{decimals.pad_end(@places, fill: '0')}".parse_digits(10)
-  Constant.of(if text.starts_with("-") { -steps } else { steps })
+  Number.of(if text.starts_with("-") { -steps } else { steps })
 }
 
-// What to tell someone whose number `parse` refused.
-pub fn Kind.advice(self, column_name: Str) -> Text {
-  largest = @write(largest_constant)
-  "Compare {column_name} with NULL, or a number from -{largest} to {largest} in steps of {@write(1)}."
+// What may be written for a column of this kind.
+pub fn Kind.constants_in_words(self) -> Text {
+  if self == :text {
+    return "a text of up to {longest_text} characters in single quotes"
+  }
+
+  largest = @write_number(largest_number)
+  "a number from -{largest} to {largest} in steps of {@write_number(1)}"
 }

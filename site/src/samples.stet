@@ -1,9 +1,10 @@
-// The few values worth trying in a column: missing, and on, between and beyond the constants.
+// The few values worth trying in a column: missing, and on, between and beyond the constants. Of
+// texts, they're those that the filters name, and one that they don't.
 //
 // A test only asks whether a value is missing, and which side of a constant it's on. So every value
 // has a stand-in among these samples, which no test can tell from it.
 import ./conditions { Condition }
-import ./rows { Column, Constant }
+import ./rows { Column, Constant, Number, Value }
 import ./tables { Definition }
 
 part lemmas/samples
@@ -14,17 +15,26 @@ pub type Mark = Constant?
 pub spec fn has_mark(condition: Condition, column: Column, mark: Mark) -> Bool {
   match condition {
     :fixed(_) => false
-    :compare(tested, _, constant) => tested == column and constant == mark
-    :null_test(tested, _) => tested == column and mark is none
+    :compare(tested, _, some(steps)) => tested == column and mark == some(:number(steps))
+    :text_test(tested, _, text) => tested == column and mark == some(:text(text))
+    :compare(tested, _, none) | :null_test(tested, _) => tested == column and mark is none
     :negation(inner) | :not_true(inner) => has_mark(inner, column, mark)
     :group(_, parts) => any part in parts { has_mark(part, column, mark) }
   }
 }
 
-pub spec fn look_alike(a: Int?, b: Int?, mark: Mark) -> Bool {
-  (some(x), some(y)) = (a, b) else return a == b
-  constant = mark else return true
-  (x < constant) == (y < constant) and (x > constant) == (y > constant)
+pub spec fn look_alike(a: Value?, b: Value?, mark: Mark) -> Bool {
+  match (a, b) {
+    (some(:number(x)), some(:number(y))) => {
+      some(:number(constant)) = mark else return true
+      (x < constant) == (y < constant) and (x > constant) == (y > constant)
+    }
+    (some(:text(x)), some(:text(y))) => {
+      some(:text(constant)) = mark else return true
+      (x == constant) == (y == constant)
+    }
+    else => a == b
+  }
 }
 
 pub fn marks(condition: Condition, column: Column) -> List<Mark> {
@@ -33,8 +43,9 @@ pub fn marks(condition: Condition, column: Column) -> List<Mark> {
   }
 
   match condition {
-    :compare(tested, _, constant) if tested == column => [constant]
-    :null_test(tested, _) if tested == column => [none]
+    :compare(tested, _, some(steps)) if tested == column => [:number(steps)]
+    :text_test(tested, _, text) if tested == column => [:text(text)]
+    :compare(tested, _, none) | :null_test(tested, _) if tested == column => [none]
     :negation(inner) | :not_true(inner) => marks(inner, column)
     :group(_, parts) => parts.flat_map(part => marks(part, column))
     else => []
@@ -45,16 +56,35 @@ pub fn marks(condition: Condition, column: Column) -> List<Mark> {
 pub data Axis { column: Column, definition: Definition, marks: List<Mark> }
 
 // The sample that's tried in place of this value.
-pub fn Axis.stand_in(self, value: Int?) -> Int? {
+pub fn Axis.stand_in(self, value: Value?) -> Value? {
   claim every mark in @marks { look_alike(value, result, mark) }
   claim if result is none { value is none }
 
-  if @marks.is_empty() { return Int(@definition.kind.typical) }
-  number = try value
-  @pick(@nearest_below(number), @nearest_above(number))
+  if @marks.is_empty() { return @definition.typical() }
+  present = try value
+  if @definition.kind == :text {
+    return if present is :text(_) and @names(present) { present } else { :text(@unnamed_text()) }
+  }
+
+  number = if present is :number(steps) { steps } else { @definition.kind.typical }
+  :number(@pick(@nearest_below(number), @nearest_above(number)))
 }
 
-fn Axis.pick(self, below: Constant?, above: Constant?) -> Int {
+fn Axis.names(self, value: Value) -> Bool { @marks.any(mark => mark == value) }
+
+fn Axis.unnamed_text(self) -> Text {
+  claim not @names(:text(result))
+
+  var text = "other", tries = 1
+  while @names(:text(text)) {
+    tries += 1
+    text = "other {tries}"
+  }
+
+  text
+}
+
+fn Axis.pick(self, below: Number?, above: Number?) -> Int {
   match (below, above) {
     (some(low), some(high)) => low + (high - low) / 2
     (some(low), none) => low + @definition.kind.one
@@ -64,15 +94,17 @@ fn Axis.pick(self, below: Constant?, above: Constant?) -> Int {
 }
 
 // The largest constant that's no more than the number.
-fn Axis.nearest_below(self, number: Int) -> Constant? {
-  claim if result is some(found) { @marks.has(result) and found <= number }
+fn Axis.nearest_below(self, number: Int) -> Number? {
+  claim if result is some(found) { @names(:number(found)) and found <= number }
   claim every mark in @marks {
-    if mark is some(constant) and constant <= number { result is some(found) and constant <= found }
+    if mark is some(:number(constant)) and constant <= number {
+      result is some(found) and constant <= found
+    }
   }
 
-  var nearest: Constant? = none
+  var nearest: Number? = none
   for mark in @marks {
-    if mark is some(constant) and constant <= number {
+    if mark is some(:number(constant)) and constant <= number {
       nearest = max(nearest else constant, constant)
     }
   }
@@ -81,15 +113,17 @@ fn Axis.nearest_below(self, number: Int) -> Constant? {
 }
 
 // The smallest constant that's no less than the number.
-fn Axis.nearest_above(self, number: Int) -> Constant? {
-  claim if result is some(found) { @marks.has(result) and found >= number }
+fn Axis.nearest_above(self, number: Int) -> Number? {
+  claim if result is some(found) { @names(:number(found)) and found >= number }
   claim every mark in @marks {
-    if mark is some(constant) and constant >= number { result is some(found) and constant >= found }
+    if mark is some(:number(constant)) and constant >= number {
+      result is some(found) and constant >= found
+    }
   }
 
-  var nearest: Constant? = none
+  var nearest: Number? = none
   for mark in @marks {
-    if mark is some(constant) and constant >= number {
+    if mark is some(:number(constant)) and constant >= number {
       nearest = min(nearest else constant, constant)
     }
   }
@@ -97,16 +131,16 @@ fn Axis.nearest_above(self, number: Int) -> Constant? {
   nearest
 }
 
-// The missing value comes first, and then the numbers in order. A column that neither filter tests
+// The missing value comes first, and then the others in order. A column that neither filter tests
 // has just one sample.
-pub fn Axis.samples(self) -> List<Int?> {
-  claim every value: Int? { result.has(@stand_in(value)) }
+pub fn Axis.samples(self) -> List<Value?> {
+  claim every value: Value? { result.has(@stand_in(value)) }
 
   // A sample stands for itself, so the one that a student picks is the one that's marked.
   claim every sample in result { @stand_in(sample) == sample }
 
-  var samples: List<Int?> = [@stand_in(none)]
-  probes = @probes().sorted()
+  var samples: List<Value?> = [@stand_in(none)]
+  probes = @probes()
   for at, probe in probes {
     invariant every done in probes[..at] { samples.has(@stand_in(done)) }
 
@@ -114,33 +148,33 @@ pub fn Axis.samples(self) -> List<Int?> {
     if not samples.has(sample) { samples.push(sample) }
   }
 
-  prove every number: Int { samples.has(@stand_in(number)) } by {
-    has_a_probe(self, probes, number)
-  }
-
   samples
 }
 
-// A number from each stretch of the line. Zero is for a line that has no constants.
-fn Axis.probes(self) -> List<Int> {
-  claim covers(result, @marks)
-
-  var probes: List<Int> = [0]
+// A value from each stretch of the line, or each text. Zero is for a line that has no constants.
+fn Axis.probes(self) -> List<Value> {
+  var numbers: List<Int> = [0], texts = List<Text>()
   for mark in @marks {
-    if mark is some(constant) { probes.extend([constant - 1, Int(constant), constant + 1]) }
+    match mark {
+      some(:number(constant)) => numbers.extend([constant - 1, constant, constant + 1])
+      some(:text(text)) => texts.push(text)
+      none => {}
+    }
   }
 
-  probes
+  if @definition.kind != :text { return numbers.sorted().map(number => Value.number(number)) }
+  (texts.sorted() + [@unnamed_text()]).map(text => Value.text(text))
 }
 
 // Why a sample is tried.
-pub type Zone = missing | present | below | on | between | above
+pub type Zone = missing | present | below | on | between | above | named | unnamed
 
-pub fn Axis.zone(self, value: Int?) -> Zone {
+pub fn Axis.zone(self, value: Value?) -> Zone {
   claim (result == :missing) == (value is none)
-  claim (result == :on) == any mark in @marks { mark is some(constant) and value == Int(constant) }
+  claim (result is :on | :named) == any mark in @marks { mark is not none and mark == value }
 
-  number = value else return :missing
+  present = value else return :missing
+  :number(number) = present else return if @names(present) { :named } else { :unnamed }
   match (@nearest_below(number), @nearest_above(number)) {
     (some(low), some(high)) => if low == high { :on } else { :between }
     (some(_), none) => :above

@@ -1,9 +1,10 @@
-import ./helpers { parse, price, rating, stock }
-import ./tables { shop }
+import ./helpers { people, price, rating, stock }
+import ./parser
+import ./tables { Table, shop }
 
-fn tried(text: Str, column: Column) -> List<Text> {
-  definition = shop.get(column)
-  axis = Axis { column, definition, marks: marks(parse(text), column) }
+fn tried(text: Str, column: Column, table: Table = shop) -> List<Text> {
+  definition = table.get(column)
+  axis = Axis { column, definition, marks: marks(parser.parse(text, table), column) }
   axis.samples().map(value => definition.kind.write(value))
 }
 
@@ -21,4 +22,11 @@ test "there's a sample between two constants only if the column can hold one" {
 test "a column with no constants is tried with a value, and without one if it's tested" {
   expect tried(each("price IS NULL", "price = NULL"), price) == ["NULL", "20"]
   expect tried("price IS NULL", stock) == ["5"]
+}
+
+test "a text column is tried with each text that's named, and one that isn't" {
+  expect tried("name IN ('b', '', 'NULL', 'b')", :first, table: people)
+    == ["NULL", "''", "'NULL'", "'b'", "'other'"]
+  expect tried("name IN ('other', 'other 2')", :first, table: people)
+    == ["NULL", "'other'", "'other 2'", "'other 3'"]
 }

@@ -5,14 +5,14 @@
 // undecided. Rows that leave the same two filters must end alike, so only the first of them is
 // carried on.
 import ./conditions { Condition }
-import ./rows { Column, Row }
+import ./rows { Column, Row, Value }
 import ./truth { Truth }
 
 // It stands for `count` mixes, of which `row` is the first, and has what they leave of each filter.
 pub data Branch { row: Row, count: Int, original: Condition, rewrite: Condition }
 
 // Gives each branch each of the samples in this column, and merges those that are then alike.
-pub fn branch_out(branches: [Branch], column: Column, samples: [Int?]) -> List<Branch> {
+pub fn branch_out(branches: [Branch], column: Column, samples: [Value?]) -> List<Branch> {
   var merged = Map<(Condition, Condition, (Int, Int)), Branch>()
   for branch in branches {
     for sample in samples {
@@ -25,7 +25,7 @@ pub fn branch_out(branches: [Branch], column: Column, samples: [Int?]) -> List<B
   merged.values()
 }
 
-fn Branch.given(self, column: Column, value: Int?) -> Branch {
+fn Branch.given(self, column: Column, value: Value?) -> Branch {
   row = @row.with_value(column, value)
   Branch {
     row,
@@ -38,7 +38,7 @@ fn Branch.given(self, column: Column, value: Int?) -> Branch {
 // What's left of a condition once this column has the value that it has in `known`.
 fn settle(condition: Condition, column: Column, known: Row) -> Condition {
   match condition {
-    :compare(tested, _, _) | :null_test(tested, _) if tested == column =>
+    :compare(tested, _, _) | :text_test(tested, _, _) | :null_test(tested, _) if tested == column =>
       always(condition.evaluate(known))
     :negation(inner) => {
       rest = settle(inner, column, known)

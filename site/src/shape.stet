@@ -4,7 +4,7 @@ import ./conditions { Condition }
 
 pub spec fn tests_in(condition: Condition) -> Int {
   match condition {
-    :fixed(_) | :compare(_, _, _) | :null_test(_, _) => 1
+    :fixed(_) | :compare(_, _, _) | :text_test(_, _, _) | :null_test(_, _) => 1
     :negation(inner) | :not_true(inner) => tests_in(inner)
     :group(_, parts) => parts.sum(part => tests_in(part))
   }
@@ -13,7 +13,7 @@ pub spec fn tests_in(condition: Condition) -> Int {
 // The NULL of `= NULL` is a constant, and that of IS NULL isn't.
 pub spec fn constants_in(condition: Condition) -> Int {
   match condition {
-    :compare(_, _, _) => 1
+    :compare(_, _, _) | :text_test(_, _, _) => 1
     :fixed(_) | :null_test(_, _) => 0
     :negation(inner) | :not_true(inner) => constants_in(inner)
     :group(_, parts) => parts.sum(part => constants_in(part))
@@ -23,7 +23,7 @@ pub spec fn constants_in(condition: Condition) -> Int {
 // IS NOT NULL is a test, and doesn't count.
 pub spec fn has_negation(condition: Condition) -> Bool {
   match condition {
-    :fixed(_) | :compare(_, _, _) | :null_test(_, _) => false
+    :fixed(_) | :compare(_, _, _) | :text_test(_, _, _) | :null_test(_, _) => false
     :negation(_) | :not_true(_) => true
     :group(_, parts) => any part in parts { has_negation(part) }
   }
@@ -33,7 +33,7 @@ pub spec fn has_negation(condition: Condition) -> Bool {
 pub spec fn is_no_deeper_than(condition: Condition, levels: Int) -> Bool {
   if levels < 1 { return false }
   match condition {
-    :fixed(_) | :compare(_, _, _) | :null_test(_, _) => true
+    :fixed(_) | :compare(_, _, _) | :text_test(_, _, _) | :null_test(_, _) => true
     :negation(inner) | :not_true(inner) => is_no_deeper_than(inner, levels - 1)
     :group(_, parts) => every part in parts { is_no_deeper_than(part, levels - 1) }
   }

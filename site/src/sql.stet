@@ -5,9 +5,10 @@ import ./tables { Table, shop }
 pub fn write(condition: Condition, table: Table) -> Text {
   match condition {
     :fixed(is_true) => if is_true { "TRUE" } else { "FALSE" }
-    :compare(column, operator, constant) => {
-      definition = table.get(column)
-      "{definition.name} {operator.symbol} {definition.kind.write(constant.map(it => Int(it)))}"
+    :compare(_, _, _) | :text_test(_, _, _) => {
+      comparison = condition.comparison() else panic("it's a comparison")
+      definition = table.get(comparison.column)
+      "{definition.name} {comparison.operator.symbol} {definition.kind.write(comparison.constant)}"
     }
     :null_test(column, true) => "{table.get(column).name} IS NULL"
     :null_test(column, false) => "{table.get(column).name} IS NOT NULL"

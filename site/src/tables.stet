@@ -1,7 +1,17 @@
 // The table that a pair of filters is about: what its columns are called, and what they hold.
-import ./rows { Column, Kind, Row }
+import ./rows { Column, Constant, Kind, Row }
 
 pub data Definition { name: Text, kind: Kind }
+
+// A value to start from.
+pub fn Definition.typical(self) -> Constant {
+  if @kind == :text { :text("abc") } else { :number(@kind.typical) }
+}
+
+// What to tell someone whose constant was refused.
+pub fn Definition.advice(self) -> Text {
+  "Compare {@name} with NULL, or {@kind.constants_in_words()}."
+}
 
 pub data Table { definitions: List<Definition> }
 
@@ -36,9 +46,9 @@ pub fn Table.names_in_words(self) -> Text {
 
 pub fn Table.typical_row(self) -> Row {
   Row {
-    first: @get(:first).kind.typical,
-    second: @get(:second).kind.typical,
-    third: @get(:third).kind.typical,
-    fourth: @get(:fourth).kind.typical,
+    first: @get(:first).typical(),
+    second: @get(:second).typical(),
+    third: @get(:third).typical(),
+    fourth: @get(:fourth).typical(),
   }
 }

@@ -22,7 +22,7 @@ proof fn alike_rows_agree(condition: Condition, a: Row, b: Row) {
   claim cannot_tell(condition, a, b)
 
   match condition {
-    :fixed(_) | :compare(_, _, _) | :null_test(_, _) => {}
+    :fixed(_) | :compare(_, _, _) | :text_test(_, _, _) | :null_test(_, _) => {}
     :negation(inner) | :not_true(inner) => alike_rows_agree(inner, a, b)
     :group(_, parts) => {
       prove every part in parts { cannot_tell(part, a, b) } by { alike_rows_agree(part, a, b) }

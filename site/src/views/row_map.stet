@@ -2,10 +2,10 @@
 // right.
 import ../checker { Trial }
 import ../lab
-import ../rows { Column, Row }
+import ../rows { Column, Row, Value }
 import ../samples { Axis }
 import ../truth { Truth }
-import ./marks { Value }
+import ./marks { ValueTag }
 
 // With more rows than this, only the layer that has the marked row is drawn.
 const most_tiles = 600
@@ -22,7 +22,7 @@ pub view RowMap() {
     Column.all.map(column => lab.pair.axis(column)).sorted_by(axis => -axis.samples().size)
   live layered = @axes[2].column
   live is_crowded = @tried > most_tiles and not @axes[2].marks.is_empty()
-  live layers: List<Int?> = if @is_crowded { [lab.row.get(@layered)] } else { @axes[2].samples() }
+  live layers: List<Value?> = if @is_crowded { [lab.row.get(@layered)] } else { @axes[2].samples() }
 
   <section class="panel" aria-label="Every row tried">
     <header>
@@ -37,7 +37,7 @@ pub view RowMap() {
           <figure>
             if not @axes[2].marks.is_empty() {
               <figcaption>
-                "{@axes[2].definition.name} " <Value column={@layered} value={sample}/>
+                "{@axes[2].definition.name} " <ValueTag column={@layered} value={sample}/>
               </figcaption>
             }
             <Layer across={@axes[0]} down={@axes[1]} base={lab.row.with_value(@layered, sample)}/>
@@ -59,7 +59,7 @@ view Layer(across: Axis, down: Axis, base: Row) {
     <div class="line">
       <span class="side-label">{across.definition.name}</span>
       for index, x in across.samples() key index {
-        <span class="top-label"><Value column={across.column} value={x}/></span>
+        <span class="top-label"><ValueTag column={across.column} value={x}/></span>
       }
     </div>
     for line, y in down.samples() key line {
@@ -67,7 +67,7 @@ view Layer(across: Axis, down: Axis, base: Row) {
         <span class="side-label">
           if not down.marks.is_empty() {
             if line == 0 { "{down.definition.name} " }
-            <Value column={down.column} value={y}/>
+            <ValueTag column={down.column} value={y}/>
           }
         </span>
         for index, x in across.samples() key index {
@@ -99,7 +99,7 @@ view Tile(trial: Trial) {
   </button>
 }
 
-fn describe(column: Column, value: Int?) -> Text {
+fn describe(column: Column, value: Value?) -> Text {
   definition = lab.table.get(column)
   "{definition.name} {definition.kind.write(value)}"
 }

@@ -19,10 +19,10 @@ small { color: var(--muted-foreground); font: 0.72rem/1.4 var(--font-sans); }
   cursor: pointer;
 }
 
-/* NULL isn't a number, so it stands apart from the line. */
+/* NULL isn't a number, so it stands apart from the line. Texts have no order, and so no line. */
 .stop.zone-missing { flex: none; margin-right: 0.6rem; }
 
-.stop:not(.zone-missing)::before {
+.stop:not(.zone-missing, .zone-named, .zone-unnamed)::before {
   content: "";
   position: absolute;
   inset: calc(0.9rem - 1px) 0 auto;
@@ -40,7 +40,7 @@ small { color: var(--muted-foreground); font: 0.72rem/1.4 var(--font-sans); }
   text-align: center;
 }
 
-.zone-on .pill { border-color: var(--foreground); }
+.zone-on .pill, .zone-named .pill { border-color: var(--foreground); }
 .zone-missing .pill { border: 2px dashed var(--unknown); }
 .stop:hover .pill { background: var(--selected); }
 

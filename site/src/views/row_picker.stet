@@ -1,7 +1,7 @@
 // A number line for each column, on which to choose the row that's marked on the trees.
 import ../lab
 import ../samples { Axis }
-import ./marks { Value }
+import ./marks { ValueTag }
 
 pub view RowPicker() {
   <section class="panel" aria-label="The row on the trees">
@@ -33,7 +33,7 @@ view NumberLine(axis: Axis) {
             aria-pressed={lab.row.get(@column) == sample}
             on.click={lab.choose_row(lab.row.with_value(@column, sample))}
           >
-            <span class="pill"><Value column={@column} value={sample}/></span>
+            <span class="pill"><ValueTag column={@column} value={sample}/></span>
             <small>{zone.name}</small>
           </button>
         }

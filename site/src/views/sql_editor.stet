@@ -20,6 +20,12 @@ pub view SqlEditor(side: Side, on.close) {
 
   live marks: List<Mark> = if @mistake is some(found) { [mark_at(@text, found.offset)] } else { [] }
 
+  live constants = if lab.table.definitions.any(it => it.kind == :text) {
+    "a constant, such as 18 or 'closed',"
+  } else {
+    "a number"
+  }
+
   fn submit() {
     filter = parser.parse(@text, lab.table) catch found {
       @refused = (@text, found)
@@ -56,7 +62,7 @@ pub view SqlEditor(side: Side, on.close) {
       />
       if @mistake is some(found) { <p class="alert danger" role="alert">{found.message}</p> }
       <p class="muted">
-        "Compare {lab.table.names_in_words()} with a number or NULL. You can use AND, OR, NOT, "
+        "Compare {lab.table.names_in_words()} with {@constants} or NULL. You can use AND, OR, NOT, "
         "IS NULL, IS NOT NULL, IS NOT TRUE, IN and BETWEEN."
       </p>
       <footer>

@@ -12,7 +12,7 @@ const is_not_null_label = "IS NOT NULL"
 
 pub view TestFields(test: Condition, on.replace: Condition) {
   live column = match test {
-    :compare(tested, _, _) | :null_test(tested, _) => some(tested)
+    :compare(tested, _, _) | :text_test(tested, _, _) | :null_test(tested, _) => some(tested)
     else => none
   }
 
@@ -35,37 +35,38 @@ pub view TestFields(test: Condition, on.replace: Condition) {
   if @column is some(tested) {
     <ComparisonMenu test={test} column={tested} on.replace={on.replace(value)}/>
   }
-  if test is :compare(tested, operator, constant) {
+  if test.comparison() is some(comparison) {
     <ConstantField
-      definition={lab.table.get(tested)}
-      constant={constant}
-      on.enter={on.replace(:compare(tested, operator, value))}
+      definition={lab.table.get(comparison.column)}
+      constant={comparison.constant}
+      on.enter={on.replace(Condition.comparing(comparison.column, comparison.operator, value))}
     />
   }
 }
 
 view ComparisonMenu(test: Condition, column: Column, on.replace: Condition) {
-  live chosen: Text = match test {
-    :compare(_, operator, _) => operator.symbol
-    :null_test(_, true) => is_null_label
-    else => is_not_null_label
+  live chosen: Text = match test.comparison() {
+    some(comparison) => comparison.operator.symbol
+    none => if test is :null_test(_, true) { is_null_label } else { is_not_null_label }
   }
 
   fn choose(label: Str) {
     operator = Operator.all.first_where(it => it.symbol == label)
       else return on.replace(:null_test(column, label == is_null_label))
 
-    constant = if test is :compare(_, _, kept) {
-      kept
+    constant = if test.comparison() is some(kept) {
+      kept.constant
     } else {
-      some(lab.table.get(column).kind.typical)
+      some(lab.table.get(column).typical())
     }
 
-    on.replace(:compare(column, operator, constant))
+    on.replace(Condition.comparing(column, operator, constant))
   }
 
   <select aria-label="Comparison" value={@chosen} on.change={choose(value)}>
-    for operator in Operator.all { <option>{operator.symbol}</option> }
+    for operator in Operator.all {
+      if operator.suits(lab.table.get(column).kind) { <option>{operator.symbol}</option> }
+    }
     <option>{is_null_label}</option>
     <option>{is_not_null_label}</option>
   </select>
@@ -78,16 +79,15 @@ view ConstantField(definition: Definition, constant: Constant?, on.enter: Consta
   fn finish(text: Str) {
     @typed = none
     if text.equals_no_case_ascii("null") { return on.enter(none) }
-    number =
-      definition.kind.parse(text) else return toasts.show(definition.kind.advice(definition.name))
-    on.enter(number)
+    entered = definition.kind.parse(text) else return toasts.show(definition.advice())
+    on.enter(entered)
   }
 
   <input
     aria-label="Constant"
     autocomplete="off"
     spellcheck="false"
-    value={@typed else definition.kind.write(constant.map(it => Int(it)))}
+    value={@typed else definition.kind.write(constant)}
     on.input={@typed = value}
     on.change={finish(value.trim())}
     on.blur={@typed = none}

@@ -3,7 +3,7 @@ import icons { Icon }
 import ../checker { Trial }
 import ../lab
 import ../rows { Row }
-import ./marks { TruthTag, Value }
+import ./marks { TruthTag, ValueTag }
 
 pub view VerdictBanner() {
   live is_wrong = not lab.verdict.is_equivalent()
@@ -72,7 +72,7 @@ view Witness(row: Row) {
     for column in lab.table.columns() {
       <div>
         <dt>{lab.table.get(column).name}</dt>
-        <dd><Value column={column} value={row.get(column)}/></dd>
+        <dd><ValueTag column={column} value={row.get(column)}/></dd>
       </div>
     }
   </dl>

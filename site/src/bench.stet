@@ -64,7 +64,9 @@ pub spec fn is_within_limit(bench: Bench) -> Bool {
     and every step in bench.earlier { tree.fits(step.filter) }
 }
 
-spec fn is_right(bench: Bench) -> Bool { pass_the_same_rows(bench.original, bench.latest.filter) }
+spec fn is_right(bench: Bench) -> Bool {
+  pass_the_same_rows(bench.table(), bench.original, bench.latest.filter)
+}
 
 // Only a bench that was read from storage can be past the size limit.
 pub fn Bench.fits(self) -> Bool {
@@ -160,8 +162,8 @@ pub fn Bench.set(edit self, side: Side, filter: Condition, is_typed: Bool = fals
   spec is_step = succeeds and side == :rewrite and filter != old @latest.filter
   claim if not is_step { @earlier == old @earlier and @is_in_run == old @is_in_run }
 
-  spec stands_alone =
-    is_typed or (is_right(old self) and not pass_the_same_rows(old @original, filter))
+  spec stands_alone = is_typed
+    or (is_right(old self) and not pass_the_same_rows((old self).table(), old @original, filter))
   claim if is_step {
     @latest.cause == (if is_typed { :titled("Typed SQL") } else { :by_hand })
       and @is_in_run == not stands_alone

@@ -1,6 +1,6 @@
 // Decides whether two filters pass the same rows, by trying every mix of their columns' samples.
 import ./conditions { Condition }
-import ./meaning { comes_out, means_the_same, pass_the_same_rows, passes_just_one }
+import ./meaning { agree_on, comes_out, is_allowed, pass_the_same_rows, passes_just_one }
 import ./rows { Column, Row }
 import ./samples { Axis, Mark, has_mark, look_alike, marks }
 import ./search { Branch, branch_out }
@@ -43,6 +43,9 @@ pub fn Pair.trial(self, row: Row) -> Trial {
 
 // The sample row that's tried in place of this one.
 pub fn Pair.stand_in(self, row: Row) -> Row {
+  // Whatever row was marked before the table changed, the one that's marked now is allowed.
+  claim is_allowed(@table, result)
+
   Row {
     first: @axis(:first).stand_in(row.first),
     second: @axis(:second).stand_in(row.second),
@@ -75,10 +78,11 @@ pub fn Pair.tally(self) -> Tally {
 pub fn Pair.check(self) -> Verdict {
   // A counterexample really passes one filter and fails the other.
   claim if result is :different(trial) { passes_just_one(@original, @rewrite, trial.row) }
+  claim if result is :different(trial) | :same_rows(trial) { is_allowed(@table, trial.row) }
 
-  // If any row at all would be a counterexample, then one is found, with no more missing values.
+  // If any allowed row would be a counterexample, then one is found, with no more missing values.
   claim every row: Row {
-    if passes_just_one(@original, @rewrite, row) {
+    if is_allowed(@table, row) and passes_just_one(@original, @rewrite, row) {
       result is :different(trial) and trial.row.missing_count() <= row.missing_count()
     }
   }
@@ -88,8 +92,11 @@ pub fn Pair.check(self) -> Verdict {
     passes_just_one(:negation(@original), :negation(@rewrite), trial.row)
   }
 
-  claim result.is_equivalent() == pass_the_same_rows(@original, @rewrite)
-  claim (result is :identical) == means_the_same(@original, @rewrite)
+  claim result.is_equivalent() == pass_the_same_rows(@table, @original, @rewrite)
+  claim (result is :identical) == every row: Row {
+    if is_allowed(@table, row) { agree_on(@original, @rewrite, row) }
+  }
+
   claim if result is :different(trial) | :same_rows(trial) {
     trial == @trial(trial.row) and trial.original != trial.rewrite
   }
@@ -118,6 +125,15 @@ pub fn Pair.check(self) -> Verdict {
   }
 
   verdict
+}
+
+pub fn Pair.depends_on_rules(self) -> Bool {
+  claim result
+    == (pass_the_same_rows(@table, @original, @rewrite)
+      and not pass_the_same_rows(@table.without_rules(), @original, @rewrite))
+
+  unruled = Pair { ..self, table: @table.without_rules() }
+  unruled.table != @table and @check().is_equivalent() and not unruled.check().is_equivalent()
 }
 
 // Whether a trial says more than the verdict so far.

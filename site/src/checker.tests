@@ -1,5 +1,6 @@
-import ./helpers { nearby_rows, number, parse, people, random_condition, shop_row }
-import ./tables { shop }
+import ./helpers { nearby_rows, number, parse, random_condition, random_table, shop_row }
+import ./rows { Value }
+import ./tables { Definition, shop }
 
 fn verdict(original: Str, rewrite: Str) -> Verdict {
   Pair { table: shop, original: parse(original), rewrite: parse(rewrite) }.check()
@@ -57,8 +58,12 @@ fn every_trial(pair: Pair) -> List<Trial> {
   rows.map(row => pair.trial(row))
 }
 
-test "merging rows changes neither the verdict's row nor the tally" (first: u32, second: u32) {
-  table = people
+test "merging rows changes neither the verdict's row nor the tally" (
+  first: u32,
+  second: u32,
+  seed: u32,
+) {
+  table = random_table(seed)
   (original, rewrite) =
     (random_condition(first, table: table), random_condition(second, table: table))
   pair = Pair { table, original, rewrite }
@@ -74,4 +79,51 @@ test "merging rows changes neither the verdict's row nor the tally" (first: u32,
   }
 
   expect pair.check() == expected
+}
+
+// What a column may hold, from below every constant and range to above, without using the samples.
+fn nearby_values(definition: Definition) -> List<Value?> {
+  var values: List<Value?> = if definition.is_required { [] } else { [none] }
+  if definition.kind == :text {
+    for text in ["", "NULL", "other", "O'Neil') -- é", "&rewrite=(TRUE)", "z"] {
+      values.push(:text(text))
+    }
+  } else {
+    for steps in (definition.lowest else -3)..=(definition.highest else 7) {
+      values.push(:number(steps))
+    }
+  }
+
+  values
+}
+
+// The fewest missing values in any nearby row that passes just one filter.
+fn fewest_missing(pair: Pair) -> Size? {
+  var rows: List<Row> = [pair.table.typical_row()]
+  for column in pair.table.columns() {
+    values = nearby_values(pair.table.get(column))
+    rows = rows.flat_map(row => values.map(value => row.with_value(column, value)))
+  }
+
+  wrong = rows.filter(row => pair.original.passes(row) != pair.rewrite.passes(row))
+  wrong.map(row => row.missing_count()).min()
+}
+
+test "under any rules, the verdict matches a search of the nearby rows that they allow" (
+  first: u32,
+  second: u32,
+  seed: u32,
+) {
+  set_time_limit(120s)
+  table = random_table(seed)
+  original = random_condition(first, table: table)
+  rewrite = Condition.group(:any_of, [original, random_condition(second, table: table)])
+  pair = Pair { table, original, rewrite }
+
+  fewest = fewest_missing(pair)
+  expect fewest
+    == if pair.check() is :different(trial) { some(trial.row.missing_count()) } else { none }
+  expect pair.depends_on_rules()
+    == (fewest is none
+      and fewest_missing(Pair { ..pair, table: table.without_rules() }) is not none)
 }

@@ -4,7 +4,7 @@ import ./bench { Bench }
 import ./checker { Pair }
 import ./conditions { Condition }
 import ./goals { Goal }
-import ./meaning { pass_the_same_rows }
+import ./meaning { is_allowed, pass_the_same_rows }
 import ./parser { parse }
 import ./rows { Row }
 import ./tables { shop }
@@ -35,13 +35,15 @@ pub data Exercise {
 pub fn Exercise.is_solved_by(self, rewrite: Condition) -> Bool {
   // A wrong rewrite never gets the credit.
   claim if result {
-    every row: Row { rewrite.passes(row) == @start.original.passes(row) }
+    every row: Row {
+      if is_allowed(shop, row) { rewrite.passes(row) == @start.original.passes(row) }
+    }
   }
 
   // A right one always does, if it meets the other goals. The sandbox has none, and is never
   // solved.
   spec meets_goals = not @goals.is_empty() and every goal in @goals { goal.is_met_by(rewrite) }
-  claim result == (meets_goals and pass_the_same_rows(@start.original, rewrite))
+  claim result == (meets_goals and pass_the_same_rows(shop, @start.original, rewrite))
 
   if @goals.is_empty() or not @goals.all(goal => goal.is_met_by(rewrite)) { return false }
   Pair { table: shop, original: @start.original, rewrite }.check().is_equivalent()

@@ -4,7 +4,7 @@ import ./conditions { Condition, Operator }
 import ./parser
 import ./rows { Column, Constant, Number, Row, Value }
 import ./sql
-import ./tables { Definition, Table, shop }
+import ./tables { Definition, Table, is_in_order, shop }
 import ./truth { Joiner }
 
 pub const price = Column.first
@@ -19,6 +19,22 @@ pub const people = Table {
     Definition { name: "weight", kind: :one_decimal },
     Definition { name: "salary", kind: :two_decimals },
   ],
+}
+
+// The same columns, with random rules. A range's ends fall on, between and beyond the constants.
+pub fn random_table(seed: u32) -> Table {
+  var rng = random.new(seed), definitions = List<Definition>()
+  for plain in people.definitions[..1 + rng.below(4)] {
+    ends: List<Number?> = [none, none, -2, -1, 0, 1, 2, 3, 5, 6]
+    (a, b) = (ends[rng.below(ends.size)], ends[rng.below(ends.size)])
+    (lowest, highest) = if is_in_order(a, b) { (a, b) } else { (b, a) }
+    unranged = Definition { ..plain, is_required: rng.below(3) == 0 }
+    definitions.push(
+      if plain.kind == :text { unranged } else { Definition { ..unranged, lowest, highest } }
+    )
+  }
+
+  Table { definitions }
 }
 
 pub fn parse(text: Str) -> Condition { parser.parse(text, shop) }

@@ -2,7 +2,23 @@
 // of this runs. It's written apart from `evaluate`, and in another way, so that each checks the
 // other.
 import ./conditions { Condition, Operator }
-import ./rows { Row }
+import ./rows { Column, Row, Value }
+import ./tables { Definition, Table }
+
+// Whether each value is of its column's kind, and keeps to its rules.
+pub spec fn is_allowed(table: Table, row: Row) -> Bool {
+  every column: Column { may_hold(table.get(column), row.get(column)) }
+}
+
+pub spec fn may_hold(definition: Definition, value: Value?) -> Bool {
+  match value {
+    none => not definition.is_required
+    some(:text(_)) => definition.kind == :text
+    some(:number(steps)) => definition.kind != :text
+      and (if definition.lowest is some(low) { low <= steps })
+      and (if definition.highest is some(high) { steps <= high })
+  }
+}
 
 // Whether the condition is known to have this answer. It's unknown if it has neither answer.
 pub spec fn comes_out(condition: Condition, row: Row, answer: Bool) -> Bool {
@@ -41,6 +57,7 @@ pub spec fn agree_on(a: Condition, b: Condition, row: Row) -> Bool {
     and comes_out(a, row, false) == comes_out(b, row, false)
 }
 
+// This holds whatever the table, so it makes no use of any rule.
 pub spec fn means_the_same(a: Condition, b: Condition) -> Bool {
   every row: Row { agree_on(a, b, row) }
 }
@@ -50,8 +67,10 @@ pub spec fn passes_just_one(a: Condition, b: Condition, row: Row) -> Bool {
 }
 
 // This is what the page calls "equivalent".
-pub spec fn pass_the_same_rows(a: Condition, b: Condition) -> Bool {
-  every row: Row { comes_out(a, row, true) == comes_out(b, row, true) }
+pub spec fn pass_the_same_rows(table: Table, a: Condition, b: Condition) -> Bool {
+  every row: Row {
+    if is_allowed(table, row) { comes_out(a, row, true) == comes_out(b, row, true) }
+  }
 }
 
 // Whether each is true just where the other is false. They're then unknown for the same rows.

@@ -20,7 +20,11 @@ pub type Notebook {
   claim every method {
     every topic in @solved {
       (old @solved).has(topic)
-        or pass_the_same_rows(@bench(topic).original, @bench(topic).latest.filter)
+        or pass_the_same_rows(
+          @bench(topic).table(),
+          @bench(topic).original,
+          @bench(topic).latest.filter,
+        )
     }
   }
 

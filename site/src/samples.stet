@@ -4,6 +4,7 @@
 // A test only asks whether a value is missing, and which side of a constant it's on. So every value
 // has a stand-in among these samples, which no test can tell from it.
 import ./conditions { Condition }
+import ./meaning { may_hold }
 import ./rows { Column, Constant, Number, Value }
 import ./tables { Definition }
 
@@ -55,19 +56,32 @@ pub fn marks(condition: Condition, column: Column) -> List<Mark> {
 // One column's number line, with the marks of both filters on it.
 pub data Axis { column: Column, definition: Definition, marks: List<Mark> }
 
-// The sample that's tried in place of this value.
+// The sample that's tried in place of this value. Even one that the column can't hold has one.
 pub fn Axis.stand_in(self, value: Value?) -> Value? {
-  claim every mark in @marks { look_alike(value, result, mark) }
+  claim may_hold(@definition, result)
+  claim if may_hold(@definition, value) {
+    every mark in @marks { look_alike(value, result, mark) }
+  }
+
   claim if result is none { value is none }
 
   if @marks.is_empty() { return @definition.typical() }
-  present = try value
+  if value is none and not @definition.is_required { return none }
   if @definition.kind == :text {
-    return if present is :text(_) and @names(present) { present } else { :text(@unnamed_text()) }
+    return if value is some(:text(text)) and @names(:text(text)) {
+      value
+    } else {
+      :text(@unnamed_text())
+    }
   }
 
-  number = if present is :number(steps) { steps } else { @definition.kind.typical }
-  :number(@pick(@nearest_below(number), @nearest_above(number)))
+  :number(@number_for(if value is some(:number(steps)) { steps } else { @definition.kind.typical }))
+}
+
+// The pick may be out of range, but the range's end is then on the same stretch of the line.
+fn Axis.number_for(self, number: Int) -> Int {
+  held = @definition.nearest_in_range(number)
+  @definition.nearest_in_range(@pick(@nearest_below(held), @nearest_above(held)))
 }
 
 fn Axis.names(self, value: Value) -> Bool { @marks.any(mark => mark == value) }
@@ -131,15 +145,15 @@ fn Axis.nearest_above(self, number: Int) -> Number? {
   nearest
 }
 
-// The missing value comes first, and then the others in order. A column that neither filter tests
-// has just one sample.
+// The missing value comes first if it's allowed, and then the others in order. A column that
+// neither filter tests has just one sample.
 pub fn Axis.samples(self) -> List<Value?> {
   claim every value: Value? { result.has(@stand_in(value)) }
 
   // A sample stands for itself, so the one that a student picks is the one that's marked.
   claim every sample in result { @stand_in(sample) == sample }
 
-  var samples: List<Value?> = [@stand_in(none)]
+  var samples: List<Value?> = if @definition.is_required { [] } else { [@stand_in(none)] }
   probes = @probes()
   for at, probe in probes {
     invariant every done in probes[..at] { samples.has(@stand_in(done)) }

@@ -30,3 +30,20 @@ test "a text column is tried with each text that's named, and one that isn't" {
   expect tried("name IN ('other', 'other 2')", :first, table: people)
     == ["NULL", "'other'", "'other 2'", "'other 3'"]
 }
+
+fn tried_from(lowest: Number?, highest: Number?, text: Str) -> Text {
+  age = Definition { name: "age", kind: :whole, is_required: true, lowest, highest }
+  tried(text, :first, table: Table { definitions: [age] }).join(" ")
+}
+
+test tried_from {
+  0, none, "age <> 0"              => "0 1"
+  none, 0, "age <> 0"              => "-1 0"
+  18, 21, "age IN (18, 19, 21)"    => "18 19 20 21"
+  18, 21, "age > 10 AND age < 100" => "21"
+  18, 21, "age IN (0, 20, 100)"    => "18 20 21"
+  18, 21, "age > 100"              => "21"
+  18, 21, "age IS NULL"            => "18"
+  18, 21, "TRUE"                   => "18"
+  4, 4, "age = 4"                  => "4"
+}

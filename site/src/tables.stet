@@ -1,11 +1,29 @@
-// The table that a pair of filters is about: what its columns are called, and what they hold.
-import ./rows { Column, Constant, Kind, Row }
+// The table that a pair of filters is about: its columns' names, kinds and rules.
+import ./rows { Column, Constant, Kind, Number, Row }
 
-pub data Definition { name: Text, kind: Kind }
+// `is_required` is SQL's NOT NULL. Both ends of a range are included, and it doesn't forbid NULL.
+pub data Definition {
+  name: Text,
+  kind: Kind,
+  is_required: Bool = false,
+  lowest: Number? = none,
+  highest: Number? = none,
+} where is_in_order(lowest, highest) and (kind != :text or (lowest is none and highest is none))
+
+pub fn is_in_order(lowest: Number?, highest: Number?) -> Bool {
+  (some(low), some(high)) = (lowest, highest) else return true
+  low <= high
+}
+
+pub fn Definition.nearest_in_range(self, number: Int) -> Int {
+  if @lowest is some(low) and number < low { return low }
+  if @highest is some(high) and number > high { return high }
+  number
+}
 
 // A value to start from.
 pub fn Definition.typical(self) -> Constant {
-  if @kind == :text { :text("abc") } else { :number(@kind.typical) }
+  if @kind == :text { :text("abc") } else { :number(@nearest_in_range(@kind.typical)) }
 }
 
 // What to tell someone whose constant was refused.
@@ -42,6 +60,10 @@ pub fn Table.names_in_words(self) -> Text {
   names = @definitions.map(definition => definition.name)
   last = names.size - 1
   if last == 0 { names[0] } else { "{names[..last].join(", ")} or {names[last]}" }
+}
+
+pub fn Table.without_rules(self) -> Table {
+  Table { definitions: @definitions.map(it => Definition { name: it.name, kind: it.kind }) }
 }
 
 pub fn Table.typical_row(self) -> Row {

@@ -27,6 +27,7 @@
 .finding { flex: 1 1 14rem; }
 .finding h2 { margin: 0 0 0.15rem; color: var(--tone); font-size: 1.15rem; }
 .finding p { margin: 0; }
+.depends { font-weight: 600; }
 
 .witness {
   display: flex;

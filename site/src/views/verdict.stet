@@ -28,6 +28,7 @@ view Identical() {
     <p>
       "The filters agree on every possible row. It took {@tried.with_noun("sample row", "sample rows")} to be sure."
     </p>
+    <Dependence/>
   </div>
 }
 
@@ -38,8 +39,13 @@ view SameRows(trial: Trial) {
       "The same rows pass. But here the original is " <TruthTag truth={trial.original}/>
       " and the rewrite is " <TruthTag truth={trial.rewrite}/> ", so under a NOT they would differ."
     </p>
+    <Dependence/>
   </div>
   <Witness row={trial.row}/>
+}
+
+view Dependence() {
+  if lab.pair.depends_on_rules() { <p class="depends">"This depends on the table's rules."</p> }
 }
 
 view Different(trial: Trial) {

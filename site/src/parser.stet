@@ -2,13 +2,12 @@
 import scan { Scanner }
 import ./conditions { Condition, Operator }
 import ./rows { Column, Constant }
-import ./tables { Table }
+import ./tables { Table, name_letters }
 import ./truth { Joiner }
 
 // The offset is in bytes from the start of the text.
 pub data Mistake { message: Text, offset: Size }
 
-const word_letters = ascii_set_where(c => c is 'a'..='z' | '0'..='9' | '_')
 const number_letters = ascii_set("0123456789.")
 
 // An operator comes before any shorter one that it starts with.
@@ -181,5 +180,5 @@ fn Parser.skip_constant(edit self) {
 // If the keyword isn't next, this still skips the spaces, so that a mistake points at a word.
 fn Parser.eat(edit self, keyword: Str) -> Bool {
   _ = @input.skip_to_token()
-  @input.eat_keyword(keyword, word_letters)
+  @input.eat_keyword(keyword, name_letters)
 }

@@ -1,9 +1,26 @@
 // The table that a pair of filters is about: its columns' names, kinds and rules.
 import ./rows { Column, Constant, Kind, Number, Row }
 
+pub const max_columns = 4
+pub const longest_name = 16
+pub const name_letters = ascii_set_where(c => c is 'a'..='z' | '0'..='9' | '_')
+
+// The words that Type SQL knows.
+pub const keywords: List<Text> = [
+  "and", "between", "false", "in", "is", "not", "null", "or", "true", "where",
+]
+
+pub type Name = Text where is_well_spelled(it) and not keywords.has(it)
+
+fn is_well_spelled(name: Str) -> Bool {
+  1 <= name.size <= longest_name
+    and name[0] is 'a'..='z'
+    and name.bytes.all(c => name_letters.has(c))
+}
+
 // `is_required` is SQL's NOT NULL. Both ends of a range are included, and it doesn't forbid NULL.
 pub data Definition {
-  name: Text,
+  name: Name,
   kind: Kind,
   is_required: Bool = false,
   lowest: Number? = none,
@@ -32,6 +49,8 @@ pub fn Definition.advice(self) -> Text {
 }
 
 pub data Table { definitions: List<Definition> }
+  where 1 <= definitions.size <= max_columns
+    and definitions.all(one => definitions.count(other => other.name == one.name) == 1)
 
 // The exercises are about products, with a price, a rating and a stock count.
 pub const shop = Table {

@@ -1,9 +1,11 @@
-// A student's work: an original filter, and the steps that led to its rewrite.
+// A student's work: a table, an original filter, and the steps that led to its rewrite.
 import json { Json }
 import ./checker { Pair }
 import ./conditions { Condition }
-import ./laws { Law }
+import ./conversion { TableChange }
+import ./laws { Law, converted_title }
 import ./meaning { means_the_same, pass_the_same_rows }
+import ./rows { Column }
 import ./tables { Table, shop }
 import ./tree
 
@@ -29,7 +31,11 @@ pub type Bench {
   is_detached: Bool = false,
   // The latest step is a run of free edits, which the next one may join.
   is_in_run: Bool = false,
+  // The shop's table isn't saved, so that an older page in another tab can still read such work.
+  own_table: Table? = none,
 }
+  // No edit or law changes the table.
+  claim every method { @own_table == old @own_table }
   // Other files can't build or change a Bench, so no edit, law or link gets past the size limit.
   claim every method {
     if is_within_limit(old self) { is_within_limit(self) }
@@ -79,19 +85,48 @@ pub fn Bench.fits(self) -> Bool {
 
 pub data TooLarge {}
 
-pub fn Bench.new(original: Condition, rewrite: Condition) -> Bench {
+pub fn Bench.new(original: Condition, rewrite: Condition, table: Table = shop) -> Bench {
   claim succeeds == (tree.fits(original) and tree.fits(rewrite))
   claim if succeeds {
     result.original == original and result.latest.filter == rewrite and is_within_limit(result)
   }
 
+  claim if succeeds { result.table() == table }
+
   if not (tree.fits(original) and tree.fits(rewrite)) { fail TooLarge {} }
-  Bench { original, earlier: [], latest: Step { cause: :start, filter: rewrite } }
+  latest = Step { cause: :start, filter: rewrite }
+  Bench { original, earlier: [], latest, own_table: unless_shop(table) }
+}
+
+fn unless_shop(table: Table) -> Table? {
+  if table == shop { none } else { table }
+}
+
+// The same work on a changed table. It's none if a filter or a step can't be written for that.
+pub fn Bench.with_table(self, table: Table, sources: [Column?]) -> Bench? {
+  change = TableChange { before: @table(), after: table, sources }
+
+  var earlier = List<Step>()
+  for step in @earlier { earlier.push(try step.converted(change)) }
+
+  Bench {
+    ..self,
+    original: try change.convert(@original),
+    earlier,
+    latest: try @latest.converted(change),
+    own_table: unless_shop(table),
+  }
+}
+
+fn Step.converted(self, change: TableChange) -> Step? {
+  filter = try change.convert(@filter)
+  :titled(title) = @cause else return Step { ..self, filter }
+  Step { cause: :titled(try converted_title(title, change)), filter }
 }
 
 // The same original, with its rewrite started afresh as a copy.
 pub fn Bench.started_over(self) -> Bench {
-  claim result.original == @original and result.is_following()
+  claim result.original == @original and result.table() == @table() and result.is_following()
   claim if is_within_limit(self) { is_within_limit(result) }
 
   Bench {
@@ -103,11 +138,14 @@ pub fn Bench.started_over(self) -> Bench {
   }
 }
 
-pub fn Bench.table(self) -> read Table { shop }
+pub fn Bench.table(self) -> read Table {
+  if @own_table is some(table) { table } else { shop }
+}
 
 pub fn Bench.pair(self) -> Pair {
   // The filters that are checked are those that are drawn.
   claim result.original == @filter(:original) and result.rewrite == @filter(:rewrite)
+  claim result.table == @table()
 
   Pair { table: @table(), original: @original, rewrite: @latest.filter }
 }

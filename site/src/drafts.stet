@@ -1,5 +1,5 @@
 // A table as it stands in the fields of Edit table, and the reasons that it may be refused for.
-import ./rows { Kind, Number }
+import ./rows { Column, Kind, Number }
 import ./tables { Definition, Name, Table, is_in_order, keywords, longest_name, max_columns }
 
 // One column's fields. `was` is the name that it had, unless it's new. A blank end is left open.
@@ -41,6 +41,17 @@ pub fn table_from(drafts: [Draft]) -> Table fails BadTable {
   }
 
   Table { definitions }
+}
+
+// Which column of the table each draft was. A new one that has a removed one's name takes its
+// place.
+pub fn sources_in(table: Table, drafts: [Draft]) -> List<Column?> {
+  drafts.map(draft => {
+    if draft.was is some(name) { return table.find(name) }
+
+    name = draft.name_as_read()
+    if drafts.any(other => other.was == name) { none } else { table.find(name) }
+  })
 }
 
 fn Draft.definition(self) -> Definition fails BadTable {

@@ -1,8 +1,10 @@
 // The built-in rewrites: applying one anywhere in a filter, and choosing which to offer.
 import ./conditions { Condition }
+import ./conversion { TableChange }
 import ./grouping
 import ./meaning { means_the_same }
 import ./negation
+import ./parser
 import ./rows { Row }
 import ./sql
 import ./tables { Table }
@@ -50,6 +52,10 @@ fn Law.apply_at_top(self, condition: Condition) -> Condition? {
   }
 }
 
+const absorb_words = "Drop the redundant "
+const factor_words = "Factor out "
+const distribute_words = "Distribute over "
+
 // What a law is called when it's applied to this condition.
 pub fn Law.title(self, condition: Condition, table: Table) -> Text {
   match self {
@@ -63,10 +69,21 @@ pub fn Law.title(self, condition: Condition, table: Table) -> Text {
     :spell_out => "Push IS NOT TRUE inward"
     :flatten => "Merge the nested groups"
     :fold_fixed => "Simplify TRUE and FALSE"
-    :absorb(index) => "Drop the redundant {sql.write_part(parts_of(condition)[index], table)}"
-    :factor(shared) => "Factor out {sql.write_part(shared, table)}"
-    :distribute(index) => "Distribute over {sql.write_part(parts_of(condition)[index], table)}"
+    :absorb(index) => absorb_words + sql.write_part(parts_of(condition)[index], table)
+    :factor(shared) => factor_words + sql.write_part(shared, table)
+    :distribute(index) => distribute_words + sql.write_part(parts_of(condition)[index], table)
   }
+}
+
+// A title is saved as text, so the part that it quotes is read back to be written for a new table.
+pub fn converted_title(title: Str, change: TableChange) -> Text? {
+  for words in [absorb_words, factor_words, distribute_words] {
+    quoted = title.strip_prefix(words) else continue
+    part = parser.parse(quoted, change.before) catch _ { return none }
+    return words + sql.write_part(try change.convert(part), change.after)
+  }
+
+  title
 }
 
 pub data Offer { law: Law, title: Text, outcome: Condition }

@@ -1,0 +1,60 @@
+// Writes a filter for a changed table, so that it says just what it said.
+import ./conditions { Condition }
+import ./rows { Column, Kind, Number }
+import ./tables { Table }
+
+// `sources` has an item for each column of `after`: the column of `before` that it was, if any. So
+// two columns can never become one.
+pub data TableChange { before: Table, after: Table, sources: List<Column?> }
+
+fn TableChange.destination(self, column: Column) -> Column? {
+  @after.columns().first_where(it => @sources.get(Int(it)) == some(some(column)))
+}
+
+// It's none if the filter can't be written for the new table.
+pub fn TableChange.convert(self, condition: Condition) -> Condition? {
+  match condition {
+    :fixed(_) => condition
+    :compare(column, operator, constant) => {
+      moved = try @destination(column)
+      (from, to) = (@before.get(column).kind, @after.get(moved).kind)
+      if not operator.suits(to) { return none }
+
+      steps = constant else return Condition.compare(moved, operator, none)
+      Condition.compare(moved, operator, try rescale(steps, from, to))
+    }
+    :text_test(column, is_equal, text) => {
+      moved = try @destination(column)
+      if @after.get(moved).kind != :text { return none }
+      Condition.text_test(moved, is_equal, text)
+    }
+    :null_test(column, is_null) => Condition.null_test(try @destination(column), is_null)
+    :negation(inner) => Condition.negation(try @convert(inner))
+    :not_true(inner) => Condition.not_true(try @convert(inner))
+    :group(joiner, parts) => {
+      var converted = List<Condition>()
+      for part in parts { converted.push(try @convert(part)) }
+      Condition.group(joiner, converted)
+    }
+  }
+}
+
+// The same number in another kind's steps, if that kind can hold it exactly.
+fn rescale(steps: Number, from: Kind, to: Kind) -> Number? {
+  if from == :text or to == :text { return none }
+
+  scaled = steps * to.one
+  if scaled % from.one != 0 { return none }
+  Number.of(scaled / from.one)
+}
+
+// Whether the filter tests only this table's columns, each in a way that suits its kind.
+pub fn is_written_for(condition: Condition, table: Table) -> Bool {
+  unchanged = TableChange {
+    before: table,
+    after: table,
+    sources: table.columns().map(it => some(it)),
+  }
+
+  unchanged.convert(condition) is not none
+}

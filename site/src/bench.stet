@@ -2,7 +2,7 @@
 import json { Json }
 import ./checker { Pair }
 import ./conditions { Condition }
-import ./conversion { TableChange }
+import ./conversion { TableChange, is_written_for }
 import ./laws { Law, converted_title }
 import ./meaning { means_the_same, pass_the_same_rows }
 import ./rows { Column }
@@ -81,6 +81,12 @@ pub fn Bench.fits(self) -> Bool {
   tree.fits(@original)
     and tree.fits(@latest.filter)
     and @earlier.all(step => tree.fits(step.filter))
+}
+
+// Only a bench that was read from storage can have a filter that its table doesn't suit.
+pub fn Bench.suits_table(self) -> Bool {
+  is_written_for(@original, @table())
+    and @steps().all(step => is_written_for(step.filter, @table()))
 }
 
 pub data TooLarge {}

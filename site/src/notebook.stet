@@ -5,6 +5,7 @@ import ./bench { Bench, is_within_limit }
 import ./exercises { Topic }
 import ./meaning { pass_the_same_rows }
 import ./salvage { Found }
+import ./tables { shop }
 
 // Other files can't write these fields, so a tick can only come from a method here.
 pub type Notebook {
@@ -43,15 +44,21 @@ pub fn Notebook.new() -> Notebook {
 // Saved work is set aside if it answers another question, as it would once an exercise is revised.
 pub fn Notebook.bench(self, topic: Topic) -> Bench {
   claim topic == :sandbox or result.original == topic.exercise().start.original
+  claim topic == :sandbox or result.table() == shop
 
   start = topic.exercise().start
   saved = @benches.get(topic) else return start
-  if topic == :sandbox or saved.original == start.original { saved } else { start }
+  if answers(topic, saved) { saved } else { start }
+}
+
+fn answers(topic: Topic, work: Bench) -> Bool {
+  topic == :sandbox or (work.original == topic.exercise().start.original and work.table() == shop)
 }
 
 // An exercise stays solved, so that the student can go on playing with it.
 pub fn Notebook.keep(edit self, topic: Topic, work: Bench) {
-  claim if topic == :sandbox or work.original == (old self).bench(topic).original {
+  claim if topic == :sandbox
+      or (work.original == (old self).bench(topic).original and work.table() == shop) {
     @bench(topic) == work
   }
 
@@ -97,7 +104,9 @@ fn restore(found: Found, is_garbled: Bool) -> Notebook {
   claim every topic, benches in found.benches {
     question = topic.exercise().start.original
     if benches.any(
-      work => is_within_limit(work) and (topic == :sandbox or work.original == question)
+      work => is_within_limit(work)
+        and work.suits_table()
+        and (topic == :sandbox or (work.original == question and work.table() == shop))
     ) {
       benches.has(result.bench(topic)) and not result.damage.set_aside.has(topic)
     } else {
@@ -119,7 +128,7 @@ fn restore(found: Found, is_garbled: Bool) -> Notebook {
 }
 
 fn is_usable(topic: Topic, work: Bench) -> Bool {
-  work.fits() and (topic == :sandbox or work.original == topic.exercise().start.original)
+  work.fits() and work.suits_table() and answers(topic, work)
 }
 
 pub fn to_json(notes: Notebook) -> Text {

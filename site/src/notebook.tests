@@ -1,5 +1,7 @@
 import random
-import ./helpers { parse }
+import ./helpers { parse, people }
+import ./parser
+import ./tables { Definition, Table }
 
 fn answering(topic: Topic, rewrite: Str) -> Bench {
   Bench(topic.exercise().start.original, parse(rewrite))
@@ -31,6 +33,32 @@ test "work that's set aside earns no tick" {
   expect notes.solved == []
 }
 
+test "only the sandbox keeps a table of its own" {
+  start = Topic.not_in.exercise().start
+  other = Bench(start.original, :fixed(false), table: people)
+  var notes = Notebook()
+  for topic in [Topic.not_in, :sandbox] { notes.keep(topic, other) }
+  expect notes.bench(:not_in) == start and notes.solved == [] and notes.bench(:sandbox) == other
+  expect from_json(to_json(notes))?.damage == Damage { set_aside: [:not_in] }
+}
+
+// Its names and texts look like other parts of what's saved.
+fn awkward_work() -> Bench {
+  table = Table {
+    definitions: [
+      Definition { name: "solved", kind: :text },
+      Definition { name: "tangle", kind: :whole, is_required: true, lowest: 0, highest: 120 },
+      Definition { name: "sandbox", kind: :text },
+    ],
+  }
+
+  texts = `'}', '{"', '\', 'tangle', 'solved', '["tangle', '"solved":["not_in"]'`
+  filter = parser.parse("tangle > 1 OR sandbox IS NULL OR solved IN ({texts})", table)
+  var work = Bench(filter, filter, table: table)
+  work.apply_law(:flatten, [])
+  work
+}
+
 // It has work in every exercise, and two ticks.
 fn full_notebook() -> Notebook {
   var notes = Notebook()
@@ -39,7 +67,7 @@ fn full_notebook() -> Notebook {
     work.set(:rewrite, parse("stock = {Int(topic)} OR price IS NULL"), is_typed: true)
     if topic == :not_in { work.set(:rewrite, parse("FALSE")) }
     if topic == :boundary { work.set(:rewrite, parse("price >= 10 AND rating <= 4")) }
-    notes.keep(topic, work)
+    notes.keep(topic, if topic == :sandbox { awkward_work() } else { work })
   }
 
   notes
@@ -111,4 +139,44 @@ test "work is found in a damaged text that's been laid out and reordered by hand
   found = from_json(saved) else panic("all the work was lost")
   expect found.solved == notes.solved and found.damage.set_aside == [:factoring]
   expect Topic.all.all(topic => topic == :factoring or found.bench(topic) == notes.bench(topic))
+}
+
+test "a name or a text in the sandbox isn't taken for an exercise or a tick" {
+  var notes = Notebook()
+  notes.keep(:sandbox, awkward_work())
+  found = from_json(to_json(notes) + "x") else panic("all the work was lost")
+  expect found.bench(:sandbox) == awkward_work() and found.solved == []
+  expect found.damage == Damage { is_garbled: true }
+}
+
+test "a bad table, or one that a filter doesn't suit, sets just the sandbox aside" {
+  (piece, replacement) = each(
+    (`"lowest":0`, `"lowest":200`),
+    (`"lowest":0`, `"lowest":-1000000000`),
+    (`"lowest"`, `"lowst"`),
+    (`"own_table"`, `"own_tale"`),
+    (`"name":"tangle"`, `"name":"solved"`),
+    (`"name":"tangle"`, `"name":"null"`),
+    (`"name":"tangle"`, `"name":"Tangle"`),
+    (`"kind":"whole"`, `"kind":"text"`),
+    (`"kind":"text"`, `"kind":"whole"`),
+    (`,{"name":"sandbox","kind":"text","is_required":false}`, ""),
+    (`"tangle"]`, `"a text of 21 letters."]`),
+  )
+
+  notes = full_notebook()
+  saved = to_json(notes)
+  expect saved.contains(piece)
+  found = from_json(saved.replace(piece, replacement)) else panic("all the work was lost")
+  expect found.solved == notes.solved and found.damage.set_aside == [:sandbox]
+  expect Topic.all.all(topic => topic == :sandbox or found.bench(topic) == notes.bench(topic))
+}
+
+// The page saved this before the sandbox had a table.
+const older_save: Str = embed "golden/saved_before_tables.json"
+
+test "work on the shop's table is read, and saved, just as it was before there were others" {
+  found = from_json(older_save) else panic("all the work was lost")
+  expect found.damage == Damage {} and found.bench(:sandbox).table() == shop
+  expect to_json(found) == older_save
 }

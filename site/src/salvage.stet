@@ -12,32 +12,63 @@ pub fn search(text: Str) -> Found {
 
   var benches = Map<Topic, List<Bench>>()
   for topic in Topic.all {
-    after_names = work.split_text(json.encode(topic)).list()[1..]
-    if not after_names.is_empty() { benches[topic] = after_names.filter_map(leading_bench) }
+    entries = after_names(work, topic)
+    if not entries.is_empty() {
+      benches[topic] = entries.filter_map(it => leading_bench(it, topic))
+    }
   }
 
   Found { benches, ticks: Topic.all.filter(topic => ticks.contains(json.encode(topic))) }
 }
 
+// What follows each place where the exercise is named. A student's column or text may be spelled
+// the same, but neither starts a list or comes before a record.
+fn after_names(work: Str, topic: Topic) -> List<Str> {
+  name = json.encode(topic)
+  var entries = List<Str>(), rest = work
+  while rest.cut_text(name) is (before, some(following)) {
+    is_before_record = after(",", following)?.starts_with(`{`) else false
+    if before.trim().ends_with("[") or is_before_record { entries.push(following) }
+    rest = following
+  }
+
+  entries
+}
+
 // Returns the text without its list of ticks, and then that list.
 fn cut_ticks(text: Str) -> (Text, Text) {
   pieces = text.split_text(`"solved"`).list()
-  [_, .., last] = pieces else return (text, "")
-  list = after(":", last) else return (text, "")
-  if not list.starts_with("[") { return (text, "") }
+  for at in reverse 1..pieces.size {
+    list = after(":", pieces[at]) else continue
+    if not list.starts_with("[") { continue }
 
-  (ticks, rest) = list.cut(']')
-  (pieces[..pieces.size - 1].join(`"solved"`) + (rest else ""), ticks)
+    (ticks, rest) = list.cut(']')
+    others = [pieces[..at].join(`"solved"`) + (rest else "")] + pieces[at + 1..].map(it => Text(it))
+    return (others.join(`"solved"`), ticks)
+  }
+
+  (text, "")
 }
 
-// Reads the bench that follows an exercise's name. No step's title has a brace in it.
-fn leading_bench(text: Str) -> Bench? {
-  rest = try after(",", text)
-  var depth = 0
-  for at, byte in rest.bytes {
-    if byte == '{' { depth += 1 }
-    if byte == '}' { depth -= 1 }
-    if depth <= 0 { return json.try_decode<Bench>(rest.first_bytes(at + 1)) }
+// Reads the bench that follows an exercise's name.
+fn leading_bench(text: Str, topic: Topic) -> Bench? {
+  record = try leading_record(try after(",", text))
+  if topic != :sandbox { return json.try_decode<Bench>(record) }
+
+  // A field with a spoiled name may be the table or a rule, without which the filters say something
+  // else.
+  json.decode_strict<Bench>(record) catch _ { return none }
+}
+
+// A brace in a string, as in a filter's text, doesn't count.
+fn leading_record(text: Str) -> Str? {
+  var depth = 0, is_in_string = false, is_escaped = false
+  for at, byte in text.bytes {
+    if byte == '"' and not is_escaped { is_in_string = not is_in_string }
+    is_escaped = byte == '\\' and not is_escaped
+    if byte == '{' and not is_in_string { depth += 1 }
+    if byte == '}' and not is_in_string { depth -= 1 }
+    if depth <= 0 { return text.first_bytes(at + 1) }
   }
 
   none

@@ -12,6 +12,7 @@ import ./views/primer { PrimerButton }
 import ./views/row_map { RowMap }
 import ./views/row_picker { RowPicker }
 import ./views/sharing { ShareButton }
+import ./views/table_panel { TablePanel }
 import ./views/trail { Trail }
 import ./views/verdict { VerdictBanner }
 
@@ -59,6 +60,7 @@ view Page() {
 view Workbench() {
   <div class="workbench">
     <Brief exercise={lab.topic.exercise()}/>
+    if lab.topic == :sandbox { <TablePanel/> }
     <VerdictBanner/>
     <div class="pair"><FilterPanel side={:original}/><FilterPanel side={:rewrite}/></div>
     <div class="pair">

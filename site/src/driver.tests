@@ -1,6 +1,7 @@
 // What the page tests do again and again.
-import test_tabs { BrowserTab, css }
+import test_tabs { BrowserTab, css, open_tab }
 import ./copier { Copier }
+import ./drafts { Draft }
 
 pub fn headline(tab: BrowserTab) -> Text { tab.texts(css(".verdict h2"))[0] }
 
@@ -22,6 +23,54 @@ pub fn type_sql(tab: BrowserTab, side: Str, text: Str) {
   tab.click("Type SQL for the {side}")
   tab.type("SQL", text)
   tab.click("Use this filter")
+}
+
+// Fills in Edit table with these columns alone, and submits it.
+pub fn enter_table(tab: BrowserTab, columns: [Draft]) {
+  tab.click("Edit table")
+  for _ in 0..tab.count(css(".table-editor .column")) { tab.click("Remove column 1") }
+  for index, column in columns {
+    number = index + 1
+    tab.click("Add a column")
+    tab.type("Name of column {number}", column.name)
+    if column.kind != :whole { tab.type("Kind of column {number}", column.kind.label) }
+    if column.is_required { tab.click("Column {number} is NOT NULL") }
+    if column.lowest != "" { tab.type("Lowest of column {number}", column.lowest) }
+    if column.highest != "" { tab.type("Highest of column {number}", column.highest) }
+  }
+
+  tab.click("Use this table")
+}
+
+// A new sandbox on this table, with both filters TRUE.
+pub fn open_with_table(columns: [Draft]) -> BrowserTab {
+  tab = open_tab("/")
+  open_exercise(tab, "Sandbox")
+  enter_table(tab, columns)
+  tab.click("Start afresh")
+  tab
+}
+
+// One use of Edit table, which fills in these fields.
+pub fn edit_table(tab: BrowserTab, fields: [(Str, Str)]) {
+  tab.click("Edit table")
+  for (label, text) in fields { tab.type(label, text) }
+  tab.click("Use this table")
+}
+
+pub fn make_not_null(tab: BrowserTab, number: Int) {
+  tab.click("Edit table")
+  tab.click("Column {number} is NOT NULL")
+  tab.click("Use this table")
+}
+
+pub fn table_of(tab: BrowserTab) -> List<Text> {
+  (names, details) = (tab.texts(css(".own-table dt")), tab.texts(css(".own-table dd")))
+  List.filled_by(names.size, at => "{names[at]}: {details[at]}")
+}
+
+pub fn depends(tab: BrowserTab) -> Bool {
+  tab.has_text(css(".verdict"), "This depends on the table's rules.")
 }
 
 pub fn open_exercise(tab: BrowserTab, title: Str) { tab.click(css(".topic", text: title)) }

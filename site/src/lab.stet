@@ -9,8 +9,8 @@ import ./edits { Edit }
 import ./exercises { Topic }
 import ./laws { Law }
 import ./notebook { Notebook }
-import ./rows { Row }
-import ./tables { shop }
+import ./rows { Column, Row }
+import ./tables { Table, shop }
 import ./tree
 
 pub const size_advice =
@@ -114,12 +114,36 @@ pub fn set_filter(side: Side, filter: Condition, is_typed: Bool = false) {
   commit(next)
 }
 
+// It asks if the filters can't be kept, and returns false if the student keeps the old table.
+pub fn change_table(next: Table, sources: [Column?]) -> Bool {
+  if @work.with_table(next, sources) is some(converted) {
+    commit(converted)
+    return true
+  }
+
+  agrees = await dialog.confirm(
+    "Start both filters afresh?",
+    detail: "A filter or one of your steps can't be written for the new table. To use it, both "
+      + "filters become TRUE, and your steps are cleared.",
+    accept: "Start afresh",
+    decline: "Keep my work",
+    is_destructive: true,
+  )
+
+  if agrees {
+    commit(Bench(:fixed(true), :fixed(true), table: next) catch _ { panic("TRUE fits") })
+  }
+
+  agrees
+}
+
 pub fn copy_original() { commit(@work.started_over()) }
 
 pub action restart() {
   skip if running
 
-  detail = "Restart clears both filters and your steps, and puts back the sandbox's first filter."
+  detail = "Restart clears both filters and your steps, and puts back the shop's table and the "
+    + "sandbox's first filter."
   if @topic == :sandbox and not await may_replace_sandbox(detail) { return }
   commit(@topic.exercise().start)
 }
@@ -158,7 +182,7 @@ fn may_replace_sandbox(detail: Str) -> Bool {
 // It asks if there's work to lose, and returns false if the student keeps it.
 pub fn open_in_sandbox(take next: Bench) -> Bool {
   if not [next, Topic.sandbox.exercise().start].has(@notes.bench(:sandbox)) {
-    detail = "These filters open in the sandbox, which already holds other work."
+    detail = "These filters and their table open in the sandbox, which already holds other work."
     if not await may_replace_sandbox(detail) { return false }
   }
 

@@ -43,6 +43,18 @@ pub fn Definition.typical(self) -> Constant {
   if @kind == :text { :text("abc") } else { :number(@nearest_in_range(@kind.typical)) }
 }
 
+// Such as "whole number, NOT NULL, 0 to 120".
+pub fn Definition.in_words(self) -> Text {
+  range: Text = match (@lowest, @highest) {
+    (some(low), some(high)) => ", {@kind.write_number(low)} to {@kind.write_number(high)}"
+    (some(low), none) => ", at least {@kind.write_number(low)}"
+    (none, some(high)) => ", at most {@kind.write_number(high)}"
+    (none, none) => ""
+  }
+
+  "{@kind.label}{if @is_required { ", NOT NULL" } else { "" }}{range}"
+}
+
 // What to tell someone whose constant was refused.
 pub fn Definition.advice(self) -> Text {
   "Compare {@name} with NULL, or {@kind.constants_in_words()}."

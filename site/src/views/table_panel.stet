@@ -1,0 +1,134 @@
+// The sandbox's table, and the dialog that changes it.
+import icons { Icon }
+import widgets/dialog
+import ../drafts { Draft, count_advice, drafts_of, sources_in, table_from }
+import ../lab
+import ../rows { Kind }
+import ../tables { max_columns }
+
+pub view TablePanel() {
+  var is_editing = false
+
+  <section class="panel own-table" aria-label="The table">
+    <h2>"The table"</h2>
+    <dl>
+      for column in lab.table.definitions key column.name {
+        <div><dt>{column.name}</dt><dd>{column.in_words()}</dd></div>
+      }
+    </dl>
+    <button class="ghost small" on.click={@is_editing = true}>
+      <Icon name={icons.pencil}/>"Edit table"
+    </button>
+    if @is_editing { <TableEditor on.close={@is_editing = false}/> }
+  </section>
+}
+
+view TableEditor(on.close) {
+  var columns = drafts_of(lab.table)
+
+  // A reason is shown only until a field changes.
+  var refused: (List<Draft>, Text)? = none
+
+  action submit() {
+    skip if running
+
+    table = table_from(@columns) catch bad {
+      @refused = (@columns, bad.reason)
+      return
+    }
+
+    if await lab.change_table(table, sources_in(lab.table, @columns)) { await on.close() }
+  }
+
+  fn add_column() {
+    if @columns.size == max_columns {
+      @refused = (@columns, count_advice)
+      return
+    }
+
+    @columns.push(Draft {})
+    Window.focus("column-name-{@columns.size}")
+  }
+
+  fn remove_column(index: Size) {
+    @columns.remove(index)
+    Window.focus("add-column")
+  }
+
+  <dialog.AlertDialog class="table-editor" aria-label="Your table" on.close={on.close()}>
+    <form on.submit={submit()}>
+      <h2>"Your table"</h2>
+      for index in 0..@columns.size {
+        <ColumnFields
+          number={index + 1}
+          draft={edit @columns[index]}
+          on.remove={remove_column(index)}
+        />
+      }
+      if @refused is some((tried, reason)) and tried == @columns {
+        <p class="alert danger" role="alert">{reason}</p>
+      }
+      <footer>
+        <button id="add-column" type="button" on.click={add_column()}>
+          <Icon name={icons.plus}/>"Add a column"
+        </button>
+        <button type="button" on.click={on.close()}>"Cancel"</button>
+        <button class="primary">"Use this table"</button>
+      </footer>
+    </form>
+  </dialog.AlertDialog>
+}
+
+view ColumnFields(number: Int, edit draft: Draft, on.remove) {
+  <div class="column" role="group" aria-label="Column {number}">
+    <label>
+      "Name"
+      <input
+        id="column-name-{number}"
+        aria-label="Name of column {number}"
+        autocomplete="off"
+        autocapitalize="none"
+        spellcheck="false"
+        value={edit @draft.name}
+      />
+    </label>
+    <label>
+      "Kind"
+      <select aria-label="Kind of column {number}" value={edit @draft.kind}>
+        for kind in Kind.all { <option value={kind.name}>{kind.label}</option> }
+      </select>
+    </label>
+    if @draft.kind != :text {
+      <EndField label="Lowest" number={number} text={edit @draft.lowest}/>
+      <EndField label="Highest" number={number} text={edit @draft.highest}/>
+    }
+    <label class="required">
+      <input
+        type="checkbox"
+        aria-label="Column {number} is NOT NULL"
+        checked={edit @draft.is_required}
+      />
+      "NOT NULL"
+    </label>
+    <button
+      type="button"
+      class="ghost icon remove"
+      aria-label="Remove column {number}"
+      on.click={on.remove()}
+    >
+      <Icon name={icons.trash}/>
+    </button>
+  </div>
+}
+
+view EndField(label: Str, number: Int, edit text: Text) {
+  <label>
+    {label}
+    <input
+      aria-label="{label} of column {number}"
+      placeholder="no limit"
+      autocomplete="off"
+      value={edit @text}
+    />
+  </label>
+}

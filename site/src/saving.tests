@@ -1,5 +1,8 @@
-import test_tabs { css, open_blank_tab, open_tab }
-import ./driver { link, open_exercise, pick, sql_of }
+import test_tabs { BrowserTab, css, open_blank_tab, open_tab }
+import ./drafts { Draft }
+import ./driver {
+  depends, headline, link, open_exercise, open_with_table, pick, sql_of, table_of, type_sql,
+}
 
 with test_tabs
 
@@ -177,4 +180,89 @@ test "an older page's work opens with all its steps and ticks, and no edit overw
   open_exercise(tab, "Sandbox")
   pick(tab, "menu-rewrite", "Delete")
   expect tab.texts(css(".trail p"))[1..] == ["price > 20 AND (rating < 3 OR stock = 0)", "TRUE"]
+}
+
+const awkward_test = "status = 'A&b -- (c)'"
+
+fn tab_with_own_table() -> BrowserTab {
+  tab = open_with_table([
+    Draft { name: "age", is_required: true, lowest: "0", highest: "120" },
+    Draft { name: "status", kind: :text },
+  ])
+  type_sql(tab, "original", "{awkward_test} AND age >= 0")
+  type_sql(tab, "rewrite", awkward_test)
+  tab
+}
+
+fn copied_query(tab: BrowserTab) -> Text {
+  tab.click("Copy link")
+  (_, some(query)) = (tab.copied() else "").cut('?') else panic("no link was copied")
+  query
+}
+
+test "a reload and a copied link both keep the table, the filters and the verdict" {
+  set_time_limit(120s)
+  own = tab_with_own_table()
+  friend = open_tab("/?{copied_query(own)}", browser: "friend")
+  own.reload()
+
+  for tab in [own, friend] {
+    expect table_of(tab) == ["age: whole number, NOT NULL, 0 to 120", "status: text"]
+    expect tab.texts(css(".sql")) == ["WHERE {awkward_test} AND age >= 0", "WHERE {awkward_test}"]
+    expect headline(tab) == "Equivalent" and depends(tab) and tab.count(css(".toast")) == 0
+  }
+}
+
+test "a link is refused if its table is bad, or if it's cut short in the table or in a text" {
+  set_time_limit(120s)
+  query = copied_query(tab_with_own_table())
+  spoiled: List<Text> = [
+    query.replace("lowest%22%3A0", "lowest%22%3A200"),
+    query.replace("lowest", "least"),
+    query.replace("age", "2nd"),
+    query[..20],
+    query.strip_suffix("%27%29") else panic("it ends with a text"),
+  ]
+
+  for bad in spoiled {
+    friend = open_tab("/?{bad}", browser: "friend")
+    expect friend.has_text(css(".toast"), "couldn't be read")
+    open_exercise(friend, "Sandbox")
+    expect friend.is_disabled("Restart")
+  }
+}
+
+test "a bad table in storage costs only the sandbox, which a notice names" {
+  set_time_limit(120s)
+  tab = tab_with_own_table()
+  open_exercise(tab, "Every price")
+  pick(tab, "menu-rewrite", "Wrap in NOT")
+  saved = tab.stored(:local, "notebook") else panic("nothing was saved")
+  tab.store(:local, "notebook", saved.replace(`"lowest":0`, `"lowest":200`), is_heard: false)
+  tab.reload()
+
+  expect tab.has_text(css(".toast"), "The saved work for “Sandbox” couldn't be read")
+  expect sql_of(tab, "rewrite") == "WHERE NOT (rating >= 4)"
+  open_exercise(tab, "Sandbox")
+  expect tab.is_disabled("Restart")
+}
+
+// The page saved this work, and copied this link to it, before the sandbox had a table.
+const save_before_tables: Str = embed "golden/saved_before_tables.json"
+
+const link_before_tables = "/?original=%28stock%20%3E%200%20AND%20price%20%3C%2015%29%20OR%20%28"
+  + "rating%20%3E%3D%204.5%20AND%20stock%20%3E%200%29&rewrite=%28%28stock%20%3E%200%20AND%20price%20"
+  + "%3C%2015%29%20OR%20%28stock%20%3E%200%20AND%20rating%20%3E%3D%204.5%29%29"
+
+test "an older page's link and saved work open with the shop's table, and no notice" {
+  is_link = each(true, false)
+  tab = open_blank_tab()
+  if not is_link { tab.store(:local, "notebook", save_before_tables) }
+  tab.visit(if is_link { link_before_tables } else { "/" })
+  open_exercise(tab, "Sandbox")
+
+  expect table_of(tab) == ["price: two decimals", "rating: one decimal", "stock: whole number"]
+  expect sql_of(tab, "rewrite")
+    == "WHERE (stock > 0 AND price < 15) OR (stock > 0 AND rating >= 4.5)"
+  expect tab.count(css(".toast")) == 0
 }

@@ -1,4 +1,5 @@
 // The table that a pair of filters is about: its columns' names, kinds and rules.
+import json { Json }
 import ./rows { Column, Constant, Kind, Number, Row }
 
 pub const max_columns = 4
@@ -63,6 +64,8 @@ pub fn Definition.advice(self) -> Text {
 pub data Table { definitions: List<Definition> }
   where 1 <= definitions.size <= max_columns
     and definitions.all(one => definitions.count(other => other.name == one.name) == 1)
+
+pub Table is Json
 
 // The exercises are about products, with a price, a rating and a stock count.
 pub const shop = Table {

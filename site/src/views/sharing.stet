@@ -10,13 +10,14 @@ import ../links { linked_work, query_for }
 
 task open_shared_link {
   (original, rewrite) = (router.query("original"), router.query("rewrite"))
-  if original is none and rewrite is none { return }
+  table = router.query("table")
+  if table is none and original is none and rewrite is none { return }
 
-  if linked_work(original, rewrite) is some(work) {
+  if linked_work(table, original, rewrite) is some(work) {
     _ = await lab.open_in_sandbox(work)
   } else {
     toasts.show(
-      "The filters in that link couldn't be read. It may have been cut short.",
+      "The table or the filters in that link couldn't be read. It may have been cut short.",
       kind: :warning,
     )
   }

@@ -17,11 +17,14 @@ pub view RowMap() {
   live tried = lab.tally.rows
   live wrong_count = lab.tally.counterexamples
 
-  // The column with the most samples runs across, the next runs down, and the last has the layers.
-  live axes =
-    Column.all.map(column => lab.pair.axis(column)).sorted_by(axis => -axis.samples().size)
+  // The column with the most samples runs across, the next runs down, and the third has the layers.
+  // The last is held at the marked row's value.
+  live axes = Column.all
+    .map(column => lab.pair.axis(column))
+    .sorted_by(axis => (-axis.samples().size, axis.marks.is_empty()))
   live layered = @axes[2].column
-  live is_crowded = @tried > most_tiles and not @axes[2].marks.is_empty()
+  live held = @axes[3]
+  live is_crowded = @tried / @held.samples().size > most_tiles and not @axes[2].marks.is_empty()
   live layers: List<Value?> = if @is_crowded { [lab.row.get(@layered)] } else { @axes[2].samples() }
 
   <section class="panel" aria-label="Every row tried">
@@ -38,6 +41,10 @@ pub view RowMap() {
             if not @axes[2].marks.is_empty() {
               <figcaption>
                 "{@axes[2].definition.name} " <ValueTag column={@layered} value={sample}/>
+                if not @held.marks.is_empty() {
+                  ", {@held.definition.name} "
+                  <ValueTag column={@held.column} value={lab.row.get(@held.column)}/>
+                }
               </figcaption>
             }
             <Layer across={@axes[0]} down={@axes[1]} base={lab.row.with_value(@layered, sample)}/>
@@ -47,6 +54,11 @@ pub view RowMap() {
       if @is_crowded {
         <p class="muted">
           "That's too many to draw at once. Pick another {@axes[2].definition.name} to see its layer."
+        </p>
+      }
+      if @held.samples().size > 1 {
+        <p class="muted">
+          "These rows all have the same {@held.definition.name}. Pick another to see its rows."
         </p>
       }
       <Legend/>

@@ -1,0 +1,178 @@
+// The verdict, the number lines, the map and the menus, on a table of one's own.
+import test_tabs { BrowserTab, css, open_tab }
+import ./drafts { Draft }
+import ./driver {
+  depends, edit_table, field, headline, link, make_not_null, open_exercise, open_with_table, pick,
+  sql_of, type_sql,
+}
+
+with test_tabs
+
+const for_any_row = "Not equivalent, even with nothing missing"
+const for_missing = "Not equivalent, but only when a value is missing"
+
+fn compare(tab: BrowserTab, original: Str, rewrite: Str) {
+  type_sql(tab, "original", original)
+  type_sql(tab, "rewrite", rewrite)
+}
+
+fn witness(tab: BrowserTab) -> List<Text> { tab.texts(css(".witness dd")) }
+
+fn line_of(tab: BrowserTab, name: Str) -> List<Text> {
+  tab.texts(css("[aria-label='Values of {name}'] .value"))
+}
+
+fn refusal(tab: BrowserTab, text: Str) -> Text {
+  type_sql(tab, "rewrite", text)
+  reason = tab.texts(css(".alert"))[0]
+  tab.click("Cancel")
+  reason
+}
+
+test "each NOT NULL takes a column's missing value out of the verdict, the steps and the map" {
+  set_time_limit(120s)
+  tab = open_with_table([Draft { name: "age" }, Draft { name: "status", kind: :text }])
+  type_sql(tab, "original", "NOT (age < 18 OR status = 'closed')")
+  pick(tab, "menu-rewrite", "Push every NOT all the way in")
+  expect sql_of(tab, "rewrite") == "WHERE age >= 18 AND status <> 'closed'"
+  expect headline(tab) == "Equivalent" and not depends(tab)
+
+  type_sql(tab, "rewrite", "(age < 18 OR status = 'closed') IS NOT TRUE")
+  expect headline(tab) == for_missing
+  make_not_null(tab, 1)
+  expect headline(tab) == for_missing and witness(tab) == ["18", "NULL"]
+
+  make_not_null(tab, 2)
+  expect headline(tab) == "Equivalent" and depends(tab)
+  expect tab.texts(css(".trail small")) == ["equivalent", "equivalent", "equivalent"]
+  expect line_of(tab, "age") == ["17", "18", "19"]
+    and line_of(tab, "status") == ["'closed'", "'other'"]
+  expect tab.count(css(".layer .tile")) == 6 and tab.count(css(".tile[aria-label*=NULL]")) == 0
+
+  tab.click("Undo")
+  expect tab.texts(css(".trail small")) == ["equivalent", "equivalent", "not equivalent"]
+  expect tab.count(css(".tile[aria-label*=NULL]")) == 3
+}
+
+test "a range counts in the sandbox, and doesn't forbid NULL or reach the exercises" {
+  set_time_limit(120s)
+  tab = open_tab(link("stock <> 0", "stock > 0"))
+  expect headline(tab) == for_any_row
+  edit_table(tab, [("Lowest of column 3", "0")])
+  expect headline(tab) == "Equivalent" and depends(tab)
+  expect line_of(tab, "stock") == ["NULL", "0", "1"]
+
+  edit_table(tab, [("Lowest of column 2", "1"), ("Highest of column 2", "5")])
+  compare(tab, "rating <= 5", "TRUE")
+  expect headline(tab) == for_missing and not depends(tab)
+  type_sql(tab, "rewrite", "rating IS NOT NULL")
+  expect headline(tab) == "Equivalent, but don't negate them" and depends(tab)
+
+  make_not_null(tab, 1)
+  open_exercise(tab, "Every price")
+  expect headline(tab) == for_missing and witness(tab) == ["NULL", "4", "5"]
+}
+
+test "a row stays in range, wherever the constants are" {
+  set_time_limit(120s)
+  tab = open_with_table([
+    Draft { name: "age", is_required: true, lowest: "18", highest: "21" },
+    Draft {
+      name: "salary",
+      kind: :two_decimals,
+      is_required: true,
+      lowest: "30000",
+      highest: "90000",
+    },
+  ])
+
+  compare(tab, "age > 10 AND age < 100", "FALSE")
+  expect headline(tab) == for_any_row and witness(tab) == ["21", "30000"]
+  compare(tab, "age IN (18, 19, 21)", "TRUE")
+  expect witness(tab) == ["20", "30000"]
+  compare(tab, "salary > 50000", "salary >= 50000.01")
+  expect headline(tab) == "Equivalent" and not depends(tab)
+  compare(tab, "salary > 9999999.99", "FALSE")
+  expect headline(tab) == "Equivalent" and depends(tab)
+
+  for text in ["salary > 10000000", "salary > 0.001"] {
+    expect refusal(tab, text).ends_with("from -9999999.99 to 9999999.99 in steps of 0.01.")
+  }
+}
+
+test "texts match exactly, and the empty one isn't NULL" {
+  set_time_limit(120s)
+  tab = open_with_table([Draft { name: "name", kind: :text }, Draft { name: "age" }])
+  compare(tab, "NAME = 'O''Neil'", "name = 'o''neil'")
+  expect sql_of(tab, "original") == "WHERE name = 'O''Neil'" and headline(tab) == for_any_row
+
+  compare(tab, "name <> ''", "name IS NOT NULL")
+  expect witness(tab)[0] == "''" and tab.count(css(".witness .null")) == 0
+  type_sql(tab, "original", "name IN ('', 'a', 'other', 'NULL')")
+  expect witness(tab)[0] == "'other 2'"
+  expect tab.texts(css(".stop small")) == ["missing", "named", "named", "named", "named", "unnamed"]
+
+  expect refusal(tab, "name < 'b'") == "name holds text, so it takes only =, <>, IN and IS NULL."
+  expect refusal(tab, "name = 3")
+    == "Compare name with NULL, or a text of up to 20 characters in single quotes."
+  expect refusal(tab, "price > 1") == "Expected a column: name or age."
+}
+
+test "the menus and fields work with the table's columns" {
+  tab = open_with_table([Draft { name: "status", kind: :text }, Draft { name: "age" }])
+  pick(tab, "menu-rewrite", "Add a test with AND")
+  expect tab.texts(css(".side-rewrite .test:has(input) option"))
+    == ["status", "age", "TRUE", "FALSE", "=", "<>", "IS NULL", "IS NOT NULL"]
+
+  constant = css(".side-rewrite input")
+  for (typed, shown) in [
+    ("3", "'abc'"), ("null", "NULL"), ("'NULL'", "'NULL'"), (" 'a''b' ", "'a''b'"),
+  ] {
+    tab.type(constant, typed)
+    tab.press("enter")
+    expect tab.value(constant) == shown
+      and sql_of(tab, "rewrite") == "WHERE TRUE AND status = {shown}"
+  }
+
+  tab.type(css(".side-rewrite [aria-label=Comparison]"), "<>")
+  expect sql_of(tab, "rewrite") == "WHERE TRUE AND status <> 'a''b'"
+  tab.type(css(".side-rewrite .test:has(input) [aria-label=Column]"), "age")
+  tab.type(field("rewrite", "age <> 5", "Comparison"), ">")
+  expect sql_of(tab, "rewrite") == "WHERE TRUE AND age > 5"
+}
+
+test "a row that was picked gives way to one that the new table allows" {
+  tab = open_tab(link("stock > 0", "stock > 0"))
+  tab.click(each("Try stock NULL", "Try stock -1"))
+  tab.click("Edit table")
+  for number in [1, 3] { tab.click("Column {number} is NOT NULL") }
+  tab.type("Lowest of column 3", "2")
+  tab.type("Highest of column 1", "10")
+  tab.click("Use this table")
+  expect tab.attribute(css(".tile[aria-pressed=true]"), "aria-label")
+    == "price 10, rating 4, stock 2: original TRUE, rewrite TRUE"
+}
+
+test "the map shows the marked row's value of a fourth column" {
+  set_time_limit(120s)
+  tab = open_with_table(["a", "b", "c", "d"].map(name => Draft { name }))
+  compare(tab, "a > 1 AND b > 1 AND c > 1 AND d > 1", "a > 1 AND b > 1 AND c > 1 AND d >= 1")
+  expect witness(tab) == ["2", "2", "2", "1"]
+  expect tab.texts(css(".tally")) == ["1 counterexample in 256 rows"]
+  expect tab.texts(css("figcaption")) == ["c NULL, d 1", "c 0, d 1", "c 1, d 1", "c 2, d 1"]
+  expect tab.attribute(css(".layer .counterexample[aria-pressed=true]"), "aria-label")
+    == "a 2, b 2, c 2, d 1: original FALSE, rewrite TRUE"
+
+  tab.click("Try d NULL")
+  expect tab.texts(css("figcaption"))[0] == "c NULL, d NULL"
+  expect tab.count(css(".layer .tile")) == 64 and tab.count(css(".layer .counterexample")) == 0
+}
+
+test "the map names a column that's tested, though its rules leave it one value" {
+  tab = open_with_table([
+    Draft { name: "a" },
+    Draft { name: "b", is_required: true, lowest: "4", highest: "4" },
+  ])
+  type_sql(tab, "original", "b = 4")
+  expect tab.texts(css(".side-label"))[0] == "b" and tab.texts(css(".top-label")) == ["4"]
+}

@@ -168,3 +168,14 @@ test "the remaining free edits do what their words say" {
   pick(tab, "menu-rewrite", "Change OR to AND")
   expect sql_of(tab, "rewrite") == "WHERE price IS NULL AND rating >= 4"
 }
+
+test "a click that leaves a refused constant still lands on the button beside it" {
+  set_time_limit(120s)
+  tab = open_tab(link("TRUE", "stock > 1"))
+  before = tab.bounding_box(css("#menu-rewrite"))
+  tab.type(field("rewrite", "stock > 1", "Constant"), "é😀 <b> ")
+  expect tab.bounding_box(css("#menu-rewrite")).x > before.x
+
+  pick(tab, "menu-rewrite", "Wrap in NOT")
+  expect sql_of(tab, "rewrite") == "WHERE NOT (stock > 1)"
+}

@@ -18,5 +18,19 @@ select {
   background-size: 4px 4px;
 }
 
-input { min-width: 2.4rem; max-width: 13rem; text-align: center; }
+.constant { display: grid; }
+input, .constant::after { grid-area: 1 / 1; justify-self: stretch; min-width: 2.4rem; max-width: 13rem; }
+input { text-align: center; }
+
+.constant::after {
+  content: attr(data-refused);
+  box-sizing: border-box;
+  height: 0;
+  padding: 0 calc(0.35rem + 1px);
+  overflow: hidden;
+  font: 0.85rem var(--mono);
+  white-space: pre;
+  visibility: hidden;
+}
+
 select:hover, input:hover { border-color: var(--input); }

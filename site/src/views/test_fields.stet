@@ -76,20 +76,28 @@ view ComparisonMenu(test: Condition, column: Column, on.replace: Condition) {
 view ConstantField(definition: Definition, constant: Constant?, on.enter: Constant?) {
   var typed: Text? = none
 
+  // The field stays wide enough for what it refused, until it's typed in again. Otherwise the
+  // button beside it would move from under the click that took the focus.
+  var refused: Text? = none
+
   fn finish(text: Str) {
     @typed = none
-    if text.equals_no_case_ascii("null") { return on.enter(none) }
-    entered = definition.kind.parse(text) else return toasts.show(definition.advice())
-    on.enter(entered)
+    if text.trim().equals_no_case_ascii("null") { return on.enter(none) }
+    if definition.kind.parse(text.trim()) is some(entered) { return on.enter(entered) }
+
+    @refused = text
+    toasts.show(definition.advice())
   }
 
-  <input
-    aria-label="Constant"
-    autocomplete="off"
-    spellcheck="false"
-    value={@typed else definition.kind.write(constant)}
-    on.input={@typed = value}
-    on.change={finish(value.trim())}
-    on.blur={@typed = none}
-  />
+  <span class="constant" data-refused={@refused}>
+    <input
+      aria-label="Constant"
+      autocomplete="off"
+      spellcheck="false"
+      value={@typed else definition.kind.write(constant)}
+      on.input={(@typed, @refused) = (value, none)}
+      on.change={finish(value)}
+      on.blur={@typed = none}
+    />
+  </span>
 }

@@ -33,7 +33,8 @@ html { scroll-padding-top: 7rem; }
   transition: background-color 0.2s;
 }
 
-.value { font-family: var(--mono); font-weight: 600; }
+/* Spaces in a text count, so they're all shown. */
+.value { font-family: var(--mono); font-weight: 600; white-space: pre; }
 .value.null { color: var(--unknown); font-style: italic; }
 
 .lab { max-width: 90rem; margin-inline: auto; padding: 1rem clamp(0.6rem, 2vw, 1.5rem) 3rem; }

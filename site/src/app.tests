@@ -1,5 +1,6 @@
 import test_tabs { css, open_tab }
-import ./driver { open_exercise }
+import ./drafts { Draft }
+import ./driver { link_with_table, open_exercise }
 
 with test_tabs
 
@@ -39,4 +40,15 @@ test "the largest filters are checked, down to their last sample" {
   // There are 24 × 24 × 22 rows. The original drops 18 × 19 × 17 of them, the rewrite drops as
   // many, and 13 × 13 × 12 are dropped by both.
   expect tab.texts(css(".tally")) == ["7,572 counterexamples in 12,672 rows"]
+}
+
+test "the largest filters on four columns are checked, down to their last sample" {
+  set_time_limit(120s)
+  names: List<Text> = ["a", "b", "c", "d"]
+  original = names.map(name => "{name} IN (1, 3, 5, 7)").join(" OR ")
+  rewrite = names.map(name => "{name} IN (21, 23, 25, 27)").join(" OR ")
+  tab = open_tab(link_with_table(names.map(name => Draft { name }), original, rewrite))
+
+  // There are 18⁴ rows. Each filter drops 14⁴ of them, and 10⁴ are dropped by both.
+  expect tab.texts(css(".tally")) == ["56,832 counterexamples in 104,976 rows"]
 }

@@ -1,7 +1,10 @@
 // What the page tests do again and again.
 import test_tabs { BrowserTab, css, open_tab }
+import ./checker { Pair }
 import ./copier { Copier }
-import ./drafts { Draft }
+import ./drafts { Draft, table_from }
+import ./links { query_for }
+import ./parser { parse }
 
 pub fn headline(tab: BrowserTab) -> Text { tab.texts(css(".verdict h2"))[0] }
 
@@ -78,6 +81,11 @@ pub fn open_exercise(tab: BrowserTab, title: Str) { tab.click(css(".topic", text
 // The address that opens these two filters in the sandbox.
 pub fn link(original: Str, rewrite: Str) -> Text {
   "/?original={original}&rewrite={rewrite}".replace(" ", "%20")
+}
+
+pub fn link_with_table(columns: [Draft], original: Str, rewrite: Str) -> Text {
+  table = table_from(columns)
+  "/{query_for(Pair { table, original: parse(original, table), rewrite: parse(rewrite, table) })}"
 }
 
 pub data RefusingCopier {}

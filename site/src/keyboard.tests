@@ -14,6 +14,7 @@ test "Tab and Shift+Tab reach every control, on the page and in each dialog" {
   opener = each(
     none,
     some("Type SQL for the original"),
+    some("Edit table"),
     some("How NULL works"),
     some("Copy link"),
     some("Edit in sandbox"),

@@ -1,6 +1,7 @@
 // The page at 360 px wide.
 import test_tabs { BoundingBox, BrowserTab, css, open_blank_tab }
-import ./driver { link, open_exercise, pick }
+import ./drafts { Draft }
+import ./driver { link, link_with_table, open_exercise, pick }
 import ./exercises { Topic }
 
 with test_tabs
@@ -82,4 +83,54 @@ test "the open tab is in sight, however it was opened" {
   }
 
   expect_tab_in_sight(tab, if way == :next { "On the edge" } else { "Sandbox" })
+}
+
+// Four columns with the longest names, and filters with the longest constants.
+fn longest_link() -> Text {
+  (a, b, c, d) = ("a".repeat(16), "b".repeat(16), "c".repeat(16), "w".repeat(16))
+  columns = [
+    Draft { name: a },
+    Draft { name: b, kind: :two_decimals, lowest: "-9999999.99", highest: "9999999.99" },
+    Draft { name: c, kind: :text },
+    Draft { name: d, kind: :one_decimal, is_required: true },
+  ]
+
+  original = "{a} IN (-999999999, 123456789) AND {b} > -1234567.89 AND {d} > 12345678.9"
+  link_with_table(columns, original, "{c} = '{"W".repeat(20)}'")
+}
+
+test "every field of Edit table, and its reason, can be reached without scrolling sideways" {
+  set_time_limit(120s)
+  tab = open_on_phone(longest_link(), has_touch: each(true, false))
+  expect not tab.overflows_horizontally(css("html, .witness, .stops"))
+
+  tab.click("Edit table")
+  screen = BoundingBox { x: 0.0, y: 0.0, width: 360.0, height: 740.0 }
+  fields = tab.bounding_boxes(css(".table-editor :is(input, select, button)"))
+  expect fields.size == 25 and fields.all(box => lies_across(box, screen))
+
+  tab.type("Name of column 1", "w".repeat(60))
+  tab.press("enter")
+  reason = tab.bounding_box(css(".alert"))
+  expect reason.y >= 0.0 and reason.y + reason.height <= 740.0
+  expect not tab.overflows_horizontally(css(".table-editor"))
+}
+
+// Any two on the same line have at least a character's width between them.
+fn stand_apart(boxes: [BoundingBox]) -> Bool {
+  boxes.size > 1 and boxes.all(left => boxes.all(right => {
+    is_beside =
+      right.x > left.x and right.y < left.y + left.height and left.y < right.y + right.height
+    not is_beside or right.x - (left.x + left.width) >= 8.0
+  }))
+}
+
+test "the longest headings stand apart, in the map and on the number lines" {
+  set_time_limit(120s)
+  tab = open_on_phone(longest_link())
+  if each(false, true) { tab.resize(1280, 800) }
+
+  expect stand_apart(tab.bounding_boxes(css(".layer .value")))
+  expect stand_apart(tab.bounding_boxes(css(".axis :is(.name, .pill)")))
+  expect not tab.overflows_horizontally(css(".axis .name, .pill, .side-label, .top-label"))
 }

@@ -22,5 +22,5 @@
 .heading.safe { color: var(--yes); }
 .heading:not(:first-child) { margin-top: 0.3rem; border-top: 1px solid var(--border); }
 
-.offer { display: grid; max-width: min(26rem, 80vw); padding-block: 0.2rem; white-space: normal; }
+.offer { display: grid; max-width: min(26rem, 80vw); padding-block: 0.2rem; white-space: pre-wrap; }
 .offer small { color: var(--muted-foreground); font: 0.72rem/1.4 var(--mono); }

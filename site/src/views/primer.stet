@@ -37,7 +37,8 @@ view Primer(on.close) {
     <p>
       "A test only asks whether a value is missing, and whether it's below, on or above a constant. "
       "So one value from each stretch of the number line stands for all the others there, and the "
-      "lab tries every mix of those."
+      "lab tries every mix of those. For text, it tries each one that the filters name, and one "
+      "that they don't."
     </p>
     <footer><button class="primary" on.click={on.close()}>"Got it"</button></footer>
   </dialog.Dialog>

@@ -18,6 +18,7 @@ figcaption {
 .layer { display: table; border-spacing: 4px; }
 .line { display: table-row; }
 .line > span { display: table-cell; text-align: center; vertical-align: middle; white-space: nowrap; }
+.line > .top-label { padding-inline: 0.35rem; }
 .line > .side-label { padding-right: 0.2rem; text-align: right; }
 
 .tile {

@@ -1,6 +1,6 @@
 .axis { display: flex; flex-wrap: wrap; gap: 0.3rem 0.5rem; }
 .axis p { flex: 1 1 16rem; align-self: center; margin: 0; }
-.name { display: grid; align-content: start; width: 5.5rem; font: 600 0.9rem/1.4 var(--mono); }
+.name { display: grid; align-content: start; min-width: 5.5rem; padding-right: 0.4rem; font: 600 0.9rem/1.4 var(--mono); }
 small { color: var(--muted-foreground); font: 0.72rem/1.4 var(--font-sans); }
 
 .stops { display: flex; flex: 1 1 16rem; flex-wrap: wrap; row-gap: 0.4rem; }
@@ -14,7 +14,7 @@ small { color: var(--muted-foreground); font: 0.72rem/1.4 var(--font-sans); }
   gap: 0.1rem;
   width: auto;
   min-width: 3rem;
-  padding: 0 0.15rem;
+  padding: 0 0.3rem;
   background: none;
   cursor: pointer;
 }

@@ -15,7 +15,7 @@ footer { flex-wrap: wrap; }
 .column { display: grid; grid-template-columns: 1.4fr 1.3fr 1fr 1fr auto auto; align-items: end; gap: 0.5rem; }
 .column label { min-width: 0; }
 .column :is(input:not([type=checkbox]), select) { width: 100%; min-width: 0; }
-.required { grid-column: -3; align-items: center; min-height: 2.25rem; white-space: nowrap; }
+.required { grid-column: -3; margin-bottom: 0.4rem; white-space: nowrap; }
 .remove { grid-column: -2; justify-self: end; }
 
 @media (max-width: 48rem) {

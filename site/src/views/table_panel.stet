@@ -29,22 +29,21 @@ view TableEditor(on.close) {
   // A reason is shown only until a field changes.
   var refused: (List<Draft>, Text)? = none
 
+  // On a phone, the reason may be a screen below the field that has the focus.
+  fn refuse(reason: Str) {
+    @refused = (@columns, reason)
+    Window.scroll_into_view("table-reason")
+  }
+
   action submit() {
     skip if running
 
-    table = table_from(@columns) catch bad {
-      @refused = (@columns, bad.reason)
-      return
-    }
-
+    table = table_from(@columns) catch bad { return refuse(bad.reason) }
     if await lab.change_table(table, sources_in(lab.table, @columns)) { await on.close() }
   }
 
   fn add_column() {
-    if @columns.size == max_columns {
-      @refused = (@columns, count_advice)
-      return
-    }
+    if @columns.size == max_columns { return refuse(count_advice) }
 
     @columns.push(Draft {})
     Window.focus("column-name-{@columns.size}")
@@ -66,7 +65,7 @@ view TableEditor(on.close) {
         />
       }
       if @refused is some((tried, reason)) and tried == @columns {
-        <p class="alert danger" role="alert">{reason}</p>
+        <p id="table-reason" class="alert danger" role="alert">{reason}</p>
       }
       <footer>
         <button id="add-column" type="button" on.click={add_column()}>

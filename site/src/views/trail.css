@@ -23,3 +23,4 @@ li:not(:last-child)::before {
 
 small { margin-left: 0.5rem; color: var(--tone); white-space: nowrap; }
 li p { margin: 0; color: var(--muted-foreground); font: 0.8rem/1.5 var(--mono); }
+li p, strong { white-space: pre-wrap; overflow-wrap: anywhere; }

@@ -31,16 +31,17 @@
 
 .witness {
   display: flex;
-  gap: 0;
+  flex-wrap: wrap;
+  gap: 1px;
   margin: 0;
+  overflow: hidden;
   border: 1px solid var(--border);
   border-radius: 0.6rem;
-  background: var(--card);
+  background: var(--border);
   text-align: center;
 }
 
-.witness div { flex: 1; min-width: 5rem; padding: 0.35rem 0.6rem; }
-.witness div + div { border-left: 1px solid var(--border); }
+.witness div { flex: 1 0 auto; min-width: 5rem; padding: 0.35rem 0.6rem; background: var(--card); }
 .witness dt { color: var(--muted-foreground); font: 0.75rem/1.6 var(--mono); }
 .witness dd { margin: 0; }
 

@@ -1,6 +1,7 @@
 // Decides whether two filters pass the same rows, by trying every mix of their columns' samples.
 import ./conditions { Condition }
 import ./meaning { agree_on, comes_out, is_allowed, pass_the_same_rows, passes_just_one }
+import ./negation { push_every_not }
 import ./rows { Column, Row }
 import ./samples { Axis, Mark, has_mark, look_alike, marks }
 import ./search { Branch, branch_out }
@@ -56,9 +57,9 @@ pub fn Pair.stand_in(self, row: Row) -> Row {
 
 // Between them, these stand for every mix of the samples.
 fn Pair.branches(self) -> List<Branch> {
-  var branches: List<Branch> = [
-    Branch { row: @table.typical_row(), count: 1, original: @original, rewrite: @rewrite },
-  ]
+  // Without their NOTs, the filters are smaller and more often alike.
+  (original, rewrite) = (push_every_not(@original), push_every_not(@rewrite))
+  var branches: List<Branch> = [Branch { row: @table.typical_row(), count: 1, original, rewrite }]
   for column in Column.all {
     branches = branch_out(branches, column, @axis(column).samples())
   }

@@ -18,7 +18,11 @@ pub fn branch_out(branches: [Branch], column: Column, samples: [Value?]) -> List
     for sample in samples {
       next = branch.given(column, sample)
       likeness = (next.original, next.rewrite, next.row.oddness())
-      merged.get_or_insert(likeness, Branch { ..next, count: 0 }).count += next.count
+      if edit merged.get(likeness) is some(earlier) {
+        earlier.count += next.count
+      } else {
+        merged[likeness] = next
+      }
     }
   }
 
@@ -49,13 +53,21 @@ fn settle(condition: Condition, column: Column, known: Row) -> Condition {
       if answer_of(rest) is some(truth) { always(truth.is_not_true()) } else { :not_true(rest) }
     }
     :group(joiner, parts) => {
-      rests = parts.map(part => settle(part, column, known))
-      if rests.any(rest => answer_of(rest) == joiner.decider) { return always(joiner.decider) }
-      if rests.all(rest => answer_of(rest) is not none) {
-        return always(joiner.combine(rests.filter_map(answer_of)))
+      var rests = List<Condition>()
+      for part in parts {
+        rest = settle(part, column, known)
+        if rest is :fixed(is_true) {
+          if is_true == (joiner == :any_of) { return rest }
+        } else {
+          rests.push(rest)
+        }
       }
 
-      Condition.joining(joiner, rests.filter(rest => rest is not :fixed(_)))
+      if not rests.is_empty() and rests.all(rest => rest is :compare(_, _, none)) {
+        return always(:unknown)
+      }
+
+      Condition.joining(joiner, rests)
     }
     else => condition
   }

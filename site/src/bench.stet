@@ -6,6 +6,7 @@ import ./conversion { TableChange, is_written_for }
 import ./laws { Law, converted_title }
 import ./meaning { means_the_same, pass_the_same_rows }
 import ./rows { Column }
+import ./shape { is_no_deeper_than, tests_in }
 import ./tables { Table, shop }
 import ./tree
 
@@ -65,9 +66,13 @@ pub type Bench {
 pub Bench is Json
 
 pub spec fn is_within_limit(bench: Bench) -> Bool {
-  tree.fits(bench.original)
-    and tree.fits(bench.latest.filter)
-    and every step in bench.earlier { tree.fits(step.filter) }
+  is_small(bench.original)
+    and is_small(bench.latest.filter)
+    and every step in bench.earlier { is_small(step.filter) }
+}
+
+spec fn is_small(filter: Condition) -> Bool {
+  tests_in(filter) <= 16 and is_no_deeper_than(filter, 8)
 }
 
 spec fn is_right(bench: Bench) -> Bool {
@@ -110,21 +115,47 @@ fn unless_shop(table: Table) -> Table? {
 
 // The same work on a changed table. It's none if a filter or a step can't be written for that.
 pub fn Bench.with_table(self, table: Table, sources: [Column?]) -> Bench? {
+  spec asked = TableChange { before: @table(), after: table, sources }
+  claim (result is not none)
+    == (asked.convert(@original) is not none
+      and every step in @steps() { step.converted(asked) is not none })
+
+  // Both filters and every step say what they said, and no step is added or lost.
+  claim if result is some(after) {
+    after.table() == table
+      and asked.restates(@original, after.original)
+      and asked.restates(@latest.filter, after.latest.filter)
+      and after.earlier.size == @earlier.size
+      and every at, step in @earlier { asked.restates(step.filter, after.earlier[at].filter) }
+  }
+
+  claim if result is some(after) {
+    after.is_detached == @is_detached and after.is_in_run == @is_in_run
+  }
+
+  claim if result is some(after) and is_within_limit(self) { is_within_limit(after) }
+
   change = TableChange { before: @table(), after: table, sources }
 
   var earlier = List<Step>()
-  for step in @earlier { earlier.push(try step.converted(change)) }
+  for at, step in @earlier {
+    invariant earlier.size == at
+    invariant every done in 0..at { @earlier[done].converted(change) == earlier[done] }
+    invariant if is_within_limit(self) {
+      every done in earlier { is_small(done.filter) }
+    }
 
-  Bench {
-    ..self,
-    original: try change.convert(@original),
-    earlier,
-    latest: try @latest.converted(change),
-    own_table: unless_shop(table),
+    earlier.push(try step.converted(change))
   }
+
+  (original, latest) = (try change.convert(@original), try @latest.converted(change))
+  Bench { ..self, original, earlier, latest, own_table: unless_shop(table) }
 }
 
 fn Step.converted(self, change: TableChange) -> Step? {
+  claim if result is some(after) { change.convert(@filter) == after.filter }
+  claim if result is some(after) and is_small(@filter) { is_small(after.filter) }
+
   filter = try change.convert(@filter)
   :titled(title) = @cause else return Step { ..self, filter }
   Step { cause: :titled(try converted_title(title, change)), filter }

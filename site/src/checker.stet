@@ -1,10 +1,10 @@
 // Decides whether two filters pass the same rows, by trying every mix of their columns' samples.
 import ./conditions { Condition }
-import ./meaning { agree_on, comes_out, is_allowed, pass_the_same_rows, passes_just_one }
+import ./meaning { agree_on, comes_out, is_allowed, may_hold, pass_the_same_rows, passes_just_one }
 import ./negation { push_every_not }
-import ./rows { Column, Row }
+import ./rows { Column, Row, Value }
 import ./samples { Axis, Mark, has_mark, look_alike, marks }
-import ./search { Branch, branch_out }
+import ./search { Branch, branch_out, merge }
 import ./tables { Table }
 import ./truth { Truth }
 
@@ -26,6 +26,13 @@ pub fn Verdict.is_equivalent(self) -> Bool { self is not :different(_) }
 pub fn Trial.is_counterexample(self) -> Bool { (@original == :yes) != (@rewrite == :yes) }
 
 pub fn Pair.axis(self, column: Column) -> Axis {
+  claim result.column == column and result.definition == @table.get(column)
+  claim every mark: Mark {
+    if has_mark(@original, column, mark) or has_mark(@rewrite, column, mark) {
+      result.marks.has(mark)
+    }
+  }
+
   Axis {
     column,
     definition: @table.get(column),
@@ -55,13 +62,49 @@ pub fn Pair.stand_in(self, row: Row) -> Row {
   }
 }
 
+fn Pair.samples(self, column: Column) -> List<Value?> {
+  claim result == @axis(column).samples() and are_enough(self, column, result)
+
+  @axis(column).samples()
+}
+
 // Between them, these stand for every mix of the samples.
 fn Pair.branches(self) -> List<Branch> {
+  claim every branch in result { is_allowed(@table, branch.row) }
+
+  // Each is a row of the map.
+  claim every branch in result {
+    every column: Column { @axis(column).samples().has(branch.row.get(column)) }
+  }
+
+  claim every row: Row {
+    if is_allowed(@table, row) {
+      any branch in result { stands_for(self, branch.row, row) }
+    }
+  }
+
   // Without their NOTs, the filters are smaller and more often alike.
   (original, rewrite) = (push_every_not(@original), push_every_not(@rewrite))
   var branches: List<Branch> = [Branch { row: @table.typical_row(), count: 1, original, rewrite }]
-  for column in Column.all {
-    branches = branch_out(branches, column, @axis(column).samples())
+  all_samples = Column.all.map(column => @samples(column))
+  for done, column in Column.all {
+    invariant is_complete(self, branches, done)
+    invariant every branch in branches { is_sampled(all_samples, branch.row, done) }
+
+    samples = all_samples[done]
+    proof stays_complete(self, branches, column, samples)
+    proof stays_sampled(all_samples, branches, column)
+    grown = branch_out(branches, column, samples)
+    proof merging_keeps_complete(self, grown, done + 1)
+    branches = merge(grown)
+  }
+
+  prove every row: Row {
+    if is_allowed(@table, row) {
+      any branch in branches { stands_for(self, branch.row, row) }
+    }
+  } by {
+    if is_allowed(@table, row) { has_a_branch(self, branches, row) }
   }
 
   branches
@@ -103,9 +146,6 @@ pub fn Pair.check(self) -> Verdict {
   }
 
   rows = @branches().map(branch => branch.row)
-  prove every row: Row { stands_for(self, @stand_in(row), row) } by {
-    stand_in_is_faithful(self, row)
-  }
 
   var verdict = Verdict.identical
   for at, row in rows {
@@ -117,6 +157,7 @@ pub fn Pair.check(self) -> Verdict {
       found == @trial(found.row) and found.original != found.rewrite
     }
 
+    invariant if verdict is :different(found) | :same_rows(found) { is_allowed(@table, found.row) }
     invariant every done in rows[..at] { not is_news(@trial(done), verdict) }
 
     trial = @trial(row)

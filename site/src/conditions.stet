@@ -1,7 +1,7 @@
 // A filter's condition, as a tree, and its value for a row.
 import json { Json }
 import ./meaning { comes_out }
-import ./rows { Column, Constant, Kind, Number, Row, ShortText }
+import ./rows { Column, Constant, Kind, Number, Row, ShortText, Value }
 import ./truth { Joiner, Truth }
 
 pub table Operator | symbol: Str {
@@ -59,7 +59,8 @@ pub fn Condition.comparing(column: Column, operator: Operator, constant: Constan
   }
 }
 
-fn Operator.accepts(self, value: Int, constant: Int) -> Bool {
+fn Operator.accepts(self, left: Value, constant: Int) -> Bool {
+  :number(value) = left else return self is :unequal | :greater | :at_least
   match self {
     :equal => value == constant
     :unequal => value != constant
@@ -77,12 +78,12 @@ pub fn Condition.evaluate(self, row: Row) -> Truth {
   match self {
     :fixed(is_true) => Truth.from_bool(is_true)
     :compare(column, operator, constant) => {
-      (some(:number(left)), some(right)) = (row.get(column), constant) else return :unknown
+      (some(left), some(right)) = (row.get(column), constant) else return :unknown
       Truth.from_bool(operator.accepts(left, right))
     }
     :text_test(column, is_equal, constant) => {
-      some(:text(text)) = row.get(column) else return :unknown
-      Truth.from_bool((text == constant) == is_equal)
+      value = row.get(column) else return :unknown
+      Truth.from_bool((value is :text(text) and text == constant) == is_equal)
     }
     :null_test(column, is_null) => Truth.from_bool((row.get(column) is none) == is_null)
     :negation(inner) => inner.evaluate(row).negated()

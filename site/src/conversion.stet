@@ -1,18 +1,36 @@
 // Writes a filter for a changed table, so that it says just what it said.
 import ./conditions { Condition }
-import ./rows { Column, Kind, Number }
+import ./meaning { comes_out }
+import ./rows { Column, Kind, Number, Row, Value }
+import ./shape { is_no_deeper_than, tests_in }
 import ./tables { Table }
+
+part lemmas/conversion
 
 // `sources` has an item for each column of `after`: the column of `before` that it was, if any. So
 // two columns can never become one.
 pub data TableChange { before: Table, after: Table, sources: List<Column?> }
 
 fn TableChange.destination(self, column: Column) -> Column? {
+  claim if result is some(to) {
+    @moves(column, to)
+  } else {
+    every to: Column { not @moves(column, to) }
+  }
+
   @after.columns().first_where(it => @sources.get(Int(it)) == some(some(column)))
 }
 
 // It's none if the filter can't be written for the new table.
 pub fn TableChange.convert(self, condition: Condition) -> Condition? {
+  claim if result is some(after) { @restates(condition, after) }
+  claim (result is not none) == @can_restate(condition)
+  claim if result is some(after) {
+    tests_in(after) == tests_in(condition) and every levels: Int {
+      is_no_deeper_than(after, levels) == is_no_deeper_than(condition, levels)
+    }
+  }
+
   match condition {
     :fixed(_) => condition
     :compare(column, operator, constant) => {

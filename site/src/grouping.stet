@@ -94,7 +94,7 @@ spec fn has_term(condition: Condition, joiner: Joiner, term: Condition) -> Bool 
 }
 
 // Whether a group of these parts would have this answer.
-spec fn joined(joiner: Joiner, parts: [Condition], row: Row, answer: Bool) -> Bool {
+pub spec fn joined(joiner: Joiner, parts: [Condition], row: Row, answer: Bool) -> Bool {
   if (joiner == :all_of) == answer {
     every part in parts { comes_out(part, row, answer) }
   } else {

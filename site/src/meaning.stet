@@ -25,13 +25,13 @@ pub spec fn comes_out(condition: Condition, row: Row, answer: Bool) -> Bool {
   match condition {
     :fixed(is_true) => is_true == answer
     :compare(column, operator, constant) => {
-      some(:number(left)) = row.get(column) else return false
+      left = row.get(column) else return false
       right = constant else return false
       is_in_order(left, operator, right) == answer
     }
     :text_test(column, is_equal, right) => {
-      some(:text(left)) = row.get(column) else return false
-      if left == right { answer == is_equal } else { answer != is_equal }
+      left = row.get(column) else return false
+      if left == :text(right) { answer == is_equal } else { answer != is_equal }
     }
     :null_test(column, is_null) => ((row.get(column) is none) == is_null) == answer
     :negation(inner) => comes_out(inner, row, not answer)
@@ -45,7 +45,10 @@ pub spec fn comes_out(condition: Condition, row: Row, answer: Bool) -> Bool {
   }
 }
 
-pub spec fn is_in_order(left: Int, operator: Operator, right: Int) -> Bool {
+// No allowed row has a text where a number is tested. If one did, it would come after every number,
+// as in SQLite, so that only a missing value is ever unknown.
+pub spec fn is_in_order(value: Value, operator: Operator, right: Int) -> Bool {
+  left = if value is :number(steps) { steps } else { right + 1 }
   if left < right { return operator is :less | :at_most | :unequal }
   if left > right { return operator is :greater | :at_least | :unequal }
   operator is :equal | :at_most | :at_least

@@ -152,6 +152,17 @@ pub fn Axis.samples(self) -> List<Value?> {
 
   // A sample stands for itself, so the one that a student picks is the one that's marked.
   claim every sample in result { @stand_in(sample) == sample }
+  claim every sample in result { may_hold(@definition, sample) }
+
+  // Whatever the column can hold has a sample that no test can tell from it.
+  claim every value: Value? {
+    if may_hold(@definition, value) {
+      any sample in result {
+        (if sample is none { value is none })
+          and every mark in @marks { look_alike(value, sample, mark) }
+      }
+    }
+  }
 
   var samples: List<Value?> = if @definition.is_required { [] } else { [@stand_in(none)] }
   probes = @probes()
@@ -162,22 +173,37 @@ pub fn Axis.samples(self) -> List<Value?> {
     if not samples.has(sample) { samples.push(sample) }
   }
 
+  prove every number: Int { samples.has(@stand_in(:number(number))) } by {
+    if @definition.kind != :text { has_a_probe(self, probes, number) }
+  }
+
   samples
 }
 
 // A value from each stretch of the line, or each text. Zero is for a line that has no constants.
 fn Axis.probes(self) -> List<Value> {
-  var numbers: List<Int> = [0], texts = List<Text>()
-  for mark in @marks {
-    match mark {
-      some(:number(constant)) => numbers.extend([constant - 1, constant, constant + 1])
-      some(:text(text)) => texts.push(text)
-      none => {}
-    }
+  claim covers(result, self)
+
+  if @definition.kind == :text {
+    texts = @marks.filter_map(mark => if mark is some(:text(text)) { some(text) } else { none })
+    return (texts.sorted() + [@unnamed_text()]).map(text => Value.text(text))
   }
 
-  if @definition.kind != :text { return numbers.sorted().map(number => Value.number(number)) }
-  (texts.sorted() + [@unnamed_text()]).map(text => Value.text(text))
+  var numbers: List<Int> = [0]
+  for at, mark in @marks {
+    invariant numbers.has(0) and every done in @marks[..at] {
+      if done is some(:number(it)) {
+        numbers.has(it - 1) and numbers.has(it) and numbers.has(it + 1)
+      }
+    }
+
+    if mark is some(:number(constant)) { numbers.extend([constant - 1, constant, constant + 1]) }
+  }
+
+  numbers.sort()
+  probes = numbers.map(number => Value.number(number))
+  prove every number in numbers { probes.has(:number(number)) }
+  probes
 }
 
 // Why a sample is tried.

@@ -5,31 +5,20 @@
 // undecided. Rows that leave the same two filters must end alike, so only the first of them is
 // carried on.
 import ./conditions { Condition }
+import ./grouping { joined }
+import ./meaning { comes_out }
 import ./rows { Column, Row, Value }
 import ./truth { Truth }
 
 // It stands for `count` mixes, of which `row` is the first, and has what they leave of each filter.
 pub data Branch { row: Row, count: Int, original: Condition, rewrite: Condition }
 
-// Gives each branch each of the samples in this column, and merges those that are then alike.
+// Gives each branch each of the samples in this column.
 pub fn branch_out(branches: [Branch], column: Column, samples: [Value?]) -> List<Branch> {
-  var merged = Map<(Condition, Condition, (Int, Int)), Branch>()
-  for branch in branches {
-    for sample in samples {
-      next = branch.given(column, sample)
-      likeness = (next.original, next.rewrite, next.row.oddness())
-      if edit merged.get(likeness) is some(earlier) {
-        earlier.count += next.count
-      } else {
-        merged[likeness] = next
-      }
-    }
-  }
-
-  merged.values()
+  branches.flat_map(branch => samples.map(sample => branch.given(column, sample)))
 }
 
-fn Branch.given(self, column: Column, value: Value?) -> Branch {
+pub fn Branch.given(self, column: Column, value: Value?) -> Branch {
   row = @row.with_value(column, value)
   Branch {
     row,
@@ -39,8 +28,55 @@ fn Branch.given(self, column: Column, value: Value?) -> Branch {
   }
 }
 
+type Likeness = (Condition, Condition, (Int, Int))
+
+fn Branch.likeness(self) -> Likeness { (@original, @rewrite, @row.oddness()) }
+
+pub spec fn are_alike(a: Branch, b: Branch) -> Bool {
+  a.original == b.original
+    and a.rewrite == b.rewrite
+    and a.row.missing_count() == b.row.missing_count()
+}
+
+pub fn merge(branches: [Branch]) -> List<Branch> {
+  // No branch is made up, and none is dropped unless one like it is kept.
+  claim every kept in result {
+    any branch in branches { branch.row == kept.row and are_alike(branch, kept) }
+  }
+
+  claim every branch in branches {
+    any kept in result { are_alike(branch, kept) }
+  }
+
+  var merged = Map<Likeness, Branch>()
+  for at, branch in branches {
+    invariant every likeness, kept in merged {
+      likeness == kept.likeness()
+        and any done in branches { done.row == kept.row and are_alike(done, kept) }
+    }
+
+    invariant every done in branches[..at] { merged.has(done.likeness()) }
+
+    likeness = branch.likeness()
+    if edit merged.get(likeness) is some(earlier) {
+      earlier.count += branch.count
+    } else {
+      merged[likeness] = branch
+    }
+  }
+
+  merged.values()
+}
+
 // What's left of a condition once this column has the value that it has in `known`.
 fn settle(condition: Condition, column: Column, known: Row) -> Condition {
+  claim every row: Row {
+    every answer: Bool {
+      comes_out(result, row, answer)
+        == comes_out(condition, row.with_value(column, known.get(column)), answer)
+    }
+  }
+
   match condition {
     :compare(tested, _, _) | :text_test(tested, _, _) | :null_test(tested, _) if tested == column =>
       always(condition.evaluate(known))
@@ -54,7 +90,14 @@ fn settle(condition: Condition, column: Column, known: Row) -> Condition {
     }
     :group(joiner, parts) => {
       var rests = List<Condition>()
-      for part in parts {
+      for at, part in parts {
+        invariant every row: Row {
+          every answer: Bool {
+            joined(joiner, rests, row, answer)
+              == joined(joiner, parts[..at], row.with_value(column, known.get(column)), answer)
+          }
+        }
+
         rest = settle(part, column, known)
         if rest is :fixed(is_true) {
           if is_true == (joiner == :any_of) { return rest }

@@ -82,6 +82,9 @@ const unused = Definition { name: "unused", kind: :whole }
 pub fn Table.columns(self) -> List<Column> { Column.all[..@definitions.size] }
 
 pub fn Table.get(self, column: Column) -> read Definition {
+  // Both the code and meaning.stet find a column's rules through this.
+  claim if @definitions.get(Int(column)) is some(own) { result == own }
+
   if Int(column) < @definitions.size { @definitions[Int(column)] } else { unused }
 }
 
@@ -97,6 +100,10 @@ pub fn Table.names_in_words(self) -> Text {
 }
 
 pub fn Table.without_rules(self) -> Table {
+  claim every column: Column {
+    result.get(column) == Definition { name: @get(column).name, kind: @get(column).kind }
+  }
+
   Table { definitions: @definitions.map(it => Definition { name: it.name, kind: it.kind }) }
 }
 

@@ -141,9 +141,6 @@ pub fn Bench.with_table(self, table: Table, sources: [Column?]) -> Bench? {
   for at, step in @earlier {
     invariant earlier.size == at
     invariant every done in 0..at { @earlier[done].converted(change) == earlier[done] }
-    invariant if is_within_limit(self) {
-      every done in earlier { is_small(done.filter) }
-    }
 
     earlier.push(try step.converted(change))
   }

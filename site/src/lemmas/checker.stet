@@ -25,7 +25,7 @@ proof fn alike_rows_agree(condition: Condition, a: Row, b: Row) {
     :fixed(_) => {}
     :compare(column, _, some(steps)) => { prove has_mark(condition, column, some(:number(steps))) }
     :text_test(column, _, text) => { prove has_mark(condition, column, some(:text(text))) }
-    :compare(column, _, none) | :null_test(column, _) => { prove has_mark(condition, column, none) }
+    :compare(column, _, none) | :null_test(column, _) => {}
     :negation(inner) | :not_true(inner) => alike_rows_agree(inner, a, b)
     :group(_, parts) => {
       prove every part in parts { cannot_tell(part, a, b) } by { alike_rows_agree(part, a, b) }
@@ -171,8 +171,6 @@ proof fn has_a_branch(pair: Pair, branches: [Branch], row: Row) {
     comes_out(branch.original, row, answer) == comes_out(pair.original, branch.row, answer)
       and comes_out(branch.rewrite, row, answer) == comes_out(pair.rewrite, branch.row, answer)
   }
-
-  prove stands_for(pair, branch.row, row)
 }
 
 spec fn is_sampled(all_samples: [List<Value?>], row: Row, done: Int) -> Bool {

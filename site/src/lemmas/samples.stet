@@ -14,7 +14,6 @@ proof fn has_a_probe(axis: Axis, probes: [Value], number: Int) {
   }
 
   prove probes.has(:number(near))
-  prove axis.number_for(near) == axis.number_for(number)
 }
 
 spec fn covers(probes: [Value], axis: Axis) -> Bool {

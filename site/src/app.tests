@@ -52,3 +52,13 @@ test "the largest filters on four columns are checked, down to their last sample
   // There are 18⁴ rows. Each filter drops 14⁴ of them, and 10⁴ are dropped by both.
   expect tab.texts(css(".tally")) == ["56,832 counterexamples in 104,976 rows"]
 }
+
+test "no run of clicks and typing makes the page panic on a table of one's own" {
+  set_time_limit(180s)
+  columns = [
+    Draft { name: "status", kind: :text },
+    Draft { name: "age", is_required: true, lowest: "18" },
+  ]
+  tab = open_tab(link_with_table(columns, "NOT (status = 'a' OR age < 20)", "status <> ''"))
+  tab.run_random_steps(60)
+}

@@ -61,7 +61,7 @@ pub fn edit_table(tab: BrowserTab, fields: [(Str, Str)]) {
   tab.click("Use this table")
 }
 
-pub fn make_not_null(tab: BrowserTab, number: Int) {
+pub fn toggle_not_null(tab: BrowserTab, number: Int) {
   tab.click("Edit table")
   tab.click("Column {number} is NOT NULL")
   tab.click("Use this table")

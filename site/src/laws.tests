@@ -1,5 +1,5 @@
 import ./checker { Pair }
-import ./helpers { parse, random_condition, written }
+import ./helpers { parse, random_condition, random_table, written }
 import ./tables { shop }
 
 fn titles(text: Str) -> List<Text> { offers(parse(text), shop).map(offer => offer.title) }
@@ -52,6 +52,20 @@ test "the checker confirms every offer, and its SQL reads back" (seed: u32) {
     for offer in offers(node, shop) {
       expect Pair { table: shop, original: node, rewrite: offer.outcome }.check() == :identical
       expect parse(written(offer.outcome)) == offer.outcome
+    }
+  }
+}
+
+test "on any table, an offer can be typed for that table, and owes nothing to its rules" (
+  seed: u32,
+  other: u32,
+) {
+  table = random_table(other)
+  for node in tree.nodes(random_condition(seed, table: table)) {
+    for offer in offers(node, table) {
+      expect Pair { table: table.without_rules(), original: node, rewrite: offer.outcome }.check()
+        == :identical
+      expect parser.parse(sql.write(offer.outcome, table), table) == offer.outcome
     }
   }
 }

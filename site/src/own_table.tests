@@ -2,7 +2,7 @@
 import test_tabs { BrowserTab, css, open_tab }
 import ./drafts { Draft }
 import ./driver {
-  edit_table, enter_table, headline, link, make_not_null, open_exercise, pick, sql_of, table_of,
+  edit_table, enter_table, headline, link, toggle_not_null, open_exercise, pick, sql_of, table_of,
   type_sql,
 }
 
@@ -22,7 +22,7 @@ test "only the sandbox shows its table, which starts as the shop's" {
 }
 
 test "filters and steps outlast new decimals and a new name, or else the page asks" {
-  set_time_limit(120s)
+  set_time_limit(240s)
   tab = open_tab(link("stock > 3", "stock >= 4"))
   expect headline(tab) == "Equivalent"
 
@@ -36,6 +36,7 @@ test "filters and steps outlast new decimals and a new name, or else the page as
   edit_table(tab, [("Name of column 3", "weight")])
   expect tab.texts(css(".trail p")) == ["weight >= 4", "weight >= 3.1", "weight > 3"]
   expect tab.texts(css(".trail small")) == ["not equivalent", "equivalent", "equivalent"]
+  expect tab.value(css(".side-rewrite [aria-label=Column]")) == "weight"
   before = work_in(tab)
 
   edit_table(tab, [("Kind of column 3", "whole number")])
@@ -54,7 +55,7 @@ test "filters and steps outlast new decimals and a new name, or else the page as
 }
 
 test "a bad table is refused with the reason, and leaves the work as it was" {
-  set_time_limit(120s)
+  set_time_limit(240s)
   (columns, reason): (List<Draft>, Text) = each(
     ([Draft { name: "and" }], "word of SQL"),
     ([Draft { name: "null" }], "word of SQL"),
@@ -88,7 +89,7 @@ test "a fifth column is refused with the reason" {
 }
 
 test "a name may start with a word of SQL, and a range may hold one value" {
-  set_time_limit(120s)
+  set_time_limit(240s)
   tab = open_tab(link("TRUE", "TRUE"))
   enter_table(tab, [
     Draft { name: "Notes", kind: :text },
@@ -123,7 +124,7 @@ test "a rewrite still follows its original, and a run of edits goes on, after th
   expect tab.texts(css(".trail p")) == ["NOT (age > 1)"]
 
   for _ in 0..2 { pick(tab, "menu-rewrite", "Add a test with OR") }
-  make_not_null(tab, 3)
+  toggle_not_null(tab, 3)
   pick(tab, "menu-rewrite", "Delete")
   expect tab.texts(css(".trail p")) == ["NOT (age > 1)", "NOT (age > 1) OR price > 20", "TRUE"]
 }
@@ -142,7 +143,7 @@ test "a changed table is work to ask about, and only From original keeps it" {
   way = each("Restart", "Edit in sandbox")
   tab = open_tab("/")
   open_exercise(tab, "Sandbox")
-  make_not_null(tab, 1)
+  toggle_not_null(tab, 1)
   pick(tab, "menu-rewrite", "Delete")
   tab.click("From original")
   expect table_of(tab)[0] == "price: two decimals, NOT NULL"

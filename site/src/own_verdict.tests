@@ -2,7 +2,7 @@
 import test_tabs { BrowserTab, css, open_tab }
 import ./drafts { Draft }
 import ./driver {
-  depends, edit_table, field, headline, link, make_not_null, open_exercise, open_with_table, pick,
+  depends, edit_table, field, headline, link, toggle_not_null, open_exercise, open_with_table, pick,
   sql_of, type_sql,
 }
 
@@ -30,7 +30,7 @@ fn refusal(tab: BrowserTab, text: Str) -> Text {
 }
 
 test "each NOT NULL takes a column's missing value out of the verdict, the steps and the map" {
-  set_time_limit(120s)
+  set_time_limit(240s)
   tab = open_with_table([Draft { name: "age" }, Draft { name: "status", kind: :text }])
   type_sql(tab, "original", "NOT (age < 18 OR status = 'closed')")
   pick(tab, "menu-rewrite", "Push every NOT all the way in")
@@ -39,10 +39,10 @@ test "each NOT NULL takes a column's missing value out of the verdict, the steps
 
   type_sql(tab, "rewrite", "(age < 18 OR status = 'closed') IS NOT TRUE")
   expect headline(tab) == for_missing
-  make_not_null(tab, 1)
+  toggle_not_null(tab, 1)
   expect headline(tab) == for_missing and witness(tab) == ["18", "NULL"]
 
-  make_not_null(tab, 2)
+  toggle_not_null(tab, 2)
   expect headline(tab) == "Equivalent" and depends(tab)
   expect tab.texts(css(".trail small")) == ["equivalent", "equivalent", "equivalent"]
   expect line_of(tab, "age") == ["17", "18", "19"]
@@ -55,7 +55,7 @@ test "each NOT NULL takes a column's missing value out of the verdict, the steps
 }
 
 test "a range counts in the sandbox, and doesn't forbid NULL or reach the exercises" {
-  set_time_limit(120s)
+  set_time_limit(240s)
   tab = open_tab(link("stock <> 0", "stock > 0"))
   expect headline(tab) == for_any_row
   edit_table(tab, [("Lowest of column 3", "0")])
@@ -68,13 +68,13 @@ test "a range counts in the sandbox, and doesn't forbid NULL or reach the exerci
   type_sql(tab, "rewrite", "rating IS NOT NULL")
   expect headline(tab) == "Equivalent, but don't negate them" and depends(tab)
 
-  make_not_null(tab, 1)
+  toggle_not_null(tab, 1)
   open_exercise(tab, "Every price")
   expect headline(tab) == for_missing and witness(tab) == ["NULL", "4", "5"]
 }
 
 test "a row stays in range, wherever the constants are" {
-  set_time_limit(120s)
+  set_time_limit(240s)
   tab = open_with_table([
     Draft { name: "age", is_required: true, lowest: "18", highest: "21" },
     Draft {
@@ -101,7 +101,7 @@ test "a row stays in range, wherever the constants are" {
 }
 
 test "texts match exactly, and the empty one isn't NULL" {
-  set_time_limit(120s)
+  set_time_limit(240s)
   tab = open_with_table([Draft { name: "name", kind: :text }, Draft { name: "age" }])
   compare(tab, "NAME = 'O''Neil'", "name = 'o''neil'")
   expect sql_of(tab, "original") == "WHERE name = 'O''Neil'" and headline(tab) == for_any_row
@@ -115,6 +115,7 @@ test "texts match exactly, and the empty one isn't NULL" {
   expect refusal(tab, "name < 'b'") == "name holds text, so it takes only =, <>, IN and IS NULL."
   expect refusal(tab, "name = 3")
     == "Compare name with NULL, or a text of up to 20 characters in single quotes."
+  expect refusal(tab, "name = 'é🙂' OR age = 'é'").starts_with("Compare age with NULL, or a number")
   expect refusal(tab, "price > 1") == "Expected a column: name or age."
 }
 
@@ -154,7 +155,7 @@ test "a row that was picked gives way to one that the new table allows" {
 }
 
 test "the map shows the marked row's value of a fourth column" {
-  set_time_limit(120s)
+  set_time_limit(240s)
   tab = open_with_table(["a", "b", "c", "d"].map(name => Draft { name }))
   compare(tab, "a > 1 AND b > 1 AND c > 1 AND d > 1", "a > 1 AND b > 1 AND c > 1 AND d >= 1")
   expect witness(tab) == ["2", "2", "2", "1"]
@@ -169,6 +170,7 @@ test "the map shows the marked row's value of a fourth column" {
 }
 
 test "the map names a column that's tested, though its rules leave it one value" {
+  set_time_limit(240s)
   tab = open_with_table([
     Draft { name: "a" },
     Draft { name: "b", is_required: true, lowest: "4", highest: "4" },

@@ -3,9 +3,9 @@
 import random
 import test_tabs { BrowserTab, css, open_tab }
 import ./checker { Pair }
-import ./driver { headline, link, open_exercise, pick }
+import ./driver { headline, link, toggle_not_null, open_exercise, pick, table_of }
 import ./helpers { parse }
-import ./tables { shop }
+import ./tables { Definition, Table, shop }
 import ./tree
 
 with test_tabs
@@ -22,6 +22,7 @@ type Action =
   | open_next
   | switch_tab
   | negate_original
+  | toggle_not_null
   | negate_rewrite
   | delete_rewrite
   | from_original
@@ -33,13 +34,22 @@ type Action =
   | choose_row
   | reload
 
-// `edits` are the steps after the start. If `is_in_run`, the next edit may overwrite the last.
-data Work { original: Text, start: Text, edits: List<Text> = [], is_in_run: Bool = false }
+// `edits` are the steps after the start. If `is_in_run`, the next edit may overwrite the last. The
+// table is the shop's, except that its price may be NOT NULL.
+data Work {
+  original: Text,
+  start: Text,
+  edits: List<Text> = [],
+  is_in_run: Bool = false,
+  needs_price: Bool = false,
+}
 
 fn Work.rewrite(self) -> Text { @edits.last() else @start }
 
 fn Work.is_right(self, rewrite: Str) -> Bool {
-  Pair { table: shop, original: parse(@original), rewrite: parse(rewrite) }.check().is_equivalent()
+  price = Definition { ..shop.get(:first), is_required: @needs_price }
+  table = Table { definitions: [price] + shop.definitions[1..] }
+  Pair { table, original: parse(@original), rewrite: parse(rewrite) }.check().is_equivalent()
 }
 
 fn Work.edited_to(self, rewrite: Text) -> Work {
@@ -98,7 +108,7 @@ fn Model.change(edit self, work: Work) {
 fn Model.act(edit self, tab: BrowserTab, action: Action) {
   sheet = @front.sheet
   work = @work_on(sheet)
-  copied = Work { original: work.original, start: work.original }
+  copied = Work { original: work.original, start: work.original, needs_price: work.needs_price }
 
   match action {
     :open_next => {
@@ -110,6 +120,10 @@ fn Model.act(edit self, tab: BrowserTab, action: Action) {
       pick(tab, "menu-original", "Wrap in NOT")
       original = "NOT ({work.original})"
       @change(Work { ..work, original, start: if work == copied { original } else { work.start } })
+    }
+    :toggle_not_null => if sheet == :sandbox {
+      toggle_not_null(tab, 1)
+      @change(Work { ..work, needs_price: not work.needs_price })
     }
     :negate_rewrite => {
       pick(tab, "menu-rewrite", "Wrap in NOT")
@@ -184,6 +198,7 @@ fn Model.expect_shown(self, tab: BrowserTab, own: TabState) {
   expect tab.texts(css(".sql")) == ["WHERE {work.original}", "WHERE {work.rewrite()}"]
   expect tab.texts(css(".trail p")) == [work.start] + work.edits
   expect tab.count(css("dialog")) == 0
+  expect table_of(tab).has("price: two decimals, NOT NULL") == work.needs_price
   expect tab.texts(css(".solved + .topic")) == ticks
   expect tab.is_disabled("Undo") == (own.past.get(own.sheet)?.is_empty() else true)
   expect tab.is_disabled("Redo") == (own.future.get(own.sheet)?.is_empty() else true)
@@ -242,6 +257,12 @@ test "each action in another tab leaves Undo and Redo to the exercises that it d
     :negate_rewrite, :edit_in_sandbox, :negate_original, :undo, :switch_tab, action, :switch_tab,
     :redo, :open_next, :undo,
   ])
+}
+
+test "each action keeps, asks about or brings back a changed table, as the model does" {
+  set_time_limit(120s)
+  action = Action.all[each(0..Action.all.size)]
+  run_session([:open_next, :open_next, :toggle_not_null, action, action, :undo])
 }
 
 test "a long session agrees with the model" {

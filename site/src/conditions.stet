@@ -29,6 +29,14 @@ pub type Condition =
 
 pub Condition is Json
 
+// It's none for TRUE and FALSE, and for anything that has parts.
+pub fn Condition.tested_column(self) -> Column? {
+  match self {
+    :compare(column, _, _) | :text_test(column, _, _) | :null_test(column, _) => column
+    else => none
+  }
+}
+
 // A comparison as it's written, whatever its kind of constant. NULL is none.
 pub data Comparison { column: Column, operator: Operator, constant: Constant? }
 

@@ -11,10 +11,7 @@ const is_null_label = "IS NULL"
 const is_not_null_label = "IS NOT NULL"
 
 pub view TestFields(test: Condition, on.replace: Condition) {
-  live column = match test {
-    :compare(tested, _, _) | :text_test(tested, _, _) | :null_test(tested, _) => some(tested)
-    else => none
-  }
+  live column = test.tested_column()
 
   fn choose_subject(word: Str) {
     chosen = lab.table.find(word) else return on.replace(:fixed(word == "TRUE"))

@@ -4,6 +4,33 @@ import ./meaning { means_the_same }
 import ./rows { Column }
 import ./truth { Joiner }
 
+// price > 10 AND rating < 4 AND price > 20 becomes price > 20 AND rating < 4. It's none unless the
+// condition is a group with a pair to combine.
+pub fn combine(condition: Condition, column: Column) -> Condition? {
+  :group(joiner, parts) = condition else return none
+
+  var left = parts
+  while earliest_pair(joiner, column, left) is some((first, second, test)) {
+    left[first] = test
+    _ = left.remove(second)
+  }
+
+  if left.size == parts.size { return none }
+  Condition.joining(joiner, left)
+}
+
+// The places of the earliest test that has a partner and of its earliest partner, and their test.
+fn earliest_pair(joiner: Joiner, column: Column, parts: [Condition]) -> (Size, Size, Condition)? {
+  for first in 0..parts.size {
+    for second in first + 1..parts.size {
+      test = single_test(joiner, column, parts[first], parts[second]) else continue
+      return (first, second, test)
+    }
+  }
+
+  none
+}
+
 // The one test that can stand for two tests of a column, if there is one.
 //
 // It has to agree with them on a missing value too. A comparison is unknown there, so two of them

@@ -1,11 +1,12 @@
 // The built-in rewrites: applying one anywhere in a filter, and choosing which to offer.
+import ./combining
 import ./conditions { Condition }
 import ./conversion { TableChange }
 import ./grouping
 import ./meaning { means_the_same }
 import ./negation
 import ./parser
-import ./rows { Row }
+import ./rows { Column, Row }
 import ./sql
 import ./tables { Table }
 import ./tree { parts_of, with_part }
@@ -21,6 +22,7 @@ pub type Law =
   | absorb(index: Size)
   | factor(shared: Condition)
   | distribute(index: Size)
+  | combine(Column)
 
 // Returns the whole filter, or none if the law doesn't fit what's at that place.
 pub fn Law.apply(self, filter: Condition, place: [Size]) -> Condition? {
@@ -49,12 +51,14 @@ fn Law.apply_at_top(self, condition: Condition) -> Condition? {
     :absorb(index) => grouping.absorb(condition, index)
     :factor(shared) => grouping.factor(condition, shared)
     :distribute(index) => grouping.distribute(condition, index)
+    :combine(column) => combining.combine(condition, column)
   }
 }
 
 const absorb_words = "Drop the redundant "
 const factor_words = "Factor out "
 const distribute_words = "Distribute over "
+const combine_words = "Combine the tests of "
 
 // What a law is called when it's applied to this condition.
 pub fn Law.title(self, condition: Condition, table: Table) -> Text {
@@ -72,6 +76,7 @@ pub fn Law.title(self, condition: Condition, table: Table) -> Text {
     :absorb(index) => absorb_words + sql.write_part(parts_of(condition)[index], table)
     :factor(shared) => factor_words + sql.write_part(shared, table)
     :distribute(index) => distribute_words + sql.write_part(parts_of(condition)[index], table)
+    :combine(column) => combine_words + table.get(column).name
   }
 }
 
@@ -108,13 +113,15 @@ spec fn is_safe_change(before: Condition, after: Condition) -> Bool {
   after != before and means_the_same(after, before)
 }
 
-// Those that simplify come first.
+// Those that simplify come first. Combining is the last of them, so that it gives way to any other
+// with its outcome.
 fn candidates(condition: Condition) -> List<Law> {
   :group(joiner, parts) = condition else return [:push_not, :spell_out, :push_every_not]
 
   var laws: List<Law> = [:flatten, :fold_fixed]
   for index in reverse 0..parts.size { laws.push(:absorb(index)) }
   for shared in shared_terms(parts, joiner.opposite()) { laws.push(:factor(shared)) }
+  for column in Column.all { laws.push(:combine(column)) }
   laws.push(:push_every_not)
   for index in 0..parts.size { laws.push(:distribute(index)) }
   laws.push(:pull_not)

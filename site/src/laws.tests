@@ -47,6 +47,30 @@ test first_offer {
   "TRUE OR stock IN (1, 2)"  => "Merge the nested groups: TRUE OR stock = 1 OR stock = 2"
 }
 
+test "no menu offers to combine a pair that one test can't stand for" {
+  text = each(
+    "price > 10 AND price < 20",
+    "stock = 1 OR stock = 2",
+    "stock > 3 AND stock < 5",
+    "stock >= 3 AND stock < 4",
+    "price > 10 AND rating > 2",
+    "price > 10 AND (price > 20 OR stock = 0)",
+  )
+
+  for node in tree.nodes(parse(text)) {
+    expect not offers(node, shop).any(offer => offer.law is :combine(_))
+  }
+}
+
+test "combining is listed only if no other rewrite gives the same filter" {
+  (drop, pull) = ("Drop the redundant price > 20", "Pull a NOT outward (De Morgan)")
+  expect titles("price > 20 AND price > 20") == [drop, pull]
+  expect titles("price > 20 AND price > 20 AND price > 20")
+    == [drop, "Combine the tests of price", pull]
+  expect first_offer("stock > 0 AND price IS NULL AND price IS NOT NULL")
+    == "Combine the tests of price: stock > 0 AND FALSE"
+}
+
 test "the checker confirms every offer, and its SQL reads back" (seed: u32) {
   for node in tree.nodes(random_condition(seed)) {
     for offer in offers(node, shop) {

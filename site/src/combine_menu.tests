@@ -1,7 +1,7 @@
 // Combining the tests of one column from the rewrite's menus.
 import test_tabs { BrowserTab, css, open_tab }
 import ./drafts { Draft }
-import ./driver { headline, link_with_table, open_exercise, pick, sql_of, type_sql }
+import ./driver { edit_table, headline, link_with_table, open_exercise, pick, sql_of, type_sql }
 
 with test_tabs
 
@@ -94,6 +94,16 @@ test "texts are combined too" {
   expect combines_in(tab, "menu-rewrite") == []
   type_sql(tab, "original", "status = 'open' OR status <> 'closed'")
   expect combines_in(tab, "menu-rewrite") == [of_status, "status <> 'closed'"]
+}
+
+test "renaming the column renames it in the step's title, which outlasts a reload" {
+  filter = "status = 'open' AND status <> 'closed'"
+  tab = open_tab(link_with_table([Draft { name: "status", kind: :text }], filter, filter))
+  pick(tab, "menu-rewrite", of_status)
+  edit_table(tab, [("Name of column 1", "state")])
+  tab.reload()
+  expect tab.texts(css(".trail strong")) == ["Start", "Combine the tests of state"]
+  expect tab.texts(css(".trail p"))[1] == "state = 'open'"
 }
 
 test "a column's NOT NULL and range make no more pairs" {

@@ -11,7 +11,7 @@ part lemmas/conversion
 // two columns can never become one.
 pub data TableChange { before: Table, after: Table, sources: List<Column?> }
 
-fn TableChange.destination(self, column: Column) -> Column? {
+pub fn TableChange.destination(self, column: Column) -> Column? {
   claim if result is some(to) {
     @moves(column, to)
   } else {

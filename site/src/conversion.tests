@@ -1,6 +1,7 @@
 import ./bench { Bench }
 import ./drafts { Draft, drafts_of, sources_in, table_from }
 import ./helpers { people, random_condition }
+import ./laws { converted_title }
 import ./parser { parse }
 import ./sql
 
@@ -82,4 +83,19 @@ test "a step's title is renamed with its filter, and the steps are otherwise as 
   ]
 
   expect renamed.with_table(people, [:first, :second, none, none]) == work
+}
+
+test "a combining step's title follows its column, though another takes the old name and place" {
+  start = parse("age > 1 AND age > 2", people)
+  var work = Bench(start, start, table: people)
+  work.apply_law(:combine(:second), [])
+
+  drafts = [Draft { was: "age", name: "years" }, Draft { was: "weight", name: "age" }]
+  renamed = work.with_table(table_from(drafts), sources_in(people, drafts)) else panic("it fits")
+  expect renamed.latest.cause == :titled("Combine the tests of years")
+}
+
+test "a title that an older page failed to rename doesn't cost the work" {
+  title = "Combine the tests of gone"
+  expect converted_title(title, change_to(drafts_of(people))) == title
 }

@@ -82,6 +82,12 @@ pub fn Law.title(self, condition: Condition, table: Table) -> Text {
 
 // A title is saved as text, so the part that it quotes is read back to be written for a new table.
 pub fn converted_title(title: Str, change: TableChange) -> Text? {
+  if title.strip_prefix(combine_words) is some(name) {
+    // An older page in another tab may have renamed the column, and left this title as it was.
+    column = change.before.find(name) else return title
+    return combine_words + change.after.get(try change.destination(column)).name
+  }
+
   for words in [absorb_words, factor_words, distribute_words] {
     quoted = title.strip_prefix(words) else continue
     part = parser.parse(quoted, change.before) catch _ { return none }

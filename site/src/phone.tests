@@ -1,7 +1,7 @@
-// The page at 360 px wide.
+// The page at 360 px wide, and its longest names and texts at 1280 px too.
 import test_tabs { BoundingBox, BrowserTab, css, open_blank_tab }
 import ./drafts { Draft }
-import ./driver { link, link_with_table, open_exercise, pick }
+import ./driver { edit_table, link, link_with_table, open_exercise, pick, type_sql }
 import ./exercises { Topic }
 
 with test_tabs
@@ -97,6 +97,43 @@ fn longest_link() -> Text {
 
   original = "{a} IN (-999999999, 123456789) AND {b} > -1234567.89 AND {d} > 12345678.9"
   link_with_table(columns, original, "{c} = '{"W".repeat(20)}'")
+}
+
+fn open_staff_filter(name: Str, filter: Str, width: Int, has_touch: Bool) -> BrowserTab {
+  columns = [Draft { name: "salary", kind: :two_decimals }, Draft { name, kind: :text }]
+  tab = open_on_phone(link_with_table(columns, filter, filter), has_touch: has_touch)
+  tab.resize(width, 800)
+  tab
+}
+
+test "a test with a long name and a long text stays in its panel" {
+  set_time_limit(180s)
+  filter = "(salary < 50000 OR department = 'Engineering') IS NOT TRUE"
+  tab = open_staff_filter("department", filter, each(360, 1280), each(true, false))
+  expect_whole_trees(tab)
+
+  edit_table(tab, [("Name of column 2", "customer_segment")])
+  tab.type(css(".side-original .node:last-child > .test input"), "'enterprise customers'")
+  tab.press("enter")
+  expect tab.has_text(css(".side-rewrite .sql"), "customer_segment = 'enterprise customers'")
+  expect_whole_trees(tab)
+}
+
+test "the widest trees of up to three levels are in sight, with each text whole in its field" {
+  set_time_limit(240s)
+  name = "w".repeat(16)
+  longest = "{name} <> '{"W".repeat(20)}'"
+  tab = open_staff_filter(name, "TRUE", each(360, 1280), each(true, false))
+  for filter in [
+    longest,
+    "({longest}) IS NOT TRUE",
+    "(({longest}) IS NOT TRUE) IS NOT TRUE",
+    "NOT ({longest}) AND ({name} IS NOT NULL OR salary <= -9999999.99 OR {longest})",
+  ] {
+    type_sql(tab, "original", filter)
+    expect_whole_trees(tab)
+    expect not tab.overflows_horizontally(css(".circuit input"))
+  }
 }
 
 test "every field of Edit table, and its reason, can be reached without scrolling sideways" {

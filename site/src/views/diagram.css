@@ -12,7 +12,7 @@
 }
 
 .room { container-type: inline-size; overflow-x: auto; }
-.circuit { width: max-content; margin-inline: auto; font-size: 0.875rem; }
+.circuit { width: fit-content; margin-inline: auto; font-size: 0.875rem; }
 
 .tip {
   position: absolute;
@@ -38,6 +38,10 @@
   background: var(--card);
   transition: border-color 0.2s, background-color 0.2s;
 }
+
+/* A test that's too long for its room goes on to another line, with its mark and menu together. */
+.test { flex: initial; flex-wrap: wrap; width: fit-content; }
+.tail { display: flex; align-items: center; gap: inherit; margin-left: auto; }
 
 .gate { background: color-mix(in srgb, var(--tone) 10%, var(--card)); }
 .caption { padding: 0 0.4rem; font: 0.85rem/1.8rem var(--mono); }

@@ -67,10 +67,12 @@ view EditableBox(side: Side, node: Condition, place: Place, truth: Truth) {
   if tree.is_test(node) {
     <div class="test" role="group" aria-label={caption(node)}>
       <TestFields test={node} on.replace={lab.apply_edit(side, :replace(value), place)}/>
-      <TruthTag truth={truth}/>
-      <NodeMenu side={side} node={node} place={place}>
-        <Icon name={icons.ellipsis_vertical}/>
-      </NodeMenu>
+      <div class="tail">
+        <TruthTag truth={truth}/>
+        <NodeMenu side={side} node={node} place={place}>
+          <Icon name={icons.ellipsis_vertical}/>
+        </NodeMenu>
+      </div>
     </div>
   } else {
     <div class="gate">

@@ -1,6 +1,7 @@
-// What the size limit and the exercises' goals measure in a condition. As with meaning.stet, claims
-// are stated in these terms, and none of this runs.
+// What the size limit, the exercises' goals and combining measure in a condition. As with
+// meaning.stet, claims are stated in these terms, and none of this runs.
 import ./conditions { Condition }
+import ./rows { Value }
 
 pub spec fn tests_in(condition: Condition) -> Int {
   match condition {
@@ -36,5 +37,17 @@ pub spec fn is_no_deeper_than(condition: Condition, levels: Int) -> Bool {
     :fixed(_) | :compare(_, _, _) | :text_test(_, _, _) | :null_test(_, _) => true
     :negation(inner) | :not_true(inner) => is_no_deeper_than(inner, levels - 1)
     :group(_, parts) => every part in parts { is_no_deeper_than(part, levels - 1) }
+  }
+}
+
+// Whether some test compares a column with this constant. NULL is none.
+pub spec fn mentions(condition: Condition, constant: Value?) -> Bool {
+  match condition {
+    :compare(_, _, none) => constant is none
+    :compare(_, _, some(steps)) => constant is some(:number(own)) and own == steps
+    :text_test(_, _, text) => constant is some(:text(own)) and own == text
+    :fixed(_) | :null_test(_, _) => false
+    :negation(inner) | :not_true(inner) => mentions(inner, constant)
+    :group(_, parts) => any part in parts { mentions(part, constant) }
   }
 }

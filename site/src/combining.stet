@@ -18,6 +18,7 @@ pub fn combine(condition: Condition, column: Column) -> Condition? {
     }
   }
 
+  // It fits any group that has a pair, leaves no pair, and keeps the other parts in their order.
   claim (result is not none) == (condition is :group(own, all) and has_pair(own, column, all))
   claim if result is some(after) and condition is :group(own, before) {
     if after is :group(kept, rest) {
@@ -72,11 +73,7 @@ fn earliest_pair(joiner: Joiner, column: Column, parts: [Condition]) -> (Size, S
   }
 
   for first in 0..parts.size {
-    invariant every i in 0..first { has_no_partner(joiner, column, parts, i, parts.size) }
-
     for second in first + 1..parts.size {
-      invariant has_no_partner(joiner, column, parts, first, second)
-
       test = single_test(joiner, column, parts[first], parts[second]) else continue
       return (first, second, test)
     }

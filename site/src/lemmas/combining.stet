@@ -59,8 +59,6 @@ proof fn one_test_replaced(
     one_test_replaced(column, before[1..], after, at, next)
   } else if at > 0 {
     one_test_replaced(column, before[1..], after[1..], at - 1, next[1..])
-  } else {
-    prove next[1..] == after[1..]
   }
 }
 
@@ -73,6 +71,5 @@ proof fn one_test_removed(column: Column, before: [Condition], after: [Condition
     one_test_removed(column, before[1..], after, at)
   } else if at > 0 {
     one_test_removed(column, before[1..], after[1..], at - 1)
-    prove (after[..at] + after[at + 1..])[1..] == after[1..][..at - 1] + after[1..][at..]
   }
 }

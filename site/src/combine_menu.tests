@@ -1,7 +1,9 @@
 // Combining the tests of one column from the rewrite's menus.
 import test_tabs { BrowserTab, css, open_tab }
 import ./drafts { Draft }
-import ./driver { edit_table, headline, link_with_table, open_exercise, pick, sql_of, type_sql }
+import ./driver {
+  edit_table, headline, link, link_with_table, open_exercise, pick, sql_of, type_sql,
+}
 
 with test_tabs
 
@@ -77,6 +79,13 @@ test "each column has its own item, which combines all of its pairs in one step"
     "price > 3 AND stock <= 2 AND price < 8",
   ]
   expect combines_in(tab, "menu-rewrite") == []
+}
+
+test "the largest group is combined in one step" {
+  filter = List.filled_by(16, at => "stock > {at * 7 % 16}").join(" AND ")
+  tab = open_tab(link(filter, filter))
+  pick(tab, "menu-rewrite", of_stock)
+  expect tab.texts(css(".trail p")) == [filter, "stock > 15"] and headline(tab) == "Equivalent"
 }
 
 test "only the group that holds a pair offers to combine it" {

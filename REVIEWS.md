@@ -34,3 +34,28 @@ All of it was on the built page, in Chromium.
 - **Type SQL:** comments, quotes, emoji, 5,000 parentheses, an IN of 20,000 values and numbers past the limit.
 - **Saved work:** damage to one exercise and to the sandbox's table, full storage, two tabs, a link opened twice or cut short, and replacing work and getting it back.
 - **Speed:** with 16 tests a side and 104,976 sample rows, an edit took under 0.1 s. With 100 steps of that size, an edit to the original took 0.4 s.
+
+## 2027-01-08, a second review, at 3bf274f
+
+No new bug was found. The code is as it was for the review above, whose bug is still there. That review checked the answers, so this one tried the controls and the browser round them.
+
+### For the owner to decide
+
+1. **A pasted no-break space makes two texts that look alike everywhere.** With a text column `s`, type the original `s = 'in review'`, and the same as the rewrite with U+00A0 for the text's space. The verdict, "Not equivalent", is right, since texts match exactly. But the trees, the SQL, the steps, the number line and the map all draw the two alike, one TRUE and one FALSE. Unlike the line break above, nothing on the page shows the difference. Outside a text, Type SQL refuses that space: in `s = 'a'`, one after the `s` gets "Expected a comparison such as >". Should it be shown in a text, and read as a space elsewhere?
+2. **Every folder of a site shares one place for saved work.** Two copies of the lab in different folders showed the same work. And when another page of the site had stored something as `notebook`, the lab said that its saved work couldn't be read, and overwrote it at the first edit. This matters only on a shared site.
+3. **A browser's translation may turn a test into FALSE.** No translator could be run here, so this was only imitated: a script changed the words of the column menu's `rating` to `calificación`. Picking it then turned `price > 1` into `FALSE`. Should the filters be kept from translation?
+4. **A counterexample can be negative where an ordinary value would do.** `price < 0.99` against `FALSE` shows a price of -0.01, and the number line has nothing from 0 to 0.98. README.md allows negative values, but a student may dismiss that row.
+5. **A text with several apostrophes is cut short in its field.** `'o''brien''s o''reilly''s'` has 20 characters, and is drawn as `'o''brien''s o''reilly…`, even at 1280 px. The SQL under the tree has all of it.
+
+### What was tried
+
+All of it was on the released page, in Chromium.
+
+- **73 random sessions, about 5,000 actions,** of menus and fields by keyboard, table changes, picked rows, Undo and Redo. Each test's fields always matched the test, one tile was always marked, Undo and Redo gave back each earlier state, and a reload gave the last. Nothing panicked. Six sessions at 360 px stopped early, because notices covered the buttons of Edit table. Those go after five seconds.
+- **Doing it twice:** double clicks on menu items, Restart and Use this table, and Enter twice on swapped names. Each change was made once. Ctrl+Z did nothing behind Edit table, Restart's question or the primer.
+- **Back and Forward,** with and without the browser's page cache, after a link or another tab had changed the work. The page always showed the newest work.
+- **Links from a folder,** from `index.html` and from a folder named `my láb #1`, with `&`, `+`, `%` and `#` in a text.
+- **Storage blocked by the browser.** The lab says that it can't save, and goes on working, with Undo.
+- **Odd texts** through a link and a reload: control characters, backslashes, `__proto__` and 20 four-byte letters.
+- **Layout:** every exercise and the ticket's case 7 at each 10 px from 320 to 1920, with no sideways scrolling. Every item of the longest menus could be reached, on a phone either way up, and so could every control of an 8-level tree. Dark mode and forced colors were readable.
+- **All eight exercises** were solved at 360 px by their hints, and the ticket's case 3 by touch.

@@ -1,6 +1,7 @@
 // Ctrl+Z and Ctrl+Shift+Z in a constant's field.
+import random
 import test_tabs { BrowserTab, css, open_tab }
-import ./driver { headline, link, pick, sql_of }
+import ./driver { headline, link, open_exercise, pick, sql_of }
 
 with test_tabs
 
@@ -42,4 +43,117 @@ test "before Enter, Ctrl+Z takes back only the typing" {
   tab.press("control+z")
   expect tab.value(constant()) == "10"
   expect sql_of(tab, "rewrite") == "WHERE NOT (price > 10)" and steps(tab).size == 2
+}
+
+type Action =
+  | type_number
+  | type_the_same
+  | type_nonsense
+  | enter
+  | leave
+  | undo
+  | redo
+  | negate
+  | edit_in_other_tab
+
+// `price > limit`, under a NOT or not.
+data Rewrite { limit: Int, is_negated: Bool = false }
+
+data Model {
+  judged: Rewrite = Rewrite { limit: 10 },
+  past: List<Rewrite> = [],
+  future: List<Rewrite> = [],
+  typing: Text? = none,
+  taken_back: Text? = none,
+}
+
+fn Model.change(edit self, next: Rewrite) {
+  if next == @judged { return }
+  @past.push(@judged)
+  (@judged, @future) = (next, [])
+}
+
+fn Model.enter(edit self) {
+  if @typing?.to_int() is some(limit) { @change(Rewrite { ..@judged, limit }) }
+  (@typing, @taken_back) = (none, none)
+}
+
+fn Model.type_in(edit self, tab: BrowserTab, text: Text) {
+  tab.type(constant(), text)
+  (@typing, @taken_back) = (text, none)
+}
+
+// `fresh` is a number that the filter hasn't had.
+fn Model.act(edit self, tab: BrowserTab, other: BrowserTab, action: Action, fresh: Int) {
+  match action {
+    :type_number => @type_in(tab, "0{fresh}")
+    :type_the_same => @type_in(tab, "{@judged.limit}")
+    :type_nonsense => @type_in(tab, "ten")
+    :enter | :leave => {
+      tab.press_in(constant(), if action == :enter { "enter" } else { "tab" })
+      @enter()
+    }
+    :undo => {
+      tab.press_in(constant(), "control+z")
+      if @typing is none and @past.pop() is some(earlier) {
+        @future.push(replace(edit @judged, earlier))
+      }
+
+      @taken_back = @typing.take()
+    }
+    :redo => {
+      tab.press_in(constant(), "control+shift+z")
+      if @typing is not none { return }
+      match @future.pop() {
+        some(later) => @past.push(replace(edit @judged, later))
+        none => @typing = @taken_back.take()
+      }
+    }
+    :negate => {
+      pick(tab, "menu-rewrite", if @judged.is_negated { "Remove this NOT" } else { "Wrap in NOT" })
+      @enter()
+      @change(Rewrite { ..@judged, is_negated: not @judged.is_negated })
+    }
+    :edit_in_other_tab => {
+      other.type(constant(), "{fresh}")
+      other.press("enter")
+      (@judged.limit, @past, @future) = (fresh, [], [])
+    }
+  }
+}
+
+fn run_session(actions: [Action]) {
+  (tab, other) = (open_in_chromium(), open_tab("/"))
+  open_exercise(other, "Sandbox")
+
+  // The link was a change too, and a reload forgets it.
+  tab.reload()
+
+  var model = Model {}
+  for at, action in actions {
+    model.act(tab, other, action, 11 + at)
+
+    judged = "price > {model.judged.limit}"
+    expect sql_of(tab, "rewrite")
+      == if model.judged.is_negated { "WHERE NOT ({judged})" } else { "WHERE {judged}" }
+    expect tab.value(constant()) == (model.typing else "{model.judged.limit}")
+    expect tab.is_enabled("Undo") == not model.past.is_empty()
+    expect tab.is_enabled("Redo") == not model.future.is_empty()
+  }
+}
+
+test "a field holds the judged constant or unentered typing, and the keys act on what it holds" {
+  set_time_limit(240s)
+  var rng = random.new(each(1, 2, 3))
+  likely = Action.all[..] + [Action.type_number, :enter, :undo, :undo, :redo]
+  run_session(List.filled_by(80, _ => likely[rng.below(likely.size)]))
+}
+
+test "an Undo that removes the field is made once, and the keys go on working" {
+  tab = open_tab(link("price > 10", "price > 10"))
+  for _ in 0..2 { pick(tab, "menu-rewrite", "Wrap in NOT") }
+  tab.press_in(constant(), "control+z")
+  expect sql_of(tab, "rewrite") == "WHERE NOT (price > 10)"
+  tab.press("control+shift+z")
+  expect sql_of(tab, "rewrite") == "WHERE NOT (NOT (price > 10))"
 }

@@ -1,11 +1,11 @@
 import site
 import widgets/dialog
-import widgets/shortcuts { Command }
 import widgets/tabs
 import widgets/toasts
 import widgets/tooltips
 import ./copier { BrowserCopier, Copier }
 import ./lab
+import ./undo_keys
 import ./views/course { Brief, ExerciseTabs }
 import ./views/filter_panel { FilterPanel }
 import ./views/primer { PrimerButton }
@@ -20,18 +20,9 @@ with Copier = BrowserCopier {}
 
 const config = site.Config { base: "./" }
 
-type Shortcut = undo | redo
-
-const commands = [
-  Command { id: Shortcut.undo, label: "Undo", keys: "mod+z" },
-  Command { id: Shortcut.redo, label: "Redo", keys: "mod+shift+z" },
-]
-
 view Page() {
-  var listener = shortcuts.Listener()
-
   fn hear(key: KeyEvent) {
-    match @listener.press(key, commands) {
+    match undo_keys.on_page(key) {
       some(:undo) => lab.step_back()
       some(:redo) => lab.step_forward()
       none => {}

@@ -6,6 +6,7 @@ import ../lab
 import ../rows { Column, Constant }
 import ../sql
 import ../tables { Definition }
+import ../undo_keys
 
 const is_null_label = "IS NULL"
 const is_not_null_label = "IS NOT NULL"
@@ -71,19 +72,42 @@ view ComparisonMenu(test: Condition, column: Column, on.replace: Condition) {
 
 // Text that isn't a constant is thrown away, so that the field never disagrees with the verdict.
 view ConstantField(definition: Definition, constant: Constant?, on.enter: Constant?) {
+  // The typing that hasn't been entered, and that which Ctrl+Z has just taken back.
   var typed: Text? = none
+  var taken_back: Text? = none
 
   // The field stays wide enough for what it refused, until it's typed in again. Otherwise the
   // button beside it would move from under the click that took the focus.
   var refused: Text? = none
 
-  fn finish(text: Str) {
-    @typed = none
+  fn finish() {
+    @taken_back = none
+    text = @typed.take() else return
     if text.trim().equals_no_case_ascii("null") { return on.enter(none) }
     if definition.kind.parse(text.trim()) is some(entered) { return on.enter(entered) }
 
     @refused = text
     toasts.show(definition.advice())
+  }
+
+  fn hear(key: KeyEvent) {
+    match undo_keys.in_field(key) {
+      some(:undo) => {
+        @taken_back = @typed.take()
+        if @taken_back is none { lab.step_back() }
+      }
+      some(:redo) if @typed is none => if lab.can_redo {
+        lab.step_forward()
+      } else {
+        @typed = @taken_back.take()
+      }
+      else => if key.key == "Enter" { finish() }
+    }
+  }
+
+  // The Undo in a browser's own menus would bring back typing that has since been entered.
+  fn refuse_stale_undo(change: TextEvent) {
+    if @typed is none and change.input_type.starts_with("history") { change.prevent_default() }
   }
 
   <span class="constant" data-refused={@refused}>
@@ -93,8 +117,10 @@ view ConstantField(definition: Definition, constant: Constant?, on.enter: Consta
       spellcheck="false"
       value={@typed else definition.kind.write(constant)}
       on.input={(@typed, @refused) = (value, none)}
-      on.change={finish(value)}
-      on.blur={@typed = none}
+      on.beforeinput={refuse_stale_undo(event)}
+      on.keydown={hear(event)}
+      on.change={finish()}
+      on.blur={finish()}
     />
   </span>
 }

@@ -1,8 +1,12 @@
 // What Edit table does when another tab changes the sandbox while it's open.
 import test_tabs { BrowserTab, css, open_tab }
+import ./drafts { Draft, drafts_of }
 import ./driver {
-  edit_table, headline, link, open_exercise, sql_of, table_of, toggle_not_null, type_sql,
+  edit_table, headline, link, link_with_table, open_exercise, pick, sql_of, table_of,
+  toggle_not_null, type_sql,
 }
+import ./rows { Kind }
+import ./tables { shop }
 
 with test_tabs
 
@@ -66,5 +70,100 @@ test "another tab's filter doesn't get in the way, but its table stops a fresh s
   first.click("Cancel")
   for tab in [first, second] {
     expect table_of(tab)[0] == "cost: two decimals" and sql_of(tab, "original") == "WHERE units > 3"
+  }
+}
+
+// The first two leave the table as it was.
+type OtherChange =
+  | filter
+  | there_and_back
+  | name
+  | kind
+  | not_null
+  | lowest
+  | highest
+  | extra_column
+  | fewer_columns
+  | restart
+
+fn OtherChange.make(self, tab: BrowserTab) {
+  match self {
+    :filter => pick(tab, "menu-original", "Wrap in NOT")
+    :there_and_back => for _ in 0..2 { toggle_not_null(tab, 2) }
+    :name => edit_table(tab, [("Name of column 1", "cost")])
+    :kind => edit_table(tab, [("Kind of column 2", "text")])
+    :not_null => toggle_not_null(tab, 2)
+    :lowest => edit_table(tab, [("Lowest of column 1", "0")])
+    :highest => edit_table(tab, [("Highest of column 2", "5")])
+    :extra_column => {
+      tab.click("Edit table")
+      tab.click("Add a column")
+      tab.type("Name of column 4", "age")
+      tab.click("Use this table")
+    }
+    :fewer_columns => {
+      tab.click("Edit table")
+      tab.click("Remove column 1")
+      tab.click("Use this table")
+    }
+    :restart => {
+      tab.click("Restart")
+      tab.click("Replace it")
+    }
+  }
+}
+
+// The table as the open dialog's fields have it, in the words of the table's panel.
+fn table_in_fields(tab: BrowserTab) -> List<Text> {
+  var lines = List<Text>()
+  for number in 1..=tab.count(css(".table-editor .column")) {
+    kind = Kind.from_name(tab.value("Kind of column {number}")) else panic("it's in the menu")
+    var line = "{tab.value("Name of column {number}")}: {kind.label}"
+    if tab.is_checked("Column {number} is NOT NULL") { line += ", NOT NULL" }
+    for (end, words) in [("Lowest", "at least"), ("Highest", "at most")] {
+      label = "{end} of column {number}"
+      if kind != :text and tab.value(label) != "" { line += ", {words} {tab.value(label)}" }
+    }
+
+    lines.push(line)
+  }
+
+  lines
+}
+
+type Attempt = rename | bad_table | start_afresh
+
+test "Edit table saves nothing over a table that it didn't show, and only that gets in its way" {
+  set_time_limit(120s)
+  change = OtherChange.all[each(0..OtherChange.all.size)]
+  attempt = Attempt.all[each(0..Attempt.all.size)]
+  columns = drafts_of(shop)[..2] + [Draft { name: "stock", is_required: true }]
+  tab = open_tab(link_with_table(columns, "stock > 3", "stock > 3"))
+
+  tab.click("Edit table")
+  match attempt {
+    :rename => tab.type("Name of column 3", "units")
+    :bad_table => tab.type("Name of column 3", "2nd")
+    :start_afresh => {
+      tab.click("Remove column 3")
+      tab.click("Use this table")
+    }
+  }
+
+  elsewhere(tab, each(true, false), other => change.make(other))
+  theirs = tab.stored(:local, "notebook")
+  tab.click(if attempt == :start_afresh { "Start afresh" } else { "Use this table" })
+
+  if change is not (:filter | :there_and_back) {
+    expect tab.stored(:local, "notebook") == theirs and alerts(tab) == [changed_notice]
+    expect table_in_fields(tab) == table_of(tab)
+    tab.click("Use this table")
+    expect tab.stored(:local, "notebook") == theirs and tab.count(css("dialog")) == 0
+  } else if attempt == :bad_table {
+    expect tab.has_text(css(".alert"), "can't be a name")
+  } else {
+    renamed = if change == :filter { "WHERE NOT (units > 3)" } else { "WHERE units > 3" }
+    expect sql_of(tab, "original") == if attempt == :rename { renamed } else { "WHERE TRUE" }
+    expect tab.count(css("dialog")) == 0
   }
 }

@@ -5,11 +5,12 @@ import widgets/dialog
 import widgets/toasts
 import ./bench { Bench, Side }
 import ./conditions { Condition }
+import ./drafts { BadTable, Draft, sources_in, table_from }
 import ./edits { Edit }
 import ./exercises { Topic }
 import ./laws { Law }
 import ./notebook { Notebook }
-import ./rows { Column, Row }
+import ./rows { Row }
 import ./tables { Table, shop }
 import ./tree
 
@@ -114,9 +115,14 @@ pub fn set_filter(side: Side, filter: Condition, is_typed: Bool = false) {
   commit(next)
 }
 
-// It asks if the filters can't be kept, and returns false if the student keeps the old table.
-pub fn change_table(next: Table, sources: [Column?]) -> Bool {
-  if @work.with_table(next, sources) is some(converted) {
+pub data ChangedElsewhere {}
+
+// `shown` is the table that the drafts started from. It asks if the filters can't be kept, and
+// returns false if the student keeps the old table.
+pub fn change_table(shown: Table, drafts: [Draft]) -> Bool fails BadTable | ChangedElsewhere {
+  check_table_is(shown)
+  next = table_from(drafts)
+  if @work.with_table(next, sources_in(shown, drafts)) is some(converted) {
     commit(converted)
     return true
   }
@@ -131,10 +137,17 @@ pub fn change_table(next: Table, sources: [Column?]) -> Bool {
   )
 
   if agrees {
+    check_table_is(shown)
     commit(Bench(:fixed(true), :fixed(true), table: next) catch _ { panic("TRUE fits") })
   }
 
   agrees
+}
+
+// It reads the saved work again, since this tab may have missed a save.
+fn check_table_is(shown: Table) {
+  @saved_notes.read_again()
+  if @table != shown { fail ChangedElsewhere {} }
 }
 
 pub fn copy_original() { commit(@work.started_over()) }

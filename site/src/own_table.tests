@@ -165,6 +165,10 @@ test "a table that another tab changes under the dialog doesn't mix up the colum
   second.click("Remove column 1")
   second.click("Use this table")
   first.click("Use this table")
+  expect sql_of(first, "original") == "WHERE rating > 1 AND stock > 2"
+
+  first.type("Name of column 1", "stars")
+  first.click("Use this table")
   for tab in [first, second] {
     expect sql_of(tab, "original") == "WHERE stars > 1 AND stock > 2"
   }

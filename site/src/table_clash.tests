@@ -167,3 +167,12 @@ test "Edit table saves nothing over a table that it didn't show, and only that g
     expect tab.count(css("dialog")) == 0
   }
 }
+
+test "a table that couldn't be saved isn't taken for another tab's change" {
+  tab = open_tab(link("stock > 3", "stock > 3"))
+  tab.set_storage_full(true)
+  for name in ["units", "boxes"] {
+    edit_table(tab, [("Name of column 3", name)])
+    expect tab.count(css("dialog")) == 0 and sql_of(tab, "original") == "WHERE {name} > 3"
+  }
+}

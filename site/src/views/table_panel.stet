@@ -1,7 +1,7 @@
 // The sandbox's table, and the dialog that changes it.
 import icons { Icon }
 import widgets/dialog
-import ../drafts { Draft, count_advice, drafts_of, sources_in, table_from }
+import ../drafts { BadTable, Draft, count_advice, drafts_of }
 import ../lab
 import ../rows { Kind }
 import ../tables { max_columns }
@@ -24,6 +24,8 @@ pub view TablePanel() {
 }
 
 view TableEditor(on.close) {
+  // The table that the fields started from.
+  var shown = lab.table
   var columns = drafts_of(lab.table)
 
   // A reason is shown only until a field changes.
@@ -38,8 +40,19 @@ view TableEditor(on.close) {
   action submit() {
     skip if running
 
-    table = table_from(@columns) catch bad { return refuse(bad.reason) }
-    if await lab.change_table(table, sources_in(lab.table, @columns)) { await on.close() }
+    is_used = await lab.change_table(@shown, @columns) catch refusal {
+      match refusal {
+        BadTable(bad) => return refuse(bad.reason)
+        lab.ChangedElsewhere(_) => return start_again()
+      }
+    }
+
+    if is_used { await on.close() }
+  }
+
+  fn start_again() {
+    (@shown, @columns) = (lab.table, drafts_of(lab.table))
+    refuse("The table was changed in another tab.")
   }
 
   fn add_column() {

@@ -20,7 +20,7 @@ const largest_number = 999_999_999
 const longest_text = 20
 
 pub type Number = Int where -largest_number <= it <= largest_number
-pub type ShortText = Text where it.char_count() <= longest_text
+pub type ShortText = Text where it.char_count() <= longest_text and first_hidden(it) is none
 pub type Constant = Value where is_short(it)
 
 fn is_short(value: Value) -> Bool {
@@ -28,6 +28,17 @@ fn is_short(value: Value) -> Bool {
     :number(steps) => -largest_number <= steps <= largest_number
     :text(text) => text.char_count() <= longest_text
   }
+}
+
+// A text with one of these would be drawn as another text. They're the control characters.
+fn is_hidden(character: Char) -> Bool { character is '\u{0}'..='\u{1f}' | '\u{7f}'..='\u{9f}' }
+
+fn first_hidden(text: Str) -> Char? {
+  for character in text.chars {
+    if is_hidden(character) { return character }
+  }
+
+  none
 }
 
 // `one` is the number 1 in a column's steps, and `typical` is a number to start from. Text uses

@@ -158,8 +158,9 @@ fn Parser.parse_constant(edit self, column: Column) -> Constant? {
   start = @input.offset()
   @skip_constant()
   definition = @table.get(column)
-  constant = definition.kind.parse(@typed[start..@input.offset()])
-  if constant is none { fail @input.error_at(start, definition.advice()) }
+  written = @typed[start..@input.offset()]
+  constant = definition.kind.parse(written)
+  if constant is none { fail @input.error_at(start, definition.advice(written)) }
   constant
 }
 

@@ -106,3 +106,22 @@ test "a text isn't put in order, and a constant has to be of its column's kind" 
 
   expect parse(text, people) fails Mistake { offset: found, .. } and found == offset
 }
+
+test "the first hidden character is named, even in a list or in a text that's too long" {
+  (text, code, offset) = each(
+    ("name = 'a\r\nb'", "U+000D", 7),
+    ("name IN ('a', 'O''\u{9f}\t')", "U+009F", 14),
+    ("name = '{"a".repeat(30)}\u{0}'", "U+0000", 7),
+  )
+
+  message = "That text has a hidden character, {code}. Type the text again without it."
+  expect parse(text, people) fails Mistake { message: said, offset: found }
+    and (said, found) == (message, offset)
+}
+
+test "a line break isn't blamed for a missing quote, or for a text where a number belongs" {
+  expect parse(each("name = 'open\nAND age > 1", "age = '1\n'"), people) fails Mistake {
+    message,
+    ..,
+  } and message.starts_with("Compare ")
+}

@@ -21,12 +21,12 @@ const longest_text = 20
 
 pub type Number = Int where -largest_number <= it <= largest_number
 pub type ShortText = Text where it.char_count() <= longest_text and first_hidden(it) is none
-pub type Constant = Value where is_short(it)
+pub type Constant = Value where can_be_written(it)
 
-fn is_short(value: Value) -> Bool {
+fn can_be_written(value: Value) -> Bool {
   match value {
     :number(steps) => -largest_number <= steps <= largest_number
-    :text(text) => text.char_count() <= longest_text
+    :text(text) => ShortText.of(text) is not none
   }
 }
 
@@ -113,10 +113,17 @@ pub fn Kind.write_number(self, steps: Int) -> Text {
 // Reads a number, or a text in its quotes. It's none if that isn't a constant of this kind.
 pub fn Kind.parse(self, text: Str) -> Constant? {
   if self != :text { return Constant.of(:number(try @parse_number(text))) }
+  Constant.of(:text(try unquoted(text)))
+}
 
-  inside = try (try text.strip_prefix("'")).strip_suffix("'")
+// The first character that a text in its quotes would be refused for.
+pub fn hidden_in(written: Str) -> Char? { first_hidden(try unquoted(written)) }
+
+// It's none unless this is one text in its quotes.
+fn unquoted(written: Str) -> Text? {
+  inside = try (try written.strip_prefix("'")).strip_suffix("'")
   if inside.replace("''", "").has('\'') { return none }
-  Constant.of(:text(inside.replace("''", "'")))
+  inside.replace("''", "'")
 }
 
 // Reads a number such as "-19.5". It's none if the column can't hold that number exactly.

@@ -45,7 +45,7 @@ test "a constant has up to nine digits, counting its column's decimals" {
   expect kind.parse_number(too_large) is none and kind.parse_number("-{too_large}") is none
 }
 
-test "a text is written in quotes, and reads back if it has up to 20 characters" (text: Text) {
+test "a text is written in quotes, and reads back if it may be a constant" (text: Text) {
   expect Kind.text.parse(Kind.text.write(:text(text))) == Constant.of(:text(text))
 }
 

@@ -1,6 +1,6 @@
 // The table that a pair of filters is about: its columns' names, kinds and rules.
 import json { Json }
-import ./rows { Column, Constant, Kind, Number, Row }
+import ./rows { Column, Constant, Kind, Number, Row, hidden_in }
 
 pub const max_columns = 4
 pub const longest_name = 16
@@ -57,7 +57,12 @@ pub fn Definition.in_words(self) -> Text {
 }
 
 // What to tell someone whose constant was refused.
-pub fn Definition.advice(self) -> Text {
+pub fn Definition.advice(self, refused: Str) -> Text {
+  if @kind == :text and hidden_in(refused) is some(hidden) {
+    code = Int(hidden).hex(4).upper_ascii()
+    return "That text has a hidden character, U+{code}. Type the text again without it."
+  }
+
   "Compare {@name} with NULL, or {@kind.constants_in_words()}."
 }
 

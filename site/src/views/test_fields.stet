@@ -87,7 +87,7 @@ view ConstantField(definition: Definition, constant: Constant?, on.enter: Consta
     if definition.kind.parse(text.trim()) is some(entered) { return on.enter(entered) }
 
     @refused = text
-    toasts.show(definition.advice())
+    toasts.show(definition.advice(text.trim()))
   }
 
   fn hear(key: KeyEvent) {

@@ -1,7 +1,7 @@
 // Texts that would be drawn as other texts.
 import test_tabs { BrowserTab, css, open_blank_tab, open_tab }
 import ./drafts { Draft }
-import ./driver { link_with_table, open_exercise, pick, sql_of }
+import ./driver { headline, link_with_table, open_exercise, pick, sql_of }
 
 with test_tabs
 
@@ -17,6 +17,8 @@ fn constant() -> Text { css(".side-rewrite [aria-label=Constant]") }
 const hidden: List<(Text, Text, Text, Text)> = [
   ("\n", "U+000A", "%0A", `\n`),
   ("\t", "U+0009", "%09", `\t`),
+  ("\u{a0}", "U+00A0", "%C2%A0", "\u{a0}"),
+  ("\u{200b}", "U+200B", "%E2%80%8B", `\u200b`),
 ]
 
 fn paste_sql(tab: BrowserTab, text: Str) {
@@ -81,4 +83,17 @@ test "saved work with such a text, even in an earlier step, costs only the sandb
   expect tab.count(css(".trail li")) == 2 and tab.texts(css(".solved + .topic")) == ["Push the NOT"]
   open_exercise(tab, "Sandbox")
   expect tab.is_disabled("Restart")
+}
+
+test "outside a text, a no-break space is a space, and other texts are taken as they are" {
+  set_time_limit(120s)
+  tab = open_tab(address())
+  paste_sql(tab, "status\u{a0}=\u{a0}'in review'")
+  expect tab.count(css("dialog")) == 0 and headline(tab) == "Equivalent"
+
+  paste_sql(tab, "status = 'café'\n\tOR status = 'a  b'")
+  tab.reload()
+  for (number, text) in [(1, "'café'"), (2, "'a  b'")] {
+    expect tab.value(css(".side-rewrite .parts > :nth-child({number}) input")) == text
+  }
 }

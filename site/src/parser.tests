@@ -125,3 +125,26 @@ test "a line break isn't blamed for a missing quote, or for a text where a numbe
     ..,
   } and message.starts_with("Compare ")
 }
+
+// What the text is read as, or else what's said of it and of how many characters it follows.
+fn outcome(text: Str) -> Text {
+  reworded_for_people(text) catch mistake {
+    "{mistake.message} {text.first_bytes(mistake.offset).char_count()}"
+  }
+}
+
+test "outside its texts, SQL reads the same with no-break spaces, even if it's cut short" (
+  seed: u32,
+  length: u8?,
+) {
+  whole = " WHERE {sql.write(random_condition(seed, table: people), people)} ; -- why "
+  plain = whole.first_bytes(if length is some(cut) { cut } else { whole.size })
+
+  var pasted = "", is_in_text = false
+  for character in plain.chars {
+    if character == '\'' { is_in_text = not is_in_text }
+    pasted.push_char(if character == ' ' and not is_in_text { '\u{a0}' } else { character })
+  }
+
+  expect outcome(pasted) == outcome(plain)
+}

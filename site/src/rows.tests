@@ -1,3 +1,5 @@
+import unicode
+
 test "a value is written in its column's decimals" {
   expect [1999, 1950, 2000, 5, -5, 0].map(n => Kind.two_decimals.write_number(n))
     == ["19.99", "19.5", "20", "0.05", "-0.05", "0"]
@@ -59,4 +61,20 @@ test "a text needs both of its quotes, and any inside doubled" {
   expect Kind.text.write(:text("O'Neil")) == "'O''Neil'"
   expect Kind.text.parse(each("", "a", "3", "'", "'a", "a'", "'''", "'a'b'", "'a' 'b'")) is none
   expect Kind.whole.parse("'3'") is none
+}
+
+// It goes by Unicode's tables, which the code doesn't use.
+test "a text is refused for just the controls, the other white space and the zero-width space" {
+  set_time_limit(120s)
+  for code in 0..=0x10ffff {
+    character = Char.of(u32(code)) else continue
+    is_blank = unicode.category(character) is :control | :space_separator | :line_separator
+      | :paragraph_separator
+    is_refused = (is_blank and character != ' ') or code == 0x200b
+
+    text = Value.text("a{character}b")
+    written = Kind.text.write(text)
+    expect (code, Kind.text.parse(written) == text) == (code, not is_refused)
+    expect hidden_in(written) == if is_refused { some(character) } else { none }
+  }
 }

@@ -13,12 +13,13 @@ const number_letters = ascii_set("0123456789.")
 // An operator comes before any shorter one that it starts with.
 const longest_first: List<Operator> = [:unequal, :at_most, :at_least, :equal, :less, :greater]
 
-// The input is in lower case, so a text is read from the same offsets in what was `typed`.
+// The input is in lower case, with plain spaces, so a text is read from the same offsets in what
+// was `typed`.
 type Parser { input: Scanner, typed: Str, table: read Table }
 
 pub fn parse(text: Str, table: Table) -> Condition fails Mistake {
-  lowered = text.lower_ascii()
-  var parser = Parser { input: scan.new(lowered, scan.Comments { line: "--" }), typed: text, table }
+  plain = with_plain_spaces(text).lower_ascii()
+  var parser = Parser { input: scan.new(plain, scan.Comments { line: "--" }), typed: text, table }
 
   parser.parse_clause() catch error {
     match error {
@@ -30,6 +31,9 @@ pub fn parse(text: Str, table: Table) -> Condition fails Mistake {
     }
   }
 }
+
+// A no-break space takes two bytes, so it becomes two spaces, and every offset stays as it was.
+pub fn with_plain_spaces(text: Str) -> Text { text.replace("\u{a0}", "  ") }
 
 fn Parser.parse_clause(edit self) -> Condition {
   _ = @eat("where")

@@ -30,8 +30,13 @@ fn can_be_written(value: Value) -> Bool {
   }
 }
 
-// A text with one of these would be drawn as another text. They're the control characters.
-fn is_hidden(character: Char) -> Bool { character is '\u{0}'..='\u{1f}' | '\u{7f}'..='\u{9f}' }
+const zero_width_space = '\u{200b}'
+
+// A text with one of these would be drawn as another text.
+fn is_hidden(character: Char) -> Bool {
+  is_control = character is '\u{0}'..='\u{1f}' | '\u{7f}'..='\u{9f}'
+  is_control or (character.is_space() and character != ' ') or character == zero_width_space
+}
 
 fn first_hidden(text: Str) -> Char? {
   for character in text.chars {

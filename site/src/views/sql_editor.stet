@@ -74,7 +74,8 @@ pub view SqlEditor(side: Side, on.close) {
 }
 
 // Marks the word that starts at this offset.
-fn mark_at(text: [u8], offset: Size) -> Mark {
+fn mark_at(typed: Str, offset: Size) -> Mark {
+  text = parser.with_plain_spaces(typed).into_bytes()
   before = text[..offset]
   start = if before.find_last('\n') is some(newline) { offset - newline - 1 } else { offset }
   length = text[offset..].find_where(byte => byte.is_space()) else (text.size - offset)
@@ -82,3 +83,4 @@ fn mark_at(text: [u8], offset: Size) -> Mark {
 }
 
 expect mark_at("price > 1\nAND cost > 2", 14) == Mark { line: 2, start: 4, end: 8 }
+expect mark_at("cost\u{a0}> 2", 0) == Mark { line: 1, start: 0, end: 4 }

@@ -1,9 +1,11 @@
 // Decides whether two filters pass the same rows, by trying every mix of their columns' samples.
 import ./conditions { Condition }
-import ./meaning { agree_on, comes_out, is_allowed, may_hold, pass_the_same_rows, passes_just_one }
+import ./meaning {
+  agree_on, comes_out, is_allowed, is_no_odder, may_hold, pass_the_same_rows, passes_just_one,
+}
 import ./negation { push_every_not }
 import ./rows { Column, Row, Value }
-import ./samples { Axis, Mark, has_mark, look_alike, marks }
+import ./samples { Axis, Mark, has_mark, is_as_plain, look_alike, marks }
 import ./search { Branch, branch_out, merge }
 import ./tables { Table }
 import ./truth { Truth }
@@ -124,10 +126,11 @@ pub fn Pair.check(self) -> Verdict {
   claim if result is :different(trial) { passes_just_one(@original, @rewrite, trial.row) }
   claim if result is :different(trial) | :same_rows(trial) { is_allowed(@table, trial.row) }
 
-  // If any allowed row would be a counterexample, then one is found, with no more missing values.
+  // If any allowed row would be a counterexample, then one is found. It has fewer missing values,
+  // or as many and no more negative ones.
   claim every row: Row {
     if is_allowed(@table, row) and passes_just_one(@original, @rewrite, row) {
-      result is :different(trial) and trial.row.missing_count() <= row.missing_count()
+      result is :different(trial) and is_no_odder(trial.row, row)
     }
   }
 

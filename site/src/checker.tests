@@ -97,8 +97,8 @@ fn nearby_values(definition: Definition) -> List<Value?> {
   values
 }
 
-// The fewest missing values in any nearby row that passes just one filter.
-fn fewest_missing(pair: Pair) -> Size? {
+// The fewest missing values, and then negative ones, in any nearby row that passes just one filter.
+fn least_oddness(pair: Pair) -> (Int, Int)? {
   var rows: List<Row> = [pair.table.typical_row()]
   for column in pair.table.columns() {
     values = nearby_values(pair.table.get(column))
@@ -106,7 +106,7 @@ fn fewest_missing(pair: Pair) -> Size? {
   }
 
   wrong = rows.filter(row => pair.original.passes(row) != pair.rewrite.passes(row))
-  wrong.map(row => row.missing_count()).min()
+  wrong.map(row => row.oddness()).min()
 }
 
 test "under any rules, the verdict matches a search of the nearby rows that they allow" (
@@ -120,10 +120,8 @@ test "under any rules, the verdict matches a search of the nearby rows that they
   rewrite = Condition.group(:any_of, [original, random_condition(second, table: table)])
   pair = Pair { table, original, rewrite }
 
-  fewest = fewest_missing(pair)
-  expect fewest
-    == if pair.check() is :different(trial) { some(trial.row.missing_count()) } else { none }
+  fewest = least_oddness(pair)
+  expect fewest == if pair.check() is :different(trial) { some(trial.row.oddness()) } else { none }
   expect pair.depends_on_rules()
-    == (fewest is none
-      and fewest_missing(Pair { ..pair, table: table.without_rules() }) is not none)
+    == (fewest is none and least_oddness(Pair { ..pair, table: table.without_rules() }) is not none)
 }

@@ -20,6 +20,28 @@ pub spec fn may_hold(definition: Definition, value: Value?) -> Bool {
   }
 }
 
+pub spec fn is_negative(value: Value?) -> Bool { value is some(:number(steps)) and steps < 0 }
+
+pub spec fn missing_in(row: Row) -> Int {
+  Int(row.first is none)
+    + Int(row.second is none)
+    + Int(row.third is none)
+    + Int(row.fourth is none)
+}
+
+pub spec fn negatives_in(row: Row) -> Int {
+  Int(is_negative(row.first))
+    + Int(is_negative(row.second))
+    + Int(is_negative(row.third))
+    + Int(is_negative(row.fourth))
+}
+
+// Whether a row has fewer missing values than another, or as many and no more negative ones.
+pub spec fn is_no_odder(row: Row, other: Row) -> Bool {
+  missing_in(row) < missing_in(other)
+    or (missing_in(row) == missing_in(other) and negatives_in(row) <= negatives_in(other))
+}
+
 // Whether the condition is known to have this answer. It's unknown if it has neither answer.
 pub spec fn comes_out(condition: Condition, row: Row, answer: Bool) -> Bool {
   match condition {

@@ -3,6 +3,7 @@
 // A number counts its column's smallest steps. So a price of 19.99 is 1999, a rating of 4.5 is 45,
 // and no stock count lies between 4 and 5.
 import json { Json }
+import ./meaning { missing_in, negatives_in }
 
 // A column is known by its place in the table. Saved work calls the places by the shop's names.
 pub type Column = first | second | third | fourth
@@ -93,6 +94,8 @@ pub fn Row.missing_count(self) -> Size {
 // Missing values count most, since NULL shouldn't get the blame for a rewrite that's wrong without
 // it. Then come negative ones, which a student might dismiss as impossible.
 pub fn Row.oddness(self) -> (Int, Int) {
+  claim result == (missing_in(self), negatives_in(self))
+
   (@missing_count(), Column.all.count(column => @get(column) is some(:number(steps)) and steps < 0))
 }
 

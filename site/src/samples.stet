@@ -4,7 +4,7 @@
 // A test only asks whether a value is missing, and which side of a constant it's on. So every value
 // has a stand-in among these samples, which no test can tell from it.
 import ./conditions { Condition }
-import ./meaning { may_hold }
+import ./meaning { is_negative, may_hold }
 import ./rows { Column, Constant, Number, Value }
 import ./tables { Definition }
 
@@ -38,6 +38,11 @@ pub spec fn look_alike(a: Value?, b: Value?, mark: Mark) -> Bool {
   }
 }
 
+// A sample is missing only for a missing value, and negative only for a negative or missing one.
+pub spec fn is_as_plain(sample: Value?, value: Value?) -> Bool {
+  value is none or (sample is not none and if is_negative(sample) { is_negative(value) })
+}
+
 pub fn marks(condition: Condition, column: Column) -> List<Mark> {
   claim every mark: Mark {
     if has_mark(condition, column, mark) { result.has(mark) }
@@ -64,6 +69,7 @@ pub fn Axis.stand_in(self, value: Value?) -> Value? {
   }
 
   claim if result is none { value is none }
+  claim if may_hold(@definition, value) { is_as_plain(result, value) }
 
   if @marks.is_empty() { return @definition.typical() }
   if value is none and not @definition.is_required { return none }
@@ -158,7 +164,7 @@ pub fn Axis.samples(self) -> List<Value?> {
   claim every value: Value? {
     if may_hold(@definition, value) {
       any sample in result {
-        (if sample is none { value is none })
+        is_as_plain(sample, value)
           and every mark in @marks { look_alike(value, sample, mark) }
       }
     }

@@ -33,9 +33,7 @@ type Likeness = (Condition, Condition, (Int, Int))
 fn Branch.likeness(self) -> Likeness { (@original, @rewrite, @row.oddness()) }
 
 pub spec fn are_alike(a: Branch, b: Branch) -> Bool {
-  a.original == b.original
-    and a.rewrite == b.rewrite
-    and a.row.missing_count() == b.row.missing_count()
+  a.original == b.original and a.rewrite == b.rewrite and a.row.oddness() == b.row.oddness()
 }
 
 pub fn merge(branches: [Branch]) -> List<Branch> {

@@ -8,7 +8,7 @@ spec fn cannot_tell(condition: Condition, a: Row, b: Row) -> Bool {
 spec fn stands_for(pair: Pair, sample: Row, row: Row) -> Bool {
   cannot_tell(pair.original, row, sample)
     and cannot_tell(pair.rewrite, row, sample)
-    and sample.missing_count() <= row.missing_count()
+    and is_no_odder(sample, row)
 }
 
 // If none of a condition's tests can tell two rows apart, then nor can the condition.
@@ -57,11 +57,11 @@ spec fn is_sound(pair: Pair, branch: Branch, done: Int) -> Bool {
     }
 }
 
-// Given the rest of this row, the branch ends as the row does, and it has no more missing so far.
+// Given the rest of this row, the branch ends as the row does, and it's no odder so far.
 spec fn leads_to(pair: Pair, branch: Branch, done: Int, row: Row) -> Bool {
   agree_on(branch.original, pair.original, row)
     and agree_on(branch.rewrite, pair.rewrite, row)
-    and branch.row.missing_count() <= spliced(row, done, pair.table.typical_row()).missing_count()
+    and is_no_odder(branch.row, spliced(row, done, pair.table.typical_row()))
 }
 
 spec fn is_complete(pair: Pair, branches: [Branch], done: Int) -> Bool {
@@ -73,7 +73,7 @@ spec fn is_complete(pair: Pair, branches: [Branch], done: Int) -> Bool {
 }
 
 spec fn can_replace(pair: Pair, column: Column, sample: Value?, value: Value?) -> Bool {
-  (if sample is none { value is none }) and every mark: Mark {
+  is_as_plain(sample, value) and every mark: Mark {
     if has_mark(pair.original, column, mark) or has_mark(pair.rewrite, column, mark) {
       look_alike(value, sample, mark)
     }

@@ -87,7 +87,13 @@ pub fn Axis.stand_in(self, value: Value?) -> Value? {
 // The pick may be out of range, but the range's end is then on the same stretch of the line.
 fn Axis.number_for(self, number: Int) -> Int {
   held = @definition.nearest_in_range(number)
-  @definition.nearest_in_range(@pick(@nearest_below(held), @nearest_above(held)))
+  (below, above) = (@nearest_below(held), @nearest_above(held))
+  picked = @definition.nearest_in_range(@pick(below, above))
+
+  // A student might dismiss a negative value as impossible.
+  is_zero_on_stretch = (below, above) == (@nearest_below(0), @nearest_above(0))
+  is_zero_allowed = @definition.nearest_in_range(0) == 0
+  if picked < 0 and is_zero_on_stretch and is_zero_allowed { 0 } else { picked }
 }
 
 fn Axis.names(self, value: Value) -> Bool { @marks.any(mark => mark == value) }
@@ -164,8 +170,7 @@ pub fn Axis.samples(self) -> List<Value?> {
   claim every value: Value? {
     if may_hold(@definition, value) {
       any sample in result {
-        is_as_plain(sample, value)
-          and every mark in @marks { look_alike(value, sample, mark) }
+        is_as_plain(sample, value) and every mark in @marks { look_alike(value, sample, mark) }
       }
     }
   }

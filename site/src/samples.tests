@@ -46,4 +46,8 @@ test tried_from {
   18, 21, "age IS NULL"            => "18"
   18, 21, "TRUE"                   => "18"
   4, 4, "age = 4"                  => "4"
+  -3, 0, "age IN (-10, 2)"         => "0"
+  -3, -1, "age IN (-10, 2)"        => "-3"
+  none, none, "age IN (-10, 0)"    => "-11 -10 -5 0 1"
+  none, none, "age IN (-2, 10)"    => "-3 -2 4 10 11"
 }

@@ -1,5 +1,5 @@
 // What the page tests do again and again.
-import test_tabs { BrowserTab, css, open_tab }
+import test_tabs { BrowserTab, css, open_blank_tab, open_tab }
 import ./checker { Pair }
 import ./copier { Copier }
 import ./drafts { Draft, table_from }
@@ -92,4 +92,23 @@ pub data RefusingCopier {}
 
 pub RefusingCopier is Copier {
   fn write(self, _text: Str) -> Copier.write { :refused }
+}
+
+// It has a column of each kind, and both kinds of rule.
+pub const staff = [
+  Draft { name: "status", kind: :text },
+  Draft { name: "age", is_required: true, lowest: "18", highest: "120" },
+  Draft { name: "weight", kind: :one_decimal },
+  Draft { name: "salary", kind: :two_decimals },
+]
+
+// The page saved this on the staff's table, after two safe rewrites and a typed one.
+pub const saved_staff: Str = embed "golden/saved_staff.json"
+
+// A tab that finds this text saved as it opens.
+pub fn open_saved(saved: Str) -> BrowserTab {
+  tab = open_blank_tab()
+  tab.store(:local, "notebook", saved)
+  tab.visit("/")
+  tab
 }

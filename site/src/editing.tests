@@ -75,6 +75,23 @@ test "a constant that doesn't fit is explained, and the field goes back" {
   expect tab.value(constant) == "4"
 }
 
+test "a field takes NULL in any case, and a number only if nothing else is with it" {
+  tab = open_tab(link("price > 10", "price > 10"))
+  constant = css(".side-rewrite [aria-label=Constant]")
+  tab.type(constant, "NuLl")
+  tab.press("enter")
+  expect sql_of(tab, "rewrite") == "WHERE price > NULL" and tab.count(css(".toast")) == 0
+
+  tab.type(constant, each("- 1", "7 -- why"))
+  tab.press("enter")
+  advice = "Compare price with NULL, or a number from -9999999.99 to 9999999.99 in steps of 0.01."
+  expect tab.has_text(css(".toast"), advice) and tab.value(constant) == "NULL"
+
+  tab.type(constant, "-.5")
+  tab.press("enter")
+  expect tab.value(constant) == "-0.5" and sql_of(tab, "rewrite") == "WHERE price > -0.5"
+}
+
 test "a safe rewrite gives what its menu item showed, and keeps the focus" {
   tab = open_tab("/")
   pick(tab, "menu-rewrite", "Wrap in NOT")

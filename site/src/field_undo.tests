@@ -45,6 +45,26 @@ test "before Enter, Ctrl+Z takes back only the typing" {
   expect sql_of(tab, "rewrite") == "WHERE NOT (price > 10)" and steps(tab).size == 2
 }
 
+test "in the original's field the keys act on both filters, and a refused constant keeps the Redo" {
+  set_time_limit(120s)
+  tab = open_in_chromium()
+  own = css(".side-original [aria-label=Constant]")
+  tab.type(own, "15")
+  tab.press("enter")
+  expect tab.texts(css(".sql")) == ["WHERE price > 15", "WHERE price > 15"]
+
+  tab.press("control+z")
+  expect tab.texts(css(".sql")) == ["WHERE price > 10", "WHERE price > 10"]
+  expect tab.value(own) == "10"
+
+  tab.type(own, "ten")
+  tab.press("enter")
+  expect tab.has_text(css(".toast"), "Compare price with NULL") and tab.value(own) == "10"
+
+  tab.press("control+shift+z")
+  expect tab.texts(css(".sql")) == ["WHERE price > 15", "WHERE price > 15"]
+}
+
 type Action =
   | type_number
   | type_the_same

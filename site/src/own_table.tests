@@ -3,7 +3,7 @@ import test_tabs { BrowserTab, css, open_tab }
 import ./drafts { Draft }
 import ./driver {
   edit_table, enter_table, headline, link, toggle_not_null, open_exercise, pick, sql_of, table_of,
-  type_sql,
+  open_saved, saved_staff, type_sql,
 }
 
 with test_tabs
@@ -172,4 +172,42 @@ test "a table that another tab changes under the dialog doesn't mix up the colum
   for tab in [first, second] {
     expect sql_of(tab, "original") == "WHERE stars > 1 AND stock > 2"
   }
+}
+
+test "swapping two names swaps them in the saved steps' titles, until one Undo" {
+  tab = open_saved(saved_staff)
+  open_exercise(tab, "Sandbox")
+  edit_table(tab, [
+    ("Name of column 1", "salary"),
+    ("Name of column 4", "status"),
+    ("Kind of column 4", "one decimal"),
+  ])
+  expect tab.count(css("dialog")) == 0 and table_of(tab)[3] == "status: one decimal"
+  expect tab.texts(css(".trail strong"))
+    == ["Start", "Factor out salary = 'open'", "Combine the tests of status", "Typed SQL"]
+  expect sql_of(tab, "rewrite") == "WHERE status > 10.5 AND salary = 'open'"
+  expect headline(tab) == "Equivalent"
+
+  tab.click("Undo")
+  expect tab.texts(css(".trail strong"))
+    == ["Start", "Factor out status = 'open'", "Combine the tests of salary", "Typed SQL"]
+}
+
+test "Ctrl+Z in Edit table doesn't undo the work behind it, and Escape drops what was typed" {
+  tab = open_tab(link("price > 10", "price > 10"))
+  pick(tab, "menu-rewrite", "Wrap in NOT")
+  tab.click("Edit table")
+  tab.type("Name of column 3", "units")
+  tab.focus("Cancel")
+  tab.press("control+z")
+  expect sql_of(tab, "rewrite") == "WHERE NOT (price > 10)"
+
+  tab.press("escape")
+  expect tab.count(css("dialog")) == 0 and table_of(tab) == shop_table
+  tab.click("Edit table")
+  expect tab.value("Name of column 3") == "stock"
+
+  tab.click("Cancel")
+  tab.click("Undo")
+  expect sql_of(tab, "rewrite") == "WHERE price > 10"
 }

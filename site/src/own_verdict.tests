@@ -3,7 +3,7 @@ import test_tabs { BrowserTab, css, open_tab }
 import ./drafts { Draft }
 import ./driver {
   depends, edit_table, field, headline, link, toggle_not_null, open_exercise, open_with_table, pick,
-  sql_of, type_sql,
+  link_with_table, sql_of, staff, type_sql,
 }
 
 with test_tabs
@@ -177,4 +177,33 @@ test "the map names a column that's tested, though its rules leave it one value"
   ])
   type_sql(tab, "original", "b = 4")
   expect tab.texts(css(".side-label"))[0] == "b" and tab.texts(css(".top-label")) == ["4"]
+}
+
+test "a test that's switched to another column, or back from IS NULL, starts within its range" {
+  tab = open_tab(link_with_table(staff, "status = 'open'", "status = 'open'"))
+  tab.type(css(".side-rewrite [aria-label=Column]"), "age")
+  expect sql_of(tab, "rewrite") == "WHERE age = 18"
+
+  for comparison in ["IS NULL", "<"] {
+    tab.type(css(".side-rewrite [aria-label=Comparison]"), comparison)
+  }
+
+  expect sql_of(tab, "rewrite") == "WHERE age < 18" and headline(tab) == for_any_row
+  expect witness(tab)[..2] == ["'open'", "18"]
+}
+
+test "a crowded map of four columns draws one layer, and says how to see the others" {
+  original = "a IN (1, 3, 5, 7) AND b IN (1, 3, 5, 7) AND c IN (1, 3, 5) AND d IS NULL"
+  columns = ["a", "b", "c", "d"].map(name => Draft { name })
+  tab = open_tab(link_with_table(columns, original, "FALSE"))
+  expect witness(tab) == ["1", "1", "1", "NULL"]
+  expect tab.texts(css(".tally")) == ["48 counterexamples in 1,600 rows"]
+  expect tab.texts(css("figcaption")) == ["c 1, d NULL"]
+  expect tab.count(css(".layer .tile")) == 100 and tab.count(css(".layer .counterexample")) == 16
+  expect tab.is_visible("That's too many to draw at once. Pick another c to see its layer.")
+  expect tab.is_visible("These rows all have the same d. Pick another to see its rows.")
+
+  tab.click("Try c 2")
+  expect tab.texts(css("figcaption")) == ["c 2, d NULL"]
+  expect tab.count(css(".layer .tile")) == 100 and tab.count(css(".layer .counterexample")) == 0
 }

@@ -1,7 +1,8 @@
 import test_tabs { BrowserTab, css, open_blank_tab, open_tab }
 import ./drafts { Draft }
 import ./driver {
-  depends, headline, link, open_exercise, open_with_table, pick, sql_of, table_of, type_sql,
+  depends, headline, link, open_exercise, open_with_table, pick, open_saved, saved_staff, sql_of,
+  staff, table_of, type_sql,
 }
 
 with test_tabs
@@ -265,4 +266,36 @@ test "an older page's link and saved work open with the shop's table, and no not
   expect sql_of(tab, "rewrite")
     == "WHERE (stock > 0 AND price < 15) OR (stock > 0 AND rating >= 4.5)"
   expect tab.count(css(".toast")) == 0
+}
+
+// The page copied this link when it saved `saved_staff`.
+const link_to_staff: Str = embed "golden/link_to_staff.txt"
+
+test "the same actions give exactly the text and the link that were recorded" {
+  set_time_limit(120s)
+  tab = open_with_table(staff)
+  original = "(status = 'open' AND salary > 10.5) OR (status = 'open' AND salary > 20)"
+  type_sql(tab, "original", original)
+  pick(tab, "menu-rewrite", "Factor out status = 'open'")
+  pick(tab, "menu-rewrite-1", "Combine the tests of salary")
+  expect sql_of(tab, "rewrite") == "WHERE status = 'open' AND salary > 10.5"
+
+  type_sql(tab, "rewrite", "salary > 10.5 AND status = 'open'")
+  tab.click("Copy link")
+  expect tab.stored(:local, "notebook") == saved_staff and tab.copied() == link_to_staff
+}
+
+test "the recorded text opens with its table, all its steps and no notice" {
+  tab = open_saved(saved_staff)
+  open_exercise(tab, "Sandbox")
+  expect table_of(tab) == [
+    "status: text",
+    "age: whole number, NOT NULL, 18 to 120",
+    "weight: one decimal",
+    "salary: two decimals",
+  ]
+  expect tab.texts(css(".trail strong"))
+    == ["Start", "Factor out status = 'open'", "Combine the tests of salary", "Typed SQL"]
+  expect sql_of(tab, "rewrite") == "WHERE salary > 10.5 AND status = 'open'"
+  expect headline(tab) == "Equivalent" and tab.count(css(".toast")) == 0
 }

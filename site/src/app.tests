@@ -1,6 +1,6 @@
 import test_tabs { css, open_tab }
 import ./drafts { Draft }
-import ./driver { link_with_table, open_exercise }
+import ./page_tests/driver { link_with_table, open_exercise }
 
 with test_tabs
 

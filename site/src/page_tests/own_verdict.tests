@@ -1,6 +1,6 @@
 // The verdict, the number lines, the map and the menus, on a table of one's own.
 import test_tabs { BrowserTab, css, open_tab }
-import ./drafts { Draft }
+import ../drafts { Draft }
 import ./driver {
   depends, edit_table, field, headline, link, toggle_not_null, open_exercise, open_with_table, pick,
   link_with_table, sql_of, staff, type_sql,

@@ -1,8 +1,8 @@
 // The page at 360 px wide, and its longest names and texts at 1280 px too.
 import test_tabs { BoundingBox, BrowserTab, css, open_blank_tab }
-import ./drafts { Draft }
+import ../drafts { Draft }
 import ./driver { edit_table, link, link_with_table, open_exercise, pick, type_sql }
-import ./exercises { Topic }
+import ../exercises { Topic }
 
 with test_tabs
 

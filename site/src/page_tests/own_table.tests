@@ -1,6 +1,6 @@
 // Changing the sandbox's table.
 import test_tabs { BrowserTab, css, open_tab }
-import ./drafts { Draft }
+import ../drafts { Draft }
 import ./driver {
   edit_table, enter_table, headline, link, toggle_not_null, open_exercise, pick, sql_of, table_of,
   open_saved, saved_staff, type_sql,

@@ -1,5 +1,5 @@
 import test_tabs { BrowserTab, css, open_blank_tab, open_tab }
-import ./drafts { Draft }
+import ../drafts { Draft }
 import ./driver {
   depends, headline, link, open_exercise, open_with_table, pick, open_saved, saved_staff, sql_of,
   staff, table_of, type_sql,
@@ -166,7 +166,7 @@ test "a link is refused if either filter is past the size limit" {
 }
 
 // The page saved this before it kept a mistake as a step of its own.
-const older_save: Str = embed "golden/saved_before_runs.json"
+const older_save: Str = embed "../golden/saved_before_runs.json"
 
 test "an older page's work opens with all its steps and ticks, and no edit overwrites them" {
   tab = open_blank_tab()
@@ -249,7 +249,7 @@ test "a bad table in storage costs only the sandbox, which a notice names" {
 }
 
 // The page saved this work, and copied this link to it, before the sandbox had a table.
-const save_before_tables: Str = embed "golden/saved_before_tables.json"
+const save_before_tables: Str = embed "../golden/saved_before_tables.json"
 
 const link_before_tables = "/?original=%28stock%20%3E%200%20AND%20price%20%3C%2015%29%20OR%20%28"
   + "rating%20%3E%3D%204.5%20AND%20stock%20%3E%200%29&rewrite=%28%28stock%20%3E%200%20AND%20price%20"
@@ -269,7 +269,7 @@ test "an older page's link and saved work open with the shop's table, and no not
 }
 
 // The page copied this link when it saved `saved_staff`.
-const link_to_staff: Str = embed "golden/link_to_staff.txt"
+const link_to_staff: Str = embed "../golden/link_to_staff.txt"
 
 test "the same actions give exactly the text and the link that were recorded" {
   set_time_limit(120s)

@@ -1,12 +1,12 @@
 // What Edit table does when another tab changes the sandbox while it's open.
 import test_tabs { BrowserTab, css, open_tab }
-import ./drafts { Draft, drafts_of }
+import ../drafts { Draft, drafts_of }
 import ./driver {
   edit_table, headline, link, link_with_table, open_exercise, pick, sql_of, table_of,
   toggle_not_null, type_sql,
 }
-import ./rows { Kind }
-import ./tables { shop }
+import ../rows { Kind }
+import ../tables { shop }
 
 with test_tabs
 

@@ -1,9 +1,9 @@
 // The notices and dialogs, in a browser that refuses the clipboard.
 import json
 import test_tabs { css, open_tab }
-import ./copier { Copier }
+import ../copier { Copier }
 import ./driver { RefusingCopier, field, link, pick }
-import ./exercises { Topic }
+import ../exercises { Topic }
 
 with test_tabs, Copier = RefusingCopier {}
 

@@ -1,6 +1,6 @@
 // A counterexample isn't negative where an ordinary value would do.
 import test_tabs { BrowserTab, css, open_tab }
-import ./drafts { Draft }
+import ../drafts { Draft }
 import ./driver { link, link_with_table }
 
 with test_tabs

@@ -1,6 +1,6 @@
 // Whatever a mouse can reach, the keyboard can too.
 import test_tabs { BrowserTab, css, open_tab }
-import ./copier { Copier }
+import ../copier { Copier }
 import ./driver { RefusingCopier, link, open_exercise }
 
 with test_tabs, Copier = RefusingCopier {}

@@ -1,6 +1,6 @@
 // Combining the tests of one column from the rewrite's menus.
 import test_tabs { BrowserTab, css, open_tab }
-import ./drafts { Draft }
+import ../drafts { Draft }
 import ./driver {
   edit_table, headline, link, link_with_table, open_exercise, pick, sql_of, type_sql,
 }

@@ -2,7 +2,7 @@
 import json
 import test_tabs { BrowserTab, css, open_blank_tab, open_tab, wait }
 import ./driver { open_exercise, pick, sql_of }
-import ./helpers { parse }
+import ../helpers { parse }
 
 with test_tabs
 

@@ -1,10 +1,10 @@
 // What the page tests do again and again.
 import test_tabs { BrowserTab, css, open_blank_tab, open_tab }
-import ./checker { Pair }
-import ./copier { Copier }
-import ./drafts { Draft, table_from }
-import ./links { query_for }
-import ./parser { parse }
+import ../checker { Pair }
+import ../copier { Copier }
+import ../drafts { Draft, table_from }
+import ../links { query_for }
+import ../parser { parse }
 
 pub fn headline(tab: BrowserTab) -> Text { tab.texts(css(".verdict h2"))[0] }
 
@@ -103,7 +103,7 @@ pub const staff = [
 ]
 
 // The page saved this on the staff's table, after two safe rewrites and a typed one.
-pub const saved_staff: Str = embed "golden/saved_staff.json"
+pub const saved_staff: Str = embed "../golden/saved_staff.json"
 
 // A tab that finds this text saved as it opens.
 pub fn open_saved(saved: Str) -> BrowserTab {

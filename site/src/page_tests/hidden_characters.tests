@@ -1,6 +1,6 @@
 // Texts that would be drawn as other texts.
 import test_tabs { BrowserTab, css, open_blank_tab, open_tab }
-import ./drafts { Draft }
+import ../drafts { Draft }
 import ./driver { headline, link_with_table, open_exercise, pick, sql_of }
 
 with test_tabs

@@ -2,11 +2,11 @@
 // text.
 import random
 import test_tabs { BrowserTab, css, open_tab }
-import ./checker { Pair }
+import ../checker { Pair }
 import ./driver { headline, link, toggle_not_null, open_exercise, pick, table_of }
-import ./helpers { parse }
-import ./tables { Definition, Table, shop }
-import ./tree
+import ../helpers { parse }
+import ../tables { Definition, Table, shop }
+import ../tree
 
 with test_tabs
 

@@ -1,13 +1,13 @@
 import test_tabs { css, open_tab }
 import ./drafts { Draft }
-import ./page_tests/driver { link_with_table, open_exercise }
+import ./page_tests/driver { link_with_table, open_exercise, open_sandbox, witness }
 
 with test_tabs
 
 test "the page opens on a counterexample, marked on both trees" {
   tab = open_tab("/")
   expect tab.is_visible("Not equivalent, but only when a value is missing")
-  expect tab.texts(css(".witness dd")) == ["NULL", "4", "5"]
+  expect witness(tab) == ["NULL", "4", "5"]
   expect tab.texts(css("[aria-label=Original] .truth"))
     == ["UNKNOWN", "TRUE", "UNKNOWN", "UNKNOWN", "UNKNOWN"]
   expect tab.texts(css("[aria-label=Rewrite] .truth")) == ["TRUE"]
@@ -25,8 +25,7 @@ test "the widest exercise fits a phone" {
 
 test "no run of clicks and typing makes the page panic" {
   set_time_limit(180s)
-  tab = open_tab("/")
-  open_exercise(tab, "Sandbox")
+  tab = open_sandbox()
   tab.run_random_steps(80)
 }
 

@@ -2,14 +2,13 @@
 import test_tabs { BrowserTab, css, open_tab }
 import ../drafts { Draft }
 import ./driver {
-  edit_table, headline, link, link_with_table, open_exercise, pick, sql_of, type_sql,
+  edit_table, headline, link, link_with_table, open_sandbox, pick, sql_of, step_titles, type_sql,
 }
 
 with test_tabs
 
 fn open_on(filter: Str) -> BrowserTab {
-  tab = open_tab("/")
-  open_exercise(tab, "Sandbox")
+  tab = open_sandbox()
   type_sql(tab, "original", filter)
   tab
 }
@@ -41,7 +40,7 @@ test "combining is previewed on the rewrite alone, and is one step and one Undo"
   pick(tab, "menu-rewrite", of_price)
   expect tab.texts(css(".sql")) == ["WHERE {filter}", "WHERE {combined}"]
   expect headline(tab) == "Equivalent"
-  expect tab.texts(css(".trail strong")) == ["Start", of_price]
+  expect step_titles(tab) == ["Start", of_price]
 
   tab.click("Undo")
   expect tab.texts(css(".trail p")) == [filter] and sql_of(tab, "rewrite") == "WHERE {filter}"
@@ -111,7 +110,7 @@ test "renaming the column renames it in the step's title, which outlasts a reloa
   pick(tab, "menu-rewrite", of_status)
   edit_table(tab, [("Name of column 1", "state")])
   tab.reload()
-  expect tab.texts(css(".trail strong")) == ["Start", "Combine the tests of state"]
+  expect step_titles(tab) == ["Start", "Combine the tests of state"]
   expect tab.texts(css(".trail p"))[1] == "state = 'open'"
 }
 

@@ -1,7 +1,9 @@
 // What the page does with saved work that's been damaged.
 import json
-import test_tabs { BrowserTab, css, open_blank_tab, open_tab, wait }
-import ./driver { open_exercise, pick, sql_of }
+import test_tabs { BrowserTab, css, open_tab, wait }
+import ./driver {
+  open_exercise, open_saved, pick, reopen_with, spoiled, sql_of, step_titles, ticks,
+}
 import ../helpers { parse }
 
 with test_tabs
@@ -14,20 +16,6 @@ fn tab_with_work() -> BrowserTab {
   pick(tab, "menu-rewrite", "Push every NOT all the way in")
   tab
 }
-
-fn spoiled(tab: BrowserTab, piece: Str, replacement: Str) -> Text {
-  saved = tab.stored(:local, "notebook") else panic("nothing was saved")
-  expect saved.contains(piece)
-  saved.replace(piece, replacement)
-}
-
-// This writes while the page is closed, so that it finds the text as it opens.
-fn reopen_with(tab: BrowserTab, saved: Text) {
-  tab.store(:local, "notebook", saved, is_heard: false)
-  tab.reload()
-}
-
-fn ticks(tab: BrowserTab) -> List<Text> { tab.texts(css(".solved + .topic")) }
 
 fn notices(tab: BrowserTab) -> List<Text> {
   tab.texts(css(".toast")).map(text => Text(text.strip_suffix(" ×") else text))
@@ -68,16 +56,14 @@ test "an earlier step past the size limit costs its exercise's work, but not its
   expect ticks(tab) == ["Push the NOT"]
   if tests == 17 {
     expect notices(tab) == [every_price_notice.replace("Every price", "Push the NOT")]
-    expect tab.texts(css(".trail strong")) == ["Start"]
+    expect step_titles(tab) == ["Start"]
   } else {
     expect notices(tab) == [] and tab.count(css(".trail li")) == 3
   }
 }
 
 test "a notice says so if none of the saved work can be read" {
-  tab = open_blank_tab()
-  tab.store(:local, "notebook", each("[oops", "", "null", "[]", `{"other":1}`))
-  tab.visit("/")
+  tab = open_saved(each("[oops", "", "null", "[]", `{"other":1}`))
   expect notices(tab) == ["Your saved work couldn't be read, so the lab starts afresh."]
 
   pick(tab, "menu-rewrite", "Wrap in NOT")
@@ -118,9 +104,7 @@ test "damage that's done while the page is open costs just as little" {
 }
 
 test "a tick that's written by hand is trusted" {
-  tab = open_blank_tab()
-  tab.store(:local, "notebook", each(`{"solved":["tangle"]}`, `{"benches":[],"solved":["tangle"]}`))
-  tab.visit("/")
+  tab = open_saved(each(`{"solved":["tangle"]}`, `{"benches":[],"solved":["tangle"]}`))
   expect ticks(tab) == ["The tangle"] and notices(tab) == []
 }
 

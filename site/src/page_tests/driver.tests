@@ -6,10 +6,66 @@ import ../drafts { Draft, table_from }
 import ../links { query_for }
 import ../parser { parse }
 
+// Opening the page.
+
+// The address that opens these two filters in the sandbox.
+pub fn link(original: Str, rewrite: Str) -> Text {
+  "/?original={original}&rewrite={rewrite}".replace(" ", "%20")
+}
+
+pub fn link_with_table(columns: [Draft], original: Str, rewrite: Str) -> Text {
+  table = table_from(columns)
+  "/{query_for(Pair { table, original: parse(original, table), rewrite: parse(rewrite, table) })}"
+}
+
+pub fn open_exercise(tab: BrowserTab, title: Str) { tab.click(css(".topic", text: title)) }
+
+pub fn open_sandbox(browser: Str = "tab") -> BrowserTab {
+  tab = open_tab("/", browser: browser)
+  open_exercise(tab, "Sandbox")
+  tab
+}
+
+// A new sandbox on this table, with both filters TRUE.
+pub fn open_with_table(columns: [Draft]) -> BrowserTab {
+  tab = open_sandbox()
+  enter_table(tab, columns)
+  tab.click("Start afresh")
+  tab
+}
+
+pub fn open_on_phone(address: Str, has_touch: Bool = true) -> BrowserTab {
+  tab = open_blank_tab()
+  tab.resize(360, 740)
+  if has_touch { tab.add_touch_screen() }
+  tab.visit(address)
+  tab
+}
+
+// Reading the page.
+
 pub fn headline(tab: BrowserTab) -> Text { tab.texts(css(".verdict h2"))[0] }
+
+pub fn depends(tab: BrowserTab) -> Bool {
+  tab.has_text(css(".verdict"), "This depends on the table's rules.")
+}
+
+// The values in the verdict's row.
+pub fn witness(tab: BrowserTab) -> List<Text> { tab.texts(css(".witness dd")) }
 
 // The side is "original" or "rewrite".
 pub fn sql_of(tab: BrowserTab, side: Str) -> Text { tab.texts(css(".side-{side} .sql"))[0] }
+
+pub fn step_titles(tab: BrowserTab) -> List<Text> { tab.texts(css(".trail strong")) }
+
+pub fn ticks(tab: BrowserTab) -> List<Text> { tab.texts(css(".solved + .topic")) }
+
+pub fn table_of(tab: BrowserTab) -> List<Text> {
+  (names, details) = (tab.texts(css(".own-table dt")), tab.texts(css(".own-table dd")))
+  List.filled_by(names.size, at => "{names[at]}: {details[at]}")
+}
+
+// Changing a filter.
 
 // Picks an item from the menu whose button has this id, such as "menu-rewrite-0-1".
 pub fn pick(tab: BrowserTab, menu: Str, item: Str) {
@@ -22,11 +78,24 @@ pub fn field(side: Str, test: Str, name: Str) -> Text {
   css(".side-{side} [aria-label='{test}'] [aria-label={name}]")
 }
 
+// The constant's field, in a filter that has just one.
+pub fn constant_field(side: Str) -> Text { css(".side-{side} [aria-label=Constant]") }
+
 pub fn type_sql(tab: BrowserTab, side: Str, text: Str) {
   tab.click("Type SQL for the {side}")
   tab.type("SQL", text)
   tab.click("Use this filter")
 }
+
+// Changing the table.
+
+// It has a column of each kind, and both kinds of rule.
+pub const staff = [
+  Draft { name: "status", kind: :text },
+  Draft { name: "age", is_required: true, lowest: "18", highest: "120" },
+  Draft { name: "weight", kind: :one_decimal },
+  Draft { name: "salary", kind: :two_decimals },
+]
 
 // Fills in Edit table with these columns alone, and submits it.
 pub fn enter_table(tab: BrowserTab, columns: [Draft]) {
@@ -45,15 +114,6 @@ pub fn enter_table(tab: BrowserTab, columns: [Draft]) {
   tab.click("Use this table")
 }
 
-// A new sandbox on this table, with both filters TRUE.
-pub fn open_with_table(columns: [Draft]) -> BrowserTab {
-  tab = open_tab("/")
-  open_exercise(tab, "Sandbox")
-  enter_table(tab, columns)
-  tab.click("Start afresh")
-  tab
-}
-
 // One use of Edit table, which fills in these fields.
 pub fn edit_table(tab: BrowserTab, fields: [(Str, Str)]) {
   tab.click("Edit table")
@@ -67,40 +127,7 @@ pub fn toggle_not_null(tab: BrowserTab, number: Int) {
   tab.click("Use this table")
 }
 
-pub fn table_of(tab: BrowserTab) -> List<Text> {
-  (names, details) = (tab.texts(css(".own-table dt")), tab.texts(css(".own-table dd")))
-  List.filled_by(names.size, at => "{names[at]}: {details[at]}")
-}
-
-pub fn depends(tab: BrowserTab) -> Bool {
-  tab.has_text(css(".verdict"), "This depends on the table's rules.")
-}
-
-pub fn open_exercise(tab: BrowserTab, title: Str) { tab.click(css(".topic", text: title)) }
-
-// The address that opens these two filters in the sandbox.
-pub fn link(original: Str, rewrite: Str) -> Text {
-  "/?original={original}&rewrite={rewrite}".replace(" ", "%20")
-}
-
-pub fn link_with_table(columns: [Draft], original: Str, rewrite: Str) -> Text {
-  table = table_from(columns)
-  "/{query_for(Pair { table, original: parse(original, table), rewrite: parse(rewrite, table) })}"
-}
-
-pub data RefusingCopier {}
-
-pub RefusingCopier is Copier {
-  fn write(self, _text: Str) -> Copier.write { :refused }
-}
-
-// It has a column of each kind, and both kinds of rule.
-pub const staff = [
-  Draft { name: "status", kind: :text },
-  Draft { name: "age", is_required: true, lowest: "18", highest: "120" },
-  Draft { name: "weight", kind: :one_decimal },
-  Draft { name: "salary", kind: :two_decimals },
-]
+// Saved work, and other tabs.
 
 // The page saved this on the staff's table, after two safe rewrites and a typed one.
 pub const saved_staff: Str = embed "../golden/saved_staff.json"
@@ -111,4 +138,42 @@ pub fn open_saved(saved: Str) -> BrowserTab {
   tab.store(:local, "notebook", saved)
   tab.visit("/")
   tab
+}
+
+// The saved text, with a piece of it replaced.
+pub fn spoiled(tab: BrowserTab, piece: Str, replacement: Str) -> Text {
+  saved = tab.stored(:local, "notebook") else panic("nothing was saved")
+  expect saved.contains(piece)
+  saved.replace(piece, replacement)
+}
+
+// This writes while the page is closed, so that it finds the text as it opens.
+pub fn reopen_with(tab: BrowserTab, saved: Text) {
+  tab.store(:local, "notebook", saved, is_heard: false)
+  tab.reload()
+}
+
+// Works in another tab, which starts on the sandbox. This one misses that save unless `is_heard`,
+// as it would if it were frozen.
+pub fn elsewhere(tab: BrowserTab, is_heard: Bool, work: fn(BrowserTab)) {
+  other = open_sandbox(browser: "other")
+  other.store(:local, "notebook", tab.stored(:local, "notebook"))
+  work(other)
+  tab.store(:local, "notebook", other.stored(:local, "notebook"), is_heard: is_heard)
+  other.close()
+}
+
+// The clipboard.
+
+// Presses Copy link, and returns what follows the link's question mark.
+pub fn copied_query(tab: BrowserTab) -> Text {
+  tab.click("Copy link")
+  (_, some(query)) = (tab.copied() else "").cut('?') else panic("no link was copied")
+  query
+}
+
+pub data RefusingCopier {}
+
+pub RefusingCopier is Copier {
+  fn write(self, _text: Str) -> Copier.write { :refused }
 }

@@ -1,5 +1,5 @@
 import test_tabs { css, open_tab }
-import ./driver { field, headline, link, pick, sql_of }
+import ./driver { constant_field, field, headline, link, pick, sql_of, step_titles, witness }
 
 with test_tabs
 
@@ -16,7 +16,7 @@ test "a wrong rewrite is mended from the menus" {
   expect sql_of(tab, "rewrite") == "WHERE rating >= 4 AND price IS NOT NULL"
   expect headline(tab) == "Equivalent, but don't negate them"
   expect tab.has_text(css(".finding"), "the original is UNKNOWN and the rewrite is FALSE")
-  expect tab.texts(css(".witness dd")) == ["NULL", "4", "5"]
+  expect witness(tab) == ["NULL", "4", "5"]
 }
 
 test "a test's column, comparison and constant can each be changed" {
@@ -77,7 +77,7 @@ test "a constant that doesn't fit is explained, and the field goes back" {
 
 test "a field takes NULL in any case, and a number only if nothing else is with it" {
   tab = open_tab(link("price > 10", "price > 10"))
-  constant = css(".side-rewrite [aria-label=Constant]")
+  constant = constant_field("rewrite")
   tab.type(constant, "NuLl")
   tab.press("enter")
   expect sql_of(tab, "rewrite") == "WHERE price > NULL" and tab.count(css(".toast")) == 0
@@ -138,8 +138,7 @@ test "the steps show where a rewrite went wrong" {
   tab.click("From original")
   pick(tab, "menu-rewrite-1", "Pull a NOT outward (De Morgan)")
   pick(tab, "menu-rewrite-1", "Remove this NOT")
-  expect tab.texts(css(".trail strong"))
-    == ["Start", "Pull a NOT outward (De Morgan)", "Edited freely"]
+  expect step_titles(tab) == ["Start", "Pull a NOT outward (De Morgan)", "Edited freely"]
   expect tab.texts(css(".trail small")) == ["equivalent", "equivalent", "not equivalent"]
   expect tab.texts(css(".trail p")) == [
     "rating >= 4 AND (price <= 20 OR price > 20)",

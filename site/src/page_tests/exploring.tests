@@ -1,5 +1,5 @@
 import test_tabs { css, open_tab }
-import ./driver { link, open_exercise, pick }
+import ./driver { link, open_exercise, pick, witness }
 
 with test_tabs
 
@@ -18,7 +18,7 @@ test "another row changes the marks, but not the verdict's row" {
   tab.click("Try rating NULL")
   expect tab.texts(css(".side-original .truth")) == ["UNKNOWN", "UNKNOWN", "TRUE", "FALSE", "TRUE"]
   expect tab.texts(css(".fate")) == ["drops the row", "drops the row"]
-  expect tab.texts(css(".witness dd")) == ["NULL", "4", "5"]
+  expect witness(tab) == ["NULL", "4", "5"]
 
   tab.click("Mark it on the trees")
   expect tab.texts(css(".fate")) == ["drops the row", "keeps the row"]
@@ -40,7 +40,7 @@ test "an exercise opens on its own counterexample, though a row was chosen in th
   tab = open_tab("/")
   tab.click("Try price 21")
   open_exercise(tab, "Otherwise")
-  expect tab.texts(css(".witness dd")) == ["20", "1", "NULL"]
+  expect witness(tab) == ["20", "1", "NULL"]
   expect tab.texts(css(".stop[aria-pressed=true] .value")) == ["1", "NULL"]
   expect tab.texts(css(".side-original .truth"))
     == ["UNKNOWN", "UNKNOWN", "UNKNOWN", "UNKNOWN", "TRUE"]
@@ -96,7 +96,7 @@ test "a number line has the constants of both filters" {
   tab = open_tab("/?original=price>3&rewrite=price>=4")
   expect tab.texts(css(".stop .value")) == ["NULL", "2", "3", "3.5", "4", "5"]
   expect tab.texts(css(".stop small")) == ["missing", "below", "on", "between", "on", "above"]
-  expect tab.texts(css(".witness dd"))[0] == "3.5"
+  expect witness(tab)[0] == "3.5"
 }
 
 test "each box has its own words, and the color of its own value" {

@@ -1,54 +1,53 @@
 // Ctrl+Z and Ctrl+Shift+Z in a constant's field.
 import random
 import test_tabs { BrowserTab, css, open_tab }
-import ./driver { headline, link, open_exercise, pick, sql_of }
+import ./driver { constant_field, headline, link, open_exercise, pick, sql_of, step_titles }
 
 with test_tabs
-
-fn constant() -> Text { css(".side-rewrite [aria-label=Constant]") }
 
 // Asking for the layout moves a test to Chromium, whose fields have an undo of their own.
 fn open_in_chromium() -> BrowserTab {
   tab = open_tab(link("price > 10", "price > 10"))
-  _ = tab.bounding_box(constant())
+  _ = tab.bounding_box(constant_field("rewrite"))
   tab
 }
-
-fn steps(tab: BrowserTab) -> List<Text> { tab.texts(css(".trail strong")) }
 
 test "after Enter, the keys undo and redo the edit, and the field shows the result" {
   set_time_limit(120s)
   tab = open_in_chromium()
-  tab.type(constant(), "15")
+  tab.type(constant_field("rewrite"), "15")
   tab.press("enter")
-  expect headline(tab).starts_with("Not equivalent") and steps(tab) == ["Start", "Edited freely"]
+  expect headline(tab).starts_with("Not equivalent")
+    and step_titles(tab) == ["Start", "Edited freely"]
 
   tab.press("control+z")
-  expect tab.value(constant()) == "10" and sql_of(tab, "rewrite") == "WHERE price > 10"
-  expect headline(tab) == "Equivalent" and steps(tab) == ["Start"]
+  expect tab.value(constant_field("rewrite")) == "10"
+    and sql_of(tab, "rewrite") == "WHERE price > 10"
+  expect headline(tab) == "Equivalent" and step_titles(tab) == ["Start"]
 
   tab.press("control+shift+z")
-  expect tab.value(constant()) == "15" and steps(tab) == ["Start", "Edited freely"]
+  expect tab.value(constant_field("rewrite")) == "15"
+    and step_titles(tab) == ["Start", "Edited freely"]
 
   tab.press("control+z")
   tab.press("tab")
-  expect steps(tab) == ["Start"] and tab.is_enabled("Redo")
+  expect step_titles(tab) == ["Start"] and tab.is_enabled("Redo")
 }
 
 test "before Enter, Ctrl+Z takes back only the typing" {
   set_time_limit(120s)
   tab = open_in_chromium()
   pick(tab, "menu-rewrite", "Wrap in NOT")
-  tab.type(constant(), "15")
+  tab.type(constant_field("rewrite"), "15")
   tab.press("control+z")
-  expect tab.value(constant()) == "10"
-  expect sql_of(tab, "rewrite") == "WHERE NOT (price > 10)" and steps(tab).size == 2
+  expect tab.value(constant_field("rewrite")) == "10"
+  expect sql_of(tab, "rewrite") == "WHERE NOT (price > 10)" and step_titles(tab).size == 2
 }
 
 test "in the original's field the keys act on both filters, and a refused constant keeps the Redo" {
   set_time_limit(120s)
   tab = open_in_chromium()
-  own = css(".side-original [aria-label=Constant]")
+  own = constant_field("original")
   tab.type(own, "15")
   tab.press("enter")
   expect tab.texts(css(".sql")) == ["WHERE price > 15", "WHERE price > 15"]
@@ -99,7 +98,7 @@ fn Model.enter(edit self) {
 }
 
 fn Model.type_in(edit self, tab: BrowserTab, text: Text) {
-  tab.type(constant(), text)
+  tab.type(constant_field("rewrite"), text)
   (@typing, @taken_back) = (text, none)
 }
 
@@ -110,11 +109,11 @@ fn Model.act(edit self, tab: BrowserTab, other: BrowserTab, action: Action, fres
     :type_the_same => @type_in(tab, "{@judged.limit}")
     :type_nonsense => @type_in(tab, "ten")
     :enter | :leave => {
-      tab.press_in(constant(), if action == :enter { "enter" } else { "tab" })
+      tab.press_in(constant_field("rewrite"), if action == :enter { "enter" } else { "tab" })
       @enter()
     }
     :undo => {
-      tab.press_in(constant(), "control+z")
+      tab.press_in(constant_field("rewrite"), "control+z")
       if @typing is none and @past.pop() is some(earlier) {
         @future.push(replace(edit @judged, earlier))
       }
@@ -122,7 +121,7 @@ fn Model.act(edit self, tab: BrowserTab, other: BrowserTab, action: Action, fres
       @taken_back = @typing.take()
     }
     :redo => {
-      tab.press_in(constant(), "control+shift+z")
+      tab.press_in(constant_field("rewrite"), "control+shift+z")
       if @typing is not none { return }
       match @future.pop() {
         some(later) => @past.push(replace(edit @judged, later))
@@ -135,7 +134,7 @@ fn Model.act(edit self, tab: BrowserTab, other: BrowserTab, action: Action, fres
       @change(Rewrite { ..@judged, is_negated: not @judged.is_negated })
     }
     :edit_in_other_tab => {
-      other.type(constant(), "{fresh}")
+      other.type(constant_field("rewrite"), "{fresh}")
       other.press("enter")
       (@judged.limit, @past, @future) = (fresh, [], [])
     }
@@ -156,7 +155,7 @@ fn run_session(actions: [Action]) {
     judged = "price > {model.judged.limit}"
     expect sql_of(tab, "rewrite")
       == if model.judged.is_negated { "WHERE NOT ({judged})" } else { "WHERE {judged}" }
-    expect tab.value(constant()) == (model.typing else "{model.judged.limit}")
+    expect tab.value(constant_field("rewrite")) == (model.typing else "{model.judged.limit}")
     expect tab.is_enabled("Undo") == not model.past.is_empty()
     expect tab.is_enabled("Redo") == not model.future.is_empty()
   }
@@ -172,7 +171,7 @@ test "a field holds the judged constant or unentered typing, and the keys act on
 test "an Undo that removes the field is made once, and the keys go on working" {
   tab = open_tab(link("price > 10", "price > 10"))
   for _ in 0..2 { pick(tab, "menu-rewrite", "Wrap in NOT") }
-  tab.press_in(constant(), "control+z")
+  tab.press_in(constant_field("rewrite"), "control+z")
   expect sql_of(tab, "rewrite") == "WHERE NOT (price > 10)"
   tab.press("control+shift+z")
   expect sql_of(tab, "rewrite") == "WHERE NOT (NOT (price > 10))"

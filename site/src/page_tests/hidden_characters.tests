@@ -1,7 +1,10 @@
 // Texts that would be drawn as other texts.
-import test_tabs { BrowserTab, css, open_blank_tab, open_tab }
+import test_tabs { BrowserTab, css, open_tab }
 import ../drafts { Draft }
-import ./driver { headline, link_with_table, open_exercise, pick, sql_of }
+import ./driver {
+  constant_field, headline, link_with_table, open_exercise, pick, reopen_with, spoiled, sql_of,
+  step_titles, ticks,
+}
 
 with test_tabs
 
@@ -10,8 +13,6 @@ const in_review = "status = 'in review'"
 fn address() -> Text {
   link_with_table([Draft { name: "status", kind: :text }], in_review, in_review)
 }
-
-fn constant() -> Text { css(".side-rewrite [aria-label=Constant]") }
 
 // Each character has its code, and then its spelling in a link and in JSON.
 const hidden: List<(Text, Text, Text, Text)> = [
@@ -29,8 +30,9 @@ fn paste_sql(tab: BrowserTab, text: Str) {
 }
 
 fn expect_unchanged(tab: BrowserTab) {
-  expect sql_of(tab, "rewrite") == "WHERE {in_review}" and tab.value(constant()) == "'in review'"
-  expect tab.texts(css(".trail strong")) == ["Start"]
+  expect sql_of(tab, "rewrite") == "WHERE {in_review}"
+    and tab.value(constant_field("rewrite")) == "'in review'"
+  expect step_titles(tab) == ["Start"]
 }
 
 test "Type SQL refuses a text with a hidden character, and gives its code" {
@@ -48,8 +50,8 @@ test "Type SQL refuses a text with a hidden character, and gives its code" {
 test "a constant's field refuses it too, and goes back" {
   (character, code, _, _) = hidden[each(1..hidden.size)]
   tab = open_tab(address())
-  tab.type(constant(), "")
-  tab.paste(constant(), "'in{character}review'")
+  tab.type(constant_field("rewrite"), "")
+  tab.paste(constant_field("rewrite"), "'in{character}review'")
   tab.press("enter")
   expect tab.has_text(css(".toast"), "hidden character") and tab.has_text(css(".toast"), code)
   expect_unchanged(tab)
@@ -68,19 +70,17 @@ test "saved work with such a text, even in an earlier step, costs only the sandb
   (_, _, _, escaped) = hidden[each(0..hidden.size)]
   tab = open_tab(address())
   for text in ["'on hold'", "'in review'"] {
-    tab.type(constant(), text)
+    tab.type(constant_field("rewrite"), text)
     tab.press("enter")
   }
 
   open_exercise(tab, "Push the NOT")
   pick(tab, "menu-rewrite", "Push every NOT all the way in")
-  saved = tab.stored(:local, "notebook") else panic("nothing was saved")
   text = each("in review", "on hold")
-  tab.store(:local, "notebook", saved.replace(text, text.replace(" ", escaped)), is_heard: false)
-  tab.reload()
+  reopen_with(tab, spoiled(tab, text, text.replace(" ", escaped)))
 
   expect tab.has_text(css(".toast"), "The saved work for “Sandbox” couldn't be read")
-  expect tab.count(css(".trail li")) == 2 and tab.texts(css(".solved + .topic")) == ["Push the NOT"]
+  expect tab.count(css(".trail li")) == 2 and ticks(tab) == ["Push the NOT"]
   open_exercise(tab, "Sandbox")
   expect tab.is_disabled("Restart")
 }

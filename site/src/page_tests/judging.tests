@@ -1,14 +1,8 @@
 // Every part of the page that speaks of the verdict, for each kind of verdict.
 import test_tabs { BrowserTab, css, open_tab }
-import ./driver { headline, link, pick }
+import ./driver { headline, link, open_on_phone, pick, witness }
 
 with test_tabs
-
-fn open_on_phone(original: Str, rewrite: Str) -> BrowserTab {
-  tab = open_tab(link(original, rewrite))
-  tab.resize(360, 740)
-  tab
-}
 
 // An = is drawn with two strokes, and a ≠ with three.
 fn sign_in(tab: BrowserTab, selector: Str) -> Text {
@@ -35,14 +29,14 @@ fn expect_all_to_say(tab: BrowserTab, is_equivalent: Bool) {
 fn explanation(tab: BrowserTab) -> Text { tab.texts(css(".finding p"))[0] }
 
 test "filters that always agree are equivalent, with no row to show" {
-  tab = open_on_phone("stock > 3", "stock >= 4")
+  tab = open_on_phone(link("stock > 3", "stock >= 4"), has_touch: false)
   expect_all_to_say(tab, is_equivalent: true)
   expect headline(tab) == "Equivalent" and tab.count(css(".witness")) == 0
   expect tab.texts(css(".tally")) == ["0 counterexamples in 5 rows"]
 }
 
 test "filters that differ only between false and unknown are equivalent everywhere on the page" {
-  tab = open_on_phone("stock > 3", "stock > 3 AND stock IS NOT NULL")
+  tab = open_on_phone(link("stock > 3", "stock > 3 AND stock IS NOT NULL"), has_touch: false)
   expect_all_to_say(tab, is_equivalent: true)
   expect headline(tab) == "Equivalent, but don't negate them"
   expect explanation(tab)
@@ -56,24 +50,24 @@ test "filters that differ only between false and unknown are equivalent everywhe
 }
 
 test "a rewrite that lets a missing value slip in isn't equivalent anywhere on the page" {
-  tab = open_on_phone("stock > 3", "stock > 3 OR stock IS NULL")
+  tab = open_on_phone(link("stock > 3", "stock > 3 OR stock IS NULL"), has_touch: false)
   expect_all_to_say(tab, is_equivalent: false)
   expect headline(tab) == "Not equivalent, but only when a value is missing"
   expect explanation(tab)
     == "For this row the original is UNKNOWN and the rewrite is TRUE, so the "
       + "rewrite lets it slip in."
   expect tab.texts(css(".witness dt")) == ["price", "rating", "stock"]
-  expect tab.texts(css(".witness dd")) == ["20", "4", "NULL"]
+  expect witness(tab) == ["20", "4", "NULL"]
   expect tab.texts(css(".layer .counterexample .half")) == ["?", "T"]
 }
 
 test "a rewrite that loses a complete row isn't equivalent anywhere on the page" {
-  tab = open_on_phone("rating > 3", "rating >= 4")
+  tab = open_on_phone(link("rating > 3", "rating >= 4"), has_touch: false)
   expect_all_to_say(tab, is_equivalent: false)
   expect headline(tab) == "Not equivalent, even with nothing missing"
   expect explanation(tab)
     == "For this row the original is TRUE and the rewrite is FALSE, so the rewrite loses it."
-  expect tab.texts(css(".witness dd")) == ["20", "3.5", "5"]
+  expect witness(tab) == ["20", "3.5", "5"]
   expect tab.texts(css(".fate")) == ["keeps the row", "drops the row"]
 }
 

@@ -1,5 +1,5 @@
 import test_tabs { css, open_tab }
-import ./driver { field, headline, open_exercise, pick, sql_of, type_sql }
+import ./driver { field, headline, open_exercise, open_sandbox, pick, sql_of, ticks, type_sql }
 
 with test_tabs
 
@@ -26,7 +26,7 @@ test "a rewrite that meets the other goals, but passes other rows, gets no tick"
   expect tab.count(css(".lesson")) == 1
 
   open_exercise(tab, "NOT IN")
-  expect tab.texts(css(".solved + .topic")) == ["Every price"]
+  expect ticks(tab) == ["Every price"]
 }
 
 test "a solved exercise trades its hint for its lesson, and leads to the one after it" {
@@ -83,8 +83,7 @@ test "the original can be edited only in the sandbox" {
 }
 
 test "in the sandbox, the rewrite follows the original until it's changed" {
-  tab = open_tab("/")
-  open_exercise(tab, "Sandbox")
+  tab = open_sandbox()
   pick(tab, "menu-original-0-1", "Delete")
   expect sql_of(tab, "rewrite") == "WHERE NOT (price > 20)"
 
@@ -95,8 +94,7 @@ test "in the sandbox, the rewrite follows the original until it's changed" {
 
 test "Restart asks first in the sandbox, and declining changes nothing" {
   set_time_limit(120s)
-  tab = open_tab("/")
-  open_exercise(tab, "Sandbox")
+  tab = open_sandbox()
   type_sql(tab, "original", "stock > 7 and price < 3")
   saved = tab.stored(:local, "notebook")
 

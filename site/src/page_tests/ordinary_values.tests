@@ -1,11 +1,9 @@
 // A counterexample isn't negative where an ordinary value would do.
-import test_tabs { BrowserTab, css, open_tab }
+import test_tabs { css, open_tab }
 import ../drafts { Draft }
-import ./driver { link, link_with_table }
+import ./driver { link, link_with_table, witness }
 
 with test_tabs
-
-fn witness(tab: BrowserTab) -> List<Text> { tab.texts(css(".witness dd")) }
 
 test "0 stands for a stretch that has it, on the number line, the map and the verdict's row" {
   (original, line, tally) = each(

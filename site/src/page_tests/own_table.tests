@@ -2,8 +2,8 @@
 import test_tabs { BrowserTab, css, open_tab }
 import ../drafts { Draft }
 import ./driver {
-  edit_table, enter_table, headline, link, toggle_not_null, open_exercise, pick, sql_of, table_of,
-  open_saved, saved_staff, type_sql,
+  edit_table, enter_table, headline, link, open_exercise, open_sandbox, open_saved, pick,
+  saved_staff, sql_of, step_titles, table_of, toggle_not_null, type_sql, witness,
 }
 
 with test_tabs
@@ -29,7 +29,7 @@ test "filters and steps outlast new decimals and a new name, or else the page as
   edit_table(tab, [("Kind of column 3", "one decimal")])
   expect tab.count(css("dialog")) == 0
   expect tab.texts(css(".sql")) == ["WHERE stock > 3", "WHERE stock >= 4"]
-  expect headline(tab).starts_with("Not") and tab.texts(css(".witness dd"))[2] == "3.5"
+  expect headline(tab).starts_with("Not") and witness(tab)[2] == "3.5"
 
   type_sql(tab, "rewrite", "stock >= 3.1")
   type_sql(tab, "rewrite", "stock > 3")
@@ -48,7 +48,7 @@ test "filters and steps outlast new decimals and a new name, or else the page as
   tab.click("Start afresh")
   expect table_of(tab)[2] == "weight: whole number" and tab.count(css("dialog")) == 0
   expect tab.texts(css(".sql")) == ["WHERE TRUE", "WHERE TRUE"]
-  expect tab.texts(css(".trail strong")) == ["Start"]
+  expect step_titles(tab) == ["Start"]
 
   tab.click("Undo")
   expect work_in(tab) == before
@@ -67,8 +67,7 @@ test "a bad table is refused with the reason, and leaves the work as it was" {
     ([Draft { name: "a", lowest: "0.5" }], "in steps of 1"),
   )
 
-  tab = open_tab("/")
-  open_exercise(tab, "Sandbox")
+  tab = open_sandbox()
   before = work_in(tab)
   enter_table(tab, columns)
   expect tab.has_text(css(".alert"), reason)
@@ -101,8 +100,7 @@ test "a name may start with a word of SQL, and a range may hold one value" {
 }
 
 test "one use of Edit table is one change, and none if nothing was changed" {
-  tab = open_tab("/")
-  open_exercise(tab, "Sandbox")
+  tab = open_sandbox()
   edit_table(tab, [])
   expect tab.is_disabled("Undo") and tab.is_disabled("Restart")
 
@@ -141,8 +139,7 @@ test "removing a column that isn't tested leaves the filters as they read" {
 
 test "a changed table is work to ask about, and only From original keeps it" {
   way = each("Restart", "Edit in sandbox")
-  tab = open_tab("/")
-  open_exercise(tab, "Sandbox")
+  tab = open_sandbox()
   toggle_not_null(tab, 1)
   pick(tab, "menu-rewrite", "Delete")
   tab.click("From original")
@@ -156,8 +153,7 @@ test "a changed table is work to ask about, and only From original keeps it" {
 
 test "a table that another tab changes under the dialog doesn't mix up the columns" {
   first = open_tab(link("rating > 1 AND stock > 2", "TRUE"))
-  second = open_tab("/")
-  open_exercise(second, "Sandbox")
+  second = open_sandbox()
   first.click("Edit table")
   first.type("Name of column 2", "stars")
 
@@ -183,13 +179,13 @@ test "swapping two names swaps them in the saved steps' titles, until one Undo" 
     ("Kind of column 4", "one decimal"),
   ])
   expect tab.count(css("dialog")) == 0 and table_of(tab)[3] == "status: one decimal"
-  expect tab.texts(css(".trail strong"))
+  expect step_titles(tab)
     == ["Start", "Factor out salary = 'open'", "Combine the tests of status", "Typed SQL"]
   expect sql_of(tab, "rewrite") == "WHERE status > 10.5 AND salary = 'open'"
   expect headline(tab) == "Equivalent"
 
   tab.click("Undo")
-  expect tab.texts(css(".trail strong"))
+  expect step_titles(tab)
     == ["Start", "Factor out status = 'open'", "Combine the tests of salary", "Typed SQL"]
 }
 

@@ -2,8 +2,8 @@
 import test_tabs { BrowserTab, css, open_tab }
 import ../drafts { Draft }
 import ./driver {
-  depends, edit_table, field, headline, link, toggle_not_null, open_exercise, open_with_table, pick,
-  link_with_table, sql_of, staff, type_sql,
+  depends, edit_table, field, headline, link, link_with_table, open_exercise, open_with_table, pick,
+  sql_of, staff, toggle_not_null, type_sql, witness,
 }
 
 with test_tabs
@@ -15,8 +15,6 @@ fn compare(tab: BrowserTab, original: Str, rewrite: Str) {
   type_sql(tab, "original", original)
   type_sql(tab, "rewrite", rewrite)
 }
-
-fn witness(tab: BrowserTab) -> List<Text> { tab.texts(css(".witness dd")) }
 
 fn line_of(tab: BrowserTab, name: Str) -> List<Text> {
   tab.texts(css("[aria-label='Values of {name}'] .value"))

@@ -1,18 +1,10 @@
 // The page at 360 px wide, and its longest names and texts at 1280 px too.
-import test_tabs { BoundingBox, BrowserTab, css, open_blank_tab }
+import test_tabs { BoundingBox, BrowserTab, css }
 import ../drafts { Draft }
-import ./driver { edit_table, link, link_with_table, open_exercise, pick, type_sql }
+import ./driver { edit_table, link, link_with_table, open_exercise, open_on_phone, pick, type_sql }
 import ../exercises { Topic }
 
 with test_tabs
-
-fn open_on_phone(address: Str, has_touch: Bool = true) -> BrowserTab {
-  tab = open_blank_tab()
-  tab.resize(360, 740)
-  if has_touch { tab.add_touch_screen() }
-  tab.visit(address)
-  tab
-}
 
 fn lies_across(inner: BoundingBox, outer: BoundingBox) -> Bool {
   inner.x >= outer.x and inner.x + inner.width <= outer.x + outer.width

@@ -1,8 +1,8 @@
-import test_tabs { BrowserTab, css, open_blank_tab, open_tab }
+import test_tabs { BrowserTab, css, open_tab }
 import ../drafts { Draft }
 import ./driver {
-  depends, headline, link, open_exercise, open_with_table, pick, open_saved, saved_staff, sql_of,
-  staff, table_of, type_sql,
+  copied_query, depends, headline, link, open_exercise, open_sandbox, open_saved, open_with_table,
+  pick, reopen_with, saved_staff, spoiled, sql_of, staff, step_titles, table_of, ticks, type_sql,
 }
 
 with test_tabs
@@ -19,9 +19,7 @@ test "the open exercise, its steps and its tick outlast a reload" {
 test "a sandbox that was saved without is_detached is read, and still follows its original" {
   filter = `{"compare":["stock","equal",1]}`
   bench = `{"original":F,"earlier":[],"latest":{"cause":"start","filter":F}}`.replace("F", filter)
-  tab = open_blank_tab()
-  tab.store(:local, "notebook", `{"benches":[["sandbox",B]],"solved":[]}`.replace("B", bench))
-  tab.visit("/")
+  tab = open_saved(`{"benches":[["sandbox",B]],"solved":[]}`.replace("B", bench))
   open_exercise(tab, "Sandbox")
   pick(tab, "menu-original", "Wrap in NOT")
   expect sql_of(tab, "rewrite") == "WHERE NOT (stock = 1)"
@@ -36,9 +34,7 @@ test "two tabs share their work, and Undo in one can't erase the other's" {
 }
 
 test "the lab still works when its storage is damaged" {
-  tab = open_blank_tab()
-  tab.store(:local, "notebook", "[oops")
-  tab.visit("/")
+  tab = open_saved("[oops")
   pick(tab, "menu-rewrite", "Wrap in NOT")
   expect sql_of(tab, "rewrite") == "WHERE NOT (rating >= 4)"
 }
@@ -48,10 +44,8 @@ test "saved work is set aside if a constant in it has too many digits" {
     each(("999999999", "NOT (rating >= 99999999.9)"), ("1000000000", "rating >= 4"))
   tab = open_tab("/")
   pick(tab, "menu-rewrite", "Wrap in NOT")
-  saved = tab.stored(:local, "notebook") else panic("nothing was saved")
   negated = `"negation":{"compare":["rating","at_least",`
-  tab.store(:local, "notebook", saved.replace("{negated}40", "{negated}{constant}"))
-  tab.reload()
+  reopen_with(tab, spoiled(tab, "{negated}40", "{negated}{constant}"))
   expect sql_of(tab, "rewrite") == "WHERE {shown}"
 }
 
@@ -68,8 +62,7 @@ test "the lab still works when its storage is full" {
 
 test "a copied link opens both filters in a friend's sandbox, just once" {
   tab = open_tab("/")
-  tab.click("Copy link")
-  (_, some(query)) = (tab.copied() else "").cut('?') else panic("no link was copied")
+  query = copied_query(tab)
 
   friend = open_tab("/?{query}", browser: "friend")
   expect friend.texts(css("[aria-selected=true] .topic")) == ["Sandbox"]
@@ -83,8 +76,7 @@ test "a copied link carries every kind of part, each on its own side" {
   original = "(price <> -0.05 OR rating IS NULL) AND NOT (stock <= NULL)"
   rewrite = "(rating = 4.5 AND FALSE) IS NOT TRUE OR stock IS NOT NULL"
   tab = open_tab(link(original, rewrite))
-  tab.click("Copy link")
-  (_, some(query)) = (tab.copied() else "").cut('?') else panic("no link was copied")
+  query = copied_query(tab)
 
   friend = open_tab("/?{query}", browser: "friend")
   expect friend.texts(css(".sql")) == ["WHERE {original}", "WHERE {rewrite}"]
@@ -107,8 +99,7 @@ test "Undo brings back the sandbox that a link replaced" {
 }
 
 test "a link asks before it replaces the student's own sandbox" {
-  tab = open_tab("/")
-  open_exercise(tab, "Sandbox")
+  tab = open_sandbox()
   pick(tab, "menu-original", "Remove this NOT")
   own = sql_of(tab, "original")
 
@@ -134,8 +125,7 @@ test "a broken link says so, and changes nothing" {
 
 test "a copied link that has lost its last character isn't opened as another filter" {
   tab = open_tab(link("NOT price > 20", "price <= 20"))
-  tab.click("Copy link")
-  (_, some(query)) = (tab.copied() else "").cut('?') else panic("no link was copied")
+  query = copied_query(tab)
 
   friend = open_tab("/?{query[..query.size - 1]}", browser: "friend")
   expect sql_of(friend, "rewrite") == "WHERE rating >= 4"
@@ -169,14 +159,12 @@ test "a link is refused if either filter is past the size limit" {
 const older_save: Str = embed "../golden/saved_before_runs.json"
 
 test "an older page's work opens with all its steps and ticks, and no edit overwrites them" {
-  tab = open_blank_tab()
-  tab.store(:local, "notebook", older_save)
-  tab.visit("/")
+  tab = open_saved(older_save)
   expect tab.texts(css(".trail p")) == ["rating >= 4", "NOT (rating >= 4)"]
-  expect tab.texts(css(".solved + .topic")) == ["Push the NOT"] and tab.count(css(".toast")) == 0
+  expect ticks(tab) == ["Push the NOT"] and tab.count(css(".toast")) == 0
 
   open_exercise(tab, "Push the NOT")
-  expect tab.texts(css(".trail strong")) == ["Start", "Push every NOT all the way in"]
+  expect step_titles(tab) == ["Start", "Push every NOT all the way in"]
 
   open_exercise(tab, "Sandbox")
   pick(tab, "menu-rewrite", "Delete")
@@ -195,12 +183,6 @@ fn tab_with_own_table() -> BrowserTab {
   tab
 }
 
-fn copied_query(tab: BrowserTab) -> Text {
-  tab.click("Copy link")
-  (_, some(query)) = (tab.copied() else "").cut('?') else panic("no link was copied")
-  query
-}
-
 test "a reload and a copied link both keep the table, the filters and the verdict" {
   set_time_limit(120s)
   own = tab_with_own_table()
@@ -217,7 +199,7 @@ test "a reload and a copied link both keep the table, the filters and the verdic
 test "a link is refused if its table is bad, or if it's cut short in the table or in a text" {
   set_time_limit(120s)
   query = copied_query(tab_with_own_table())
-  spoiled: List<Text> = [
+  bad_queries: List<Text> = [
     query.replace("lowest%22%3A0", "lowest%22%3A200"),
     query.replace("lowest", "least"),
     query.replace("age", "2nd"),
@@ -225,7 +207,7 @@ test "a link is refused if its table is bad, or if it's cut short in the table o
     query.strip_suffix("%27%29") else panic("it ends with a text"),
   ]
 
-  for bad in spoiled {
+  for bad in bad_queries {
     friend = open_tab("/?{bad}", browser: "friend")
     expect friend.has_text(css(".toast"), "couldn't be read")
     open_exercise(friend, "Sandbox")
@@ -238,9 +220,7 @@ test "a bad table in storage costs only the sandbox, which a notice names" {
   tab = tab_with_own_table()
   open_exercise(tab, "Every price")
   pick(tab, "menu-rewrite", "Wrap in NOT")
-  saved = tab.stored(:local, "notebook") else panic("nothing was saved")
-  tab.store(:local, "notebook", saved.replace(`"lowest":0`, `"lowest":200`), is_heard: false)
-  tab.reload()
+  reopen_with(tab, spoiled(tab, `"lowest":0`, `"lowest":200`))
 
   expect tab.has_text(css(".toast"), "The saved work for “Sandbox” couldn't be read")
   expect sql_of(tab, "rewrite") == "WHERE NOT (rating >= 4)"
@@ -257,9 +237,7 @@ const link_before_tables = "/?original=%28stock%20%3E%200%20AND%20price%20%3C%20
 
 test "an older page's link and saved work open with the shop's table, and no notice" {
   is_link = each(true, false)
-  tab = open_blank_tab()
-  if not is_link { tab.store(:local, "notebook", save_before_tables) }
-  tab.visit(if is_link { link_before_tables } else { "/" })
+  tab = if is_link { open_tab(link_before_tables) } else { open_saved(save_before_tables) }
   open_exercise(tab, "Sandbox")
 
   expect table_of(tab) == ["price: two decimals", "rating: one decimal", "stock: whole number"]
@@ -294,7 +272,7 @@ test "the recorded text opens with its table, all its steps and no notice" {
     "weight: one decimal",
     "salary: two decimals",
   ]
-  expect tab.texts(css(".trail strong"))
+  expect step_titles(tab)
     == ["Start", "Factor out status = 'open'", "Combine the tests of salary", "Typed SQL"]
   expect sql_of(tab, "rewrite") == "WHERE salary > 10.5 AND status = 'open'"
   expect headline(tab) == "Equivalent" and tab.count(css(".toast")) == 0

@@ -3,7 +3,7 @@
 import random
 import test_tabs { BrowserTab, css, open_tab }
 import ../checker { Pair }
-import ./driver { headline, link, toggle_not_null, open_exercise, pick, table_of }
+import ./driver { headline, link, open_exercise, pick, table_of, ticks, toggle_not_null }
 import ../helpers { parse }
 import ../tables { Definition, Table, shop }
 import ../tree
@@ -192,14 +192,14 @@ fn Model.open(edit self, sheet: Sheet) {
 
 fn Model.expect_shown(self, tab: BrowserTab, own: TabState) {
   work = @work_on(own.sheet)
-  ticks: List<Text> = if @has_tick { ["NOT IN"] } else { [] }
+  earned: List<Text> = if @has_tick { ["NOT IN"] } else { [] }
 
   expect tab.texts(css("[aria-selected=true] .topic")) == [own.sheet.title]
   expect tab.texts(css(".sql")) == ["WHERE {work.original}", "WHERE {work.rewrite()}"]
   expect tab.texts(css(".trail p")) == [work.start] + work.edits
   expect tab.count(css("dialog")) == 0
   expect table_of(tab).has("price: two decimals, NOT NULL") == work.needs_price
-  expect tab.texts(css(".solved + .topic")) == ticks
+  expect ticks(tab) == earned
   expect tab.is_disabled("Undo") == (own.past.get(own.sheet)?.is_empty() else true)
   expect tab.is_disabled("Redo") == (own.future.get(own.sheet)?.is_empty() else true)
 

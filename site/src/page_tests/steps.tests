@@ -1,11 +1,11 @@
 // What Your steps lists.
 import test_tabs { BrowserTab, css, open_tab }
-import ./driver { field, link, open_exercise, pick, type_sql }
+import ./driver { field, link, open_exercise, pick, step_titles, type_sql }
 
 with test_tabs
 
 fn steps(tab: BrowserTab) -> List<Text> {
-  (titles, verdicts) = (tab.texts(css(".trail strong")), tab.texts(css(".trail small")))
+  (titles, verdicts) = (step_titles(tab), tab.texts(css(".trail small")))
   filters = tab.texts(css(".trail p"))
   List.filled_by(titles.size, at => "{titles[at]}, {verdicts[at]}: {filters[at]}")
 }

@@ -2,7 +2,7 @@
 import test_tabs { BrowserTab, css, open_tab }
 import ../drafts { Draft, drafts_of }
 import ./driver {
-  edit_table, headline, link, link_with_table, open_exercise, pick, sql_of, table_of,
+  edit_table, elsewhere, headline, link, link_with_table, open_sandbox, pick, sql_of, table_of,
   toggle_not_null, type_sql,
 }
 import ../rows { Kind }
@@ -11,21 +11,6 @@ import ../tables { shop }
 with test_tabs
 
 const changed_notice = "The table was changed in another tab."
-
-fn open_sandbox(browser: Str = "tab") -> BrowserTab {
-  tab = open_tab("/", browser: browser)
-  open_exercise(tab, "Sandbox")
-  tab
-}
-
-// Works in another tab. This one misses that save unless `is_heard`, as it would if it were frozen.
-fn elsewhere(tab: BrowserTab, is_heard: Bool, work: fn(BrowserTab)) {
-  other = open_sandbox(browser: "other")
-  other.store(:local, "notebook", tab.stored(:local, "notebook"))
-  work(other)
-  tab.store(:local, "notebook", other.stored(:local, "notebook"), is_heard: is_heard)
-  other.close()
-}
 
 fn alerts(tab: BrowserTab) -> List<Text> { tab.texts(css(".table-editor .alert")) }
 

@@ -1,13 +1,12 @@
 // What another tab's work does to Undo and Redo.
 import test_tabs { BrowserTab, css, open_tab }
-import ./driver { open_exercise, pick, sql_of, type_sql }
+import ./driver { elsewhere, open_exercise, open_sandbox, pick, sql_of, type_sql }
 
 with test_tabs
 
 test "another tab's change forgets Undo and Redo only for its own exercise" {
   set_time_limit(120s)
-  first = open_tab("/")
-  open_exercise(first, "Sandbox")
+  first = open_sandbox()
   type_sql(first, "original", "stock > 7 and price < 3")
   first.click("Restart")
   first.click("Replace it")
@@ -27,17 +26,17 @@ test "another tab's change forgets Undo and Redo only for its own exercise" {
 }
 
 // A tab that has something to undo and to redo in Every price, and hasn't heard that the rewrite
-// of this exercise was then deleted elsewhere. A frozen tab misses a save like that.
+// of this exercise was then deleted elsewhere.
 fn tab_that_missed(title: Str) -> BrowserTab {
   tab = open_tab("/")
   for _ in 0..2 { pick(tab, "menu-rewrite", "Wrap in NOT") }
   tab.click("Undo")
 
-  other = open_tab("/", browser: "other")
-  other.store(:local, "notebook", tab.stored(:local, "notebook"))
-  open_exercise(other, title)
-  pick(other, "menu-rewrite", "Delete")
-  tab.store(:local, "notebook", other.stored(:local, "notebook"), is_heard: false)
+  elsewhere(tab, false, other => {
+    open_exercise(other, title)
+    pick(other, "menu-rewrite", "Delete")
+  })
+
   tab
 }
 

@@ -1,5 +1,5 @@
 import test_tabs { css, open_tab }
-import ./driver { headline, link, sql_of, type_sql }
+import ./driver { headline, link, sql_of, step_titles, type_sql }
 
 with test_tabs
 
@@ -38,7 +38,7 @@ test "the dialog opens on its own filter, and accepting that changes nothing" {
   tab.click("Use this filter")
 
   expect tab.texts(css(".sql")) == ["WHERE {original}", "WHERE {rewrite}"]
-  expect tab.texts(css(".trail strong")) == ["Start"] and tab.count(css("dialog")) == 0
+  expect step_titles(tab) == ["Start"] and tab.count(css("dialog")) == 0
 }
 
 test "the dialog changes only the filter that it was opened for" {

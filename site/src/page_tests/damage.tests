@@ -2,7 +2,8 @@
 import json
 import test_tabs { BrowserTab, css, open_tab, wait }
 import ./driver {
-  open_exercise, open_saved, pick, reopen_with, spoiled, sql_of, step_titles, ticks,
+  open_exercise, open_saved, pick, reopen_with, spoiled, sql_of, step_titles, tab_with_own_table,
+  ticks,
 }
 import ../helpers { parse }
 
@@ -109,3 +110,31 @@ test "a tick that's written by hand is trusted" {
 }
 
 test "a first visit shows no notice" { expect notices(open_tab("/")) == [] }
+
+test "the lab still works when its storage is damaged" {
+  tab = open_saved("[oops")
+  pick(tab, "menu-rewrite", "Wrap in NOT")
+  expect sql_of(tab, "rewrite") == "WHERE NOT (rating >= 4)"
+}
+
+test "saved work is set aside if a constant in it has too many digits" {
+  (constant, shown) =
+    each(("999999999", "NOT (rating >= 99999999.9)"), ("1000000000", "rating >= 4"))
+  tab = open_tab("/")
+  pick(tab, "menu-rewrite", "Wrap in NOT")
+  reopen_with(tab, spoiled(tab, "{negated}40", "{negated}{constant}"))
+  expect sql_of(tab, "rewrite") == "WHERE {shown}"
+}
+
+test "a bad table in storage costs only the sandbox, which a notice names" {
+  set_time_limit(120s)
+  tab = tab_with_own_table()
+  open_exercise(tab, "Every price")
+  pick(tab, "menu-rewrite", "Wrap in NOT")
+  reopen_with(tab, spoiled(tab, `"lowest":0`, `"lowest":200`))
+
+  expect tab.has_text(css(".toast"), "The saved work for “Sandbox” couldn't be read")
+  expect sql_of(tab, "rewrite") == "WHERE NOT (rating >= 4)"
+  open_exercise(tab, "Sandbox")
+  expect tab.is_disabled("Restart")
+}

@@ -34,6 +34,20 @@ pub fn open_with_table(columns: [Draft]) -> BrowserTab {
   tab
 }
 
+// Its text has characters that mean something in a link or in SQL.
+pub const awkward_test = "status = 'A&b -- (c)'"
+
+// The two filters are equivalent, thanks to the table's rules.
+pub fn tab_with_own_table() -> BrowserTab {
+  tab = open_with_table([
+    Draft { name: "age", is_required: true, lowest: "0", highest: "120" },
+    Draft { name: "status", kind: :text },
+  ])
+  type_sql(tab, "original", "{awkward_test} AND age >= 0")
+  type_sql(tab, "rewrite", awkward_test)
+  tab
+}
+
 pub fn open_on_phone(address: Str, has_touch: Bool = true) -> BrowserTab {
   tab = open_blank_tab()
   tab.resize(360, 740)
@@ -87,7 +101,19 @@ pub fn type_sql(tab: BrowserTab, side: Str, text: Str) {
   tab.click("Use this filter")
 }
 
+pub fn type_both(tab: BrowserTab, original: Str, rewrite: Str) {
+  type_sql(tab, "original", original)
+  type_sql(tab, "rewrite", rewrite)
+}
+
 // Changing the table.
+
+// What `table_of` gives for the shop.
+pub const shop_table: List<Text> = [
+  "price: two decimals",
+  "rating: one decimal",
+  "stock: whole number",
+]
 
 // It has a column of each kind, and both kinds of rule.
 pub const staff = [

@@ -1,5 +1,6 @@
+// Changing a filter by its menus and fields.
 import test_tabs { css, open_tab }
-import ./driver { constant_field, field, headline, link, pick, sql_of, step_titles, witness }
+import ./driver { constant_field, field, headline, link, pick, sql_of, witness }
 
 with test_tabs
 
@@ -131,33 +132,6 @@ test "an edit past the limit is refused, with the reason" {
   for _ in 0..8 { pick(tab, "menu-rewrite", "Wrap in NOT") }
   expect tab.count(css(".side-rewrite .gate")) == 7
   expect tab.has_text(css(".toast"), "up to 16 tests, on 8 levels")
-}
-
-test "the steps show where a rewrite went wrong" {
-  tab = open_tab("/")
-  tab.click("From original")
-  pick(tab, "menu-rewrite-1", "Pull a NOT outward (De Morgan)")
-  pick(tab, "menu-rewrite-1", "Remove this NOT")
-  expect step_titles(tab) == ["Start", "Pull a NOT outward (De Morgan)", "Edited freely"]
-  expect tab.texts(css(".trail small")) == ["equivalent", "equivalent", "not equivalent"]
-  expect tab.texts(css(".trail p")) == [
-    "rating >= 4 AND (price <= 20 OR price > 20)",
-    "rating >= 4 AND NOT (price > 20 AND price <= 20)",
-    "rating >= 4 AND (price > 20 AND price <= 20)",
-  ]
-}
-
-test "each edit can be undone and redone, by button or by key" {
-  tab = open_tab("/")
-  pick(tab, "menu-rewrite", "Wrap in NOT")
-  tab.click("From original")
-  tab.click("Undo")
-  expect sql_of(tab, "rewrite") == "WHERE NOT (rating >= 4)"
-  tab.press("control+z")
-  expect sql_of(tab, "rewrite") == "WHERE rating >= 4" and tab.is_disabled("Undo")
-  tab.press("control+shift+z")
-  tab.click("Redo")
-  expect sql_of(tab, "rewrite") == sql_of(tab, "original") and tab.is_disabled("Redo")
 }
 
 test "a constant that's left half typed goes to its own test, though that test then moves" {

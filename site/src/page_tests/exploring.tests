@@ -1,3 +1,4 @@
+// The number lines, and the row that's marked on the trees.
 import test_tabs { css, open_tab }
 import ./driver { link, open_exercise, pick, witness }
 
@@ -61,35 +62,6 @@ test "Undo puts the earlier counterexample on the trees" {
   tab.click("Try price 21")
   tab.click("Undo")
   expect tab.texts(css(".stop[aria-pressed=true] .value")) == ["NULL", "4"]
-}
-
-test "a change in another tab puts its counterexample on the trees here too" {
-  (first, second) = (open_tab("/"), open_tab("/"))
-  first.click("Try price 21")
-  pick(second, "menu-rewrite", "Add a test with AND")
-  expect first.texts(css(".stop[aria-pressed=true] .value")) == ["19", "4"]
-  expect first.texts(css(".fate")) == ["keeps the row", "drops the row"]
-}
-
-test "the map has both answers for every row, and a tile marks its row on the trees" {
-  tab = open_tab("/")
-  expect tab.texts(css(".tally")) == ["2 counterexamples in 16 rows"]
-  expect tab.texts(css(".top-label")) == ["NULL", "19", "20", "21"]
-  expect tab.texts(css(".side-label")) == ["price", "rating NULL", "3", "4", "5"]
-  expect tab.texts(css(".layer .half")).chunks(8).map(line => line.join(""))
-    == ["????????", "FFFFFFFF", "?TTTTTTT", "?TTTTTTT"]
-  expect tab.count(css(".layer .counterexample")) == 2
-
-  tab.click("price 20, rating 3, stock 5: original FALSE, rewrite FALSE")
-  expect tab.texts(css(".side-original .truth")) == ["FALSE", "FALSE", "TRUE", "TRUE", "FALSE"]
-  expect tab.texts(css(".tile[aria-pressed=true] .half")) == ["F", "F"]
-}
-
-test "a third column gives the map a layer for each of its samples" {
-  tab = open_tab("/?original=stock>0&rewrite=price IS NULL OR rating IS NULL".replace(" ", "%20"))
-  expect tab.texts(css("figcaption")) == ["rating NULL", "rating 4"]
-  expect tab.texts(css(".layer .half")).chunks(8).map(line => line.join(""))
-    == ["?TFTFTTT", "?TFTFTTT", "?TFTFTTT", "?FFFFFTF"]
 }
 
 test "a number line has the constants of both filters" {

@@ -1,6 +1,6 @@
 // Every part of the page that speaks of the verdict, for each kind of verdict.
-import test_tabs { BrowserTab, css, open_tab }
-import ./driver { headline, link, open_on_phone, pick, witness }
+import test_tabs { BrowserTab, css }
+import ./driver { headline, link, open_on_phone, witness }
 
 with test_tabs
 
@@ -69,14 +69,4 @@ test "a rewrite that loses a complete row isn't equivalent anywhere on the page"
     == "For this row the original is TRUE and the rewrite is FALSE, so the rewrite loses it."
   expect witness(tab) == ["20", "3.5", "5"]
   expect tab.texts(css(".fate")) == ["keeps the row", "drops the row"]
-}
-
-test "each step is judged against the original as it is now, even a safe rewrite" {
-  tab = open_tab(link("stock > 3", "NOT stock > 3"))
-  pick(tab, "menu-rewrite", "Push NOT into the test")
-  pick(tab, "menu-rewrite", "Wrap in NOT")
-  expect tab.texts(css(".trail small")) == ["not equivalent", "not equivalent", "equivalent"]
-
-  pick(tab, "menu-original", "Wrap in NOT")
-  expect tab.texts(css(".trail small")) == ["equivalent", "equivalent", "not equivalent"]
 }

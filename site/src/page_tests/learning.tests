@@ -1,3 +1,4 @@
+// The exercises, their goals and ticks, and the primer.
 import test_tabs { css, open_tab }
 import ./driver { field, headline, open_exercise, open_sandbox, pick, sql_of, ticks, type_sql }
 

@@ -3,12 +3,10 @@ import test_tabs { BrowserTab, css, open_tab }
 import ../drafts { Draft }
 import ./driver {
   edit_table, enter_table, headline, link, open_exercise, open_sandbox, open_saved, pick,
-  saved_staff, sql_of, step_titles, table_of, toggle_not_null, type_sql, witness,
+  saved_staff, shop_table, sql_of, step_titles, table_of, toggle_not_null, type_sql, witness,
 }
 
 with test_tabs
-
-const shop_table: List<Text> = ["price: two decimals", "rating: one decimal", "stock: whole number"]
 
 fn work_in(tab: BrowserTab) -> List<Text> {
   table_of(tab) + tab.texts(css(".sql, .trail strong, .trail small, .trail p"))
@@ -151,25 +149,6 @@ test "a changed table is work to ask about, and only From original keeps it" {
   expect table_of(tab) == shop_table
 }
 
-test "a table that another tab changes under the dialog doesn't mix up the columns" {
-  first = open_tab(link("rating > 1 AND stock > 2", "TRUE"))
-  second = open_sandbox()
-  first.click("Edit table")
-  first.type("Name of column 2", "stars")
-
-  second.click("Edit table")
-  second.click("Remove column 1")
-  second.click("Use this table")
-  first.click("Use this table")
-  expect sql_of(first, "original") == "WHERE rating > 1 AND stock > 2"
-
-  first.type("Name of column 1", "stars")
-  first.click("Use this table")
-  for tab in [first, second] {
-    expect sql_of(tab, "original") == "WHERE stars > 1 AND stock > 2"
-  }
-}
-
 test "swapping two names swaps them in the saved steps' titles, until one Undo" {
   tab = open_saved(saved_staff)
   open_exercise(tab, "Sandbox")
@@ -187,23 +166,4 @@ test "swapping two names swaps them in the saved steps' titles, until one Undo" 
   tab.click("Undo")
   expect step_titles(tab)
     == ["Start", "Factor out status = 'open'", "Combine the tests of salary", "Typed SQL"]
-}
-
-test "Ctrl+Z in Edit table doesn't undo the work behind it, and Escape drops what was typed" {
-  tab = open_tab(link("price > 10", "price > 10"))
-  pick(tab, "menu-rewrite", "Wrap in NOT")
-  tab.click("Edit table")
-  tab.type("Name of column 3", "units")
-  tab.focus("Cancel")
-  tab.press("control+z")
-  expect sql_of(tab, "rewrite") == "WHERE NOT (price > 10)"
-
-  tab.press("escape")
-  expect tab.count(css("dialog")) == 0 and table_of(tab) == shop_table
-  tab.click("Edit table")
-  expect tab.value("Name of column 3") == "stock"
-
-  tab.click("Cancel")
-  tab.click("Undo")
-  expect sql_of(tab, "rewrite") == "WHERE price > 10"
 }

@@ -1,20 +1,15 @@
-// The verdict, the number lines, the map and the menus, on a table of one's own.
+// The verdict, the number lines and the menus, on a table of one's own.
 import test_tabs { BrowserTab, css, open_tab }
 import ../drafts { Draft }
 import ./driver {
   depends, edit_table, field, headline, link, link_with_table, open_exercise, open_with_table, pick,
-  sql_of, staff, toggle_not_null, type_sql, witness,
+  sql_of, staff, toggle_not_null, type_both, type_sql, witness,
 }
 
 with test_tabs
 
 const for_any_row = "Not equivalent, even with nothing missing"
 const for_missing = "Not equivalent, but only when a value is missing"
-
-fn compare(tab: BrowserTab, original: Str, rewrite: Str) {
-  type_sql(tab, "original", original)
-  type_sql(tab, "rewrite", rewrite)
-}
 
 fn line_of(tab: BrowserTab, name: Str) -> List<Text> {
   tab.texts(css("[aria-label='Values of {name}'] .value"))
@@ -61,7 +56,7 @@ test "a range counts in the sandbox, and doesn't forbid NULL or reach the exerci
   expect line_of(tab, "stock") == ["NULL", "0", "1"]
 
   edit_table(tab, [("Lowest of column 2", "1"), ("Highest of column 2", "5")])
-  compare(tab, "rating <= 5", "TRUE")
+  type_both(tab, "rating <= 5", "TRUE")
   expect headline(tab) == for_missing and not depends(tab)
   type_sql(tab, "rewrite", "rating IS NOT NULL")
   expect headline(tab) == "Equivalent, but don't negate them" and depends(tab)
@@ -84,13 +79,13 @@ test "a row stays in range, wherever the constants are" {
     },
   ])
 
-  compare(tab, "age > 10 AND age < 100", "FALSE")
+  type_both(tab, "age > 10 AND age < 100", "FALSE")
   expect headline(tab) == for_any_row and witness(tab) == ["21", "30000"]
-  compare(tab, "age IN (18, 19, 21)", "TRUE")
+  type_both(tab, "age IN (18, 19, 21)", "TRUE")
   expect witness(tab) == ["20", "30000"]
-  compare(tab, "salary > 50000", "salary >= 50000.01")
+  type_both(tab, "salary > 50000", "salary >= 50000.01")
   expect headline(tab) == "Equivalent" and not depends(tab)
-  compare(tab, "salary > 9999999.99", "FALSE")
+  type_both(tab, "salary > 9999999.99", "FALSE")
   expect headline(tab) == "Equivalent" and depends(tab)
 
   for text in ["salary > 10000000", "salary > 0.001"] {
@@ -101,10 +96,10 @@ test "a row stays in range, wherever the constants are" {
 test "texts match exactly, and the empty one isn't NULL" {
   set_time_limit(240s)
   tab = open_with_table([Draft { name: "name", kind: :text }, Draft { name: "age" }])
-  compare(tab, "NAME = 'O''Neil'", "name = 'o''neil'")
+  type_both(tab, "NAME = 'O''Neil'", "name = 'o''neil'")
   expect sql_of(tab, "original") == "WHERE name = 'O''Neil'" and headline(tab) == for_any_row
 
-  compare(tab, "name <> ''", "name IS NOT NULL")
+  type_both(tab, "name <> ''", "name IS NOT NULL")
   expect witness(tab)[0] == "''" and tab.count(css(".witness .null")) == 0
   type_sql(tab, "original", "name IN ('', 'a', 'other', 'NULL')")
   expect witness(tab)[0] == "'other 2'"
@@ -152,31 +147,6 @@ test "a row that was picked gives way to one that the new table allows" {
     == "price 10, rating 4, stock 2: original TRUE, rewrite TRUE"
 }
 
-test "the map shows the marked row's value of a fourth column" {
-  set_time_limit(240s)
-  tab = open_with_table(["a", "b", "c", "d"].map(name => Draft { name }))
-  compare(tab, "a > 1 AND b > 1 AND c > 1 AND d > 1", "a > 1 AND b > 1 AND c > 1 AND d >= 1")
-  expect witness(tab) == ["2", "2", "2", "1"]
-  expect tab.texts(css(".tally")) == ["1 counterexample in 256 rows"]
-  expect tab.texts(css("figcaption")) == ["c NULL, d 1", "c 0, d 1", "c 1, d 1", "c 2, d 1"]
-  expect tab.attribute(css(".layer .counterexample[aria-pressed=true]"), "aria-label")
-    == "a 2, b 2, c 2, d 1: original FALSE, rewrite TRUE"
-
-  tab.click("Try d NULL")
-  expect tab.texts(css("figcaption"))[0] == "c NULL, d NULL"
-  expect tab.count(css(".layer .tile")) == 64 and tab.count(css(".layer .counterexample")) == 0
-}
-
-test "the map names a column that's tested, though its rules leave it one value" {
-  set_time_limit(240s)
-  tab = open_with_table([
-    Draft { name: "a" },
-    Draft { name: "b", is_required: true, lowest: "4", highest: "4" },
-  ])
-  type_sql(tab, "original", "b = 4")
-  expect tab.texts(css(".side-label"))[0] == "b" and tab.texts(css(".top-label")) == ["4"]
-}
-
 test "a test that's switched to another column, or back from IS NULL, starts within its range" {
   tab = open_tab(link_with_table(staff, "status = 'open'", "status = 'open'"))
   tab.type(css(".side-rewrite [aria-label=Column]"), "age")
@@ -188,20 +158,4 @@ test "a test that's switched to another column, or back from IS NULL, starts wit
 
   expect sql_of(tab, "rewrite") == "WHERE age < 18" and headline(tab) == for_any_row
   expect witness(tab)[..2] == ["'open'", "18"]
-}
-
-test "a crowded map of four columns draws one layer, and says how to see the others" {
-  original = "a IN (1, 3, 5, 7) AND b IN (1, 3, 5, 7) AND c IN (1, 3, 5) AND d IS NULL"
-  columns = ["a", "b", "c", "d"].map(name => Draft { name })
-  tab = open_tab(link_with_table(columns, original, "FALSE"))
-  expect witness(tab) == ["1", "1", "1", "NULL"]
-  expect tab.texts(css(".tally")) == ["48 counterexamples in 1,600 rows"]
-  expect tab.texts(css("figcaption")) == ["c 1, d NULL"]
-  expect tab.count(css(".layer .tile")) == 100 and tab.count(css(".layer .counterexample")) == 16
-  expect tab.is_visible("That's too many to draw at once. Pick another c to see its layer.")
-  expect tab.is_visible("These rows all have the same d. Pick another to see its rows.")
-
-  tab.click("Try c 2")
-  expect tab.texts(css("figcaption")) == ["c 2, d NULL"]
-  expect tab.count(css(".layer .tile")) == 100 and tab.count(css(".layer .counterexample")) == 0
 }

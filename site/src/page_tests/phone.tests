@@ -1,5 +1,5 @@
 // The page at 360 px wide, and its longest names and texts at 1280 px too.
-import test_tabs { BoundingBox, BrowserTab, css }
+import test_tabs { BoundingBox, BrowserTab, css, open_tab }
 import ../drafts { Draft }
 import ./driver { edit_table, link, link_with_table, open_exercise, open_on_phone, pick, type_sql }
 import ../exercises { Topic }
@@ -55,6 +55,15 @@ test "every exercise opens with both trees and its tab in sight" {
     expect_tab_in_sight(tab, title)
     expect_whole_trees(tab)
   }
+}
+
+test "the widest exercise fits a phone" {
+  set_time_limit(120s)
+  tab = open_tab("/")
+  tab.resize(360, 740)
+  open_exercise(tab, "The tangle")
+  expect not tab.overflows_horizontally(css("html"))
+  expect tab.texts(css(".side-rewrite .narrow-only")) == ["equivalent"]
 }
 
 type Way = next | by_link | edit_in_sandbox | end_key

@@ -57,3 +57,27 @@ test "the free edit that goes wrong is a step of its own, between two runs" {
   tab.click("Undo")
   expect steps(tab) == listed + ["Edited freely, not equivalent: stock >= 2 AND price >= 50"]
 }
+
+test "the steps show where a rewrite went wrong" {
+  tab = open_tab("/")
+  tab.click("From original")
+  pick(tab, "menu-rewrite-1", "Pull a NOT outward (De Morgan)")
+  pick(tab, "menu-rewrite-1", "Remove this NOT")
+  expect step_titles(tab) == ["Start", "Pull a NOT outward (De Morgan)", "Edited freely"]
+  expect tab.texts(css(".trail small")) == ["equivalent", "equivalent", "not equivalent"]
+  expect tab.texts(css(".trail p")) == [
+    "rating >= 4 AND (price <= 20 OR price > 20)",
+    "rating >= 4 AND NOT (price > 20 AND price <= 20)",
+    "rating >= 4 AND (price > 20 AND price <= 20)",
+  ]
+}
+
+test "each step is judged against the original as it is now, even a safe rewrite" {
+  tab = open_tab(link("stock > 3", "NOT stock > 3"))
+  pick(tab, "menu-rewrite", "Push NOT into the test")
+  pick(tab, "menu-rewrite", "Wrap in NOT")
+  expect tab.texts(css(".trail small")) == ["not equivalent", "not equivalent", "equivalent"]
+
+  pick(tab, "menu-original", "Wrap in NOT")
+  expect tab.texts(css(".trail small")) == ["equivalent", "equivalent", "not equivalent"]
+}

@@ -161,3 +161,22 @@ test "a table that couldn't be saved isn't taken for another tab's change" {
     expect tab.count(css("dialog")) == 0 and sql_of(tab, "original") == "WHERE {name} > 3"
   }
 }
+
+test "a table that another tab changes under the dialog doesn't mix up the columns" {
+  first = open_tab(link("rating > 1 AND stock > 2", "TRUE"))
+  second = open_sandbox()
+  first.click("Edit table")
+  first.type("Name of column 2", "stars")
+
+  second.click("Edit table")
+  second.click("Remove column 1")
+  second.click("Use this table")
+  first.click("Use this table")
+  expect sql_of(first, "original") == "WHERE rating > 1 AND stock > 2"
+
+  first.type("Name of column 1", "stars")
+  first.click("Use this table")
+  for tab in [first, second] {
+    expect sql_of(tab, "original") == "WHERE stars > 1 AND stock > 2"
+  }
+}

@@ -1,8 +1,24 @@
-// What another tab's work does to Undo and Redo.
+// What another tab's work does to this one's work, its marked row, and its Undo and Redo.
 import test_tabs { BrowserTab, css, open_tab }
 import ./driver { elsewhere, open_exercise, open_sandbox, pick, sql_of, type_sql }
 
 with test_tabs
+
+test "two tabs share their work, and Undo in one can't erase the other's" {
+  (first, second) = (open_tab("/"), open_tab("/"))
+  pick(first, "menu-rewrite", "Wrap in NOT")
+  pick(second, "menu-rewrite", "Push NOT into the test")
+  open_exercise(second, "Sandbox")
+  expect sql_of(first, "rewrite") == "WHERE rating < 4" and first.is_disabled("Undo")
+}
+
+test "a change in another tab puts its counterexample on the trees here too" {
+  (first, second) = (open_tab("/"), open_tab("/"))
+  first.click("Try price 21")
+  pick(second, "menu-rewrite", "Add a test with AND")
+  expect first.texts(css(".stop[aria-pressed=true] .value")) == ["19", "4"]
+  expect first.texts(css(".fate")) == ["keeps the row", "drops the row"]
+}
 
 test "another tab's change forgets Undo and Redo only for its own exercise" {
   set_time_limit(120s)

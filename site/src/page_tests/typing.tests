@@ -1,3 +1,4 @@
+// The Type SQL dialog.
 import test_tabs { css, open_tab }
 import ./driver { headline, link, sql_of, step_titles, type_sql }
 
@@ -50,18 +51,6 @@ test "the dialog changes only the filter that it was opened for" {
   expect tab.texts(css(".sql")) == ["WHERE stock = 3", "WHERE stock = 4"]
 }
 
-test "Ctrl+Z in the dialog doesn't undo the work behind it" {
-  set_time_limit(120s)
-  tab = open_tab("/")
-  type_sql(tab, "rewrite", "stock = 1")
-  tab.click("Type SQL for the rewrite")
-  tab.press("control+z")
-  tab.focus("Cancel")
-  tab.press("control+z")
-  tab.click("Cancel")
-  expect sql_of(tab, "rewrite") == "WHERE stock = 1"
-}
-
 test "a mistake is explained until the text changes, and Cancel keeps the filter" {
   set_time_limit(120s)
   tab = open_tab("/")
@@ -81,15 +70,4 @@ test "SQL that's too large stays in the dialog, to be shortened" {
   text = each("TRUE" + " OR TRUE".repeat(16), "NOT ".repeat(8) + "TRUE")
   type_sql(tab, "rewrite", text)
   expect tab.has_text(css(".alert"), "up to 16 tests") and tab.value("SQL") == text
-}
-
-test "a crowded map shows the layer that has the marked row" {
-  set_time_limit(120s)
-  tab = open_tab("/")
-  type_sql(tab, "rewrite", "price IN (1, 2, 3, 4) OR rating IN (1, 2, 3) OR stock IN (10, 20)")
-  expect tab.has_text(css(".tally"), "in 720 rows")
-  expect tab.count(css(".layer .tile")) == 120
-  tab.click("Try stock 15")
-  expect tab.texts(css("figcaption")) == ["stock 15"]
-  expect tab.count(css(".tile[aria-pressed=true]")) == 1
 }

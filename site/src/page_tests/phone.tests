@@ -29,28 +29,15 @@ fn expect_tab_in_sight(tab: BrowserTab, title: Str) {
   expect box.y >= 0.0 and box.y + box.height <= 740.0
 }
 
-test "the deepest tests of The tangle are in sight" {
-  set_time_limit(120s)
-  tab = open_on_phone("/")
-  open_exercise(tab, "The tangle")
-  expect_whole_trees(tab)
-}
-
-test "the tab of The tangle is in sight after a reload" {
-  set_time_limit(120s)
-  tab = open_on_phone("/")
-  open_exercise(tab, "The tangle")
-  tab.reload()
-  expect_tab_in_sight(tab, "The tangle")
-}
-
-test "every exercise opens with both trees and its tab in sight" {
+test "every exercise opens with both trees and its tab in sight, before and after a reload" {
   set_time_limit(180s)
   tab = open_on_phone("/", has_touch: each(true, false))
   for topic in Topic.all {
     title = topic.exercise().title
     open_exercise(tab, title)
     expect_tab_in_sight(tab, title)
+    expect_whole_trees(tab)
+
     tab.reload()
     expect_tab_in_sight(tab, title)
     expect_whole_trees(tab)

@@ -1,9 +1,10 @@
 import random
+import ./constants { Constant }
 import ./helpers { number, parse, people, written }
-import ./rows { Constant, Value }
+import ./rows { Value }
 
-// The model follows the ticket's words. It tries each test that may stand for a pair on every kind
-// of value, with the constants doubled so that there's always a number between two of them.
+// The model follows the rule in README.md. It tries each test that may stand for a pair on every
+// kind of value, with the constants doubled so that there's always a number between two of them.
 fn spread_out(test: Condition) -> Condition {
   :compare(column, operator, some(steps)) = test else return test
   :compare(column, operator, steps * 2)

@@ -1,7 +1,8 @@
 // A filter's condition, as a tree, and its value for a row.
 import json { Json }
+import ./constants { Constant, Kind, Number, ShortText }
 import ./meaning { comes_out }
-import ./rows { Column, Constant, Kind, Number, Row, ShortText, Value }
+import ./rows { Column, Row, Value }
 import ./truth { Joiner, Truth }
 
 pub table Operator | symbol: Str {

@@ -1,7 +1,8 @@
 // Writes a filter for a changed table, so that it says just what it said.
 import ./conditions { Condition }
+import ./constants { Kind, Number }
 import ./meaning { comes_out }
-import ./rows { Column, Kind, Number, Row, Value }
+import ./rows { Column, Row, Value }
 import ./shape { is_no_deeper_than, tests_in }
 import ./tables { Table }
 

@@ -1,5 +1,6 @@
 // A table as it stands in the fields of Edit table, and the reasons that it may be refused for.
-import ./rows { Column, Kind, Number }
+import ./constants { Kind, Number }
+import ./rows { Column }
 import ./tables { Definition, Name, Table, is_in_order, keywords, longest_name, max_columns }
 
 // One column's fields. `was` is the name that it had, unless it's new. A blank end is left open.

@@ -1,8 +1,9 @@
 // The shop's table and random conditions, for the tests.
 import random
 import ./conditions { Condition, Operator }
+import ./constants { Constant, Number }
 import ./parser
-import ./rows { Column, Constant, Number, Row, Value }
+import ./rows { Column, Row, Value }
 import ./sql
 import ./tables { Definition, Table, is_in_order, shop }
 import ./truth { Joiner }

@@ -1,7 +1,8 @@
 // Reads a condition from SQL. IN and BETWEEN become the groups that SQL defines them as.
 import scan { Scanner }
 import ./conditions { Condition, Operator }
-import ./rows { Column, Constant }
+import ./constants { Constant }
+import ./rows { Column }
 import ./tables { Table, name_letters }
 import ./truth { Joiner }
 

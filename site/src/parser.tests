@@ -1,5 +1,5 @@
+import ./constants { Number }
 import ./helpers { people, random_condition, written }
-import ./rows { Number }
 import ./sql
 import ./tables { shop }
 

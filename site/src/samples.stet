@@ -4,8 +4,9 @@
 // A test only asks whether a value is missing, and which side of a constant it's on. So every value
 // has a stand-in among these samples, which no test can tell from it.
 import ./conditions { Condition }
+import ./constants { Constant, Number }
 import ./meaning { is_negative, may_hold }
-import ./rows { Column, Constant, Number, Value }
+import ./rows { Column, Value }
 import ./tables { Definition }
 
 part lemmas/samples

@@ -1,6 +1,7 @@
 // The table that a pair of filters is about: its columns' names, kinds and rules.
 import json { Json }
-import ./rows { Column, Constant, Kind, Number, Row, hidden_in }
+import ./constants { Constant, Kind, Number, hidden_in }
+import ./rows { Column, Row }
 
 pub const max_columns = 4
 pub const longest_name = 16

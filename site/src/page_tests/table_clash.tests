@@ -1,11 +1,11 @@
 // What Edit table does when another tab changes the sandbox while it's open.
 import test_tabs { BrowserTab, css, open_tab }
+import ../constants { Kind }
 import ../drafts { Draft, drafts_of }
 import ./driver {
   edit_table, elsewhere, headline, link, link_with_table, open_sandbox, pick, sql_of, table_of,
   toggle_not_null, type_sql,
 }
-import ../rows { Kind }
 import ../tables { shop }
 
 with test_tabs

@@ -1,9 +1,9 @@
 // The sandbox's table, and the dialog that changes it.
 import icons { Icon }
 import widgets/dialog
+import ../constants { Kind }
 import ../drafts { BadTable, Draft, count_advice, drafts_of }
 import ../lab
-import ../rows { Kind }
 import ../tables { max_columns }
 
 pub view TablePanel() {

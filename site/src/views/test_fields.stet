@@ -1,9 +1,10 @@
 // The menus and the field of one test: its column, its comparison and its constant.
 import widgets/toasts
 import ../conditions { Condition, Operator }
+import ../constants { Constant }
 import ../edits { with_column }
 import ../lab
-import ../rows { Column, Constant }
+import ../rows { Column }
 import ../sql
 import ../tables { Definition }
 import ../undo_keys

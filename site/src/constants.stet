@@ -1,5 +1,6 @@
 // The constants in filters and ranges: their kinds and limits, and writing and reading them.
 import ./rows { Value }
+import ./tables { Definition }
 
 // What's written in a filter is short enough to fit its field. A row's values have no limit.
 const largest_number = 999_999_999
@@ -11,7 +12,7 @@ pub type Constant = Value where can_be_written(it)
 
 fn can_be_written(value: Value) -> Bool {
   match value {
-    :number(steps) => -largest_number <= steps <= largest_number
+    :number(steps) => Number.of(steps) is not none
     :text(text) => ShortText.of(text) is not none
   }
 }
@@ -60,14 +61,35 @@ pub fn Kind.write_number(self, steps: Int) -> Text {
   if decimals.is_empty() { whole } else { "{whole}.{decimals}" }
 }
 
-// Reads a number, or a text in its quotes. It's none if that isn't a constant of this kind.
-pub fn Kind.parse(self, text: Str) -> Constant? {
-  if self != :text { return Constant.of(:number(try @parse_number(text))) }
-  Constant.of(:text(try unquoted(text)))
+pub data BadConstant { advice: Text }
+
+// Reads what a column is compared with: a number, a text in its quotes, or NULL, which is none.
+pub fn parse(written: Str, column: Definition) -> Constant? fails BadConstant {
+  if written.equals_no_case_ascii("null") { return none }
+  if column.kind != :text {
+    return :number(column.kind.parse_number(written) else fail unsuited_to(column))
+  }
+
+  text = unquoted(written) else fail unsuited_to(column)
+  if first_hidden(text) is some(hidden) {
+    code = Int(hidden).hex(4).upper_ascii()
+    fail BadConstant {
+      advice: "That text has a hidden character, U+{code}. Type the text again without it.",
+    }
+  }
+
+  :text(ShortText.of(text) else fail unsuited_to(column))
 }
 
-// The first character that a text in its quotes would be refused for.
-pub fn hidden_in(written: Str) -> Char? { first_hidden(try unquoted(written)) }
+fn unsuited_to(column: Definition) -> BadConstant {
+  allowed = if column.kind == :text {
+    "a text of up to {longest_text} characters in single quotes"
+  } else {
+    column.kind.numbers_in_words()
+  }
+
+  BadConstant { advice: "Compare {column.name} with NULL, or {allowed}." }
+}
 
 // It's none unless this is one text in its quotes.
 fn unquoted(written: Str) -> Text? {
@@ -89,12 +111,8 @@ pub fn Kind.parse_number(self, text: Str) -> Number? {
   Number.of(if text.starts_with("-") { -steps } else { steps })
 }
 
-// What may be written for a column of this kind.
-pub fn Kind.constants_in_words(self) -> Text {
-  if self == :text {
-    return "a text of up to {longest_text} characters in single quotes"
-  }
-
+// The numbers that `parse_number` takes.
+pub fn Kind.numbers_in_words(self) -> Text {
   largest = @write_number(largest_number)
   "a number from -{largest} to {largest} in steps of {@write_number(1)}"
 }

@@ -1,5 +1,14 @@
 import unicode
 
+const status = Definition { name: "status", kind: :text }
+const age = Definition { name: "age", kind: :whole }
+
+// It's none if the constant is taken.
+fn advice_on(written: Str, column: Definition) -> Text? {
+  _ = parse(written, column) catch bad { return bad.advice }
+  none
+}
+
 test "a value is written in its column's decimals" {
   expect [1999, 1950, 2000, 5, -5, 0].map(n => Kind.two_decimals.write_number(n))
     == ["19.99", "19.5", "20", "0.05", "-0.05", "0"]
@@ -48,19 +57,30 @@ test "a constant has up to nine digits, counting its column's decimals" {
 }
 
 test "a text is written in quotes, and reads back if it may be a constant" (text: Text) {
-  expect Kind.text.parse(Kind.text.write(:text(text))) == Constant.of(:text(text))
+  written = Kind.text.write(:text(text))
+  match Constant.of(:text(text)) {
+    some(constant) => expect parse(written, status) == constant
+    none => expect parse(written, status) fails BadConstant { .. }
+  }
 }
 
 test "a text's limit counts characters, and a doubled quote as one" {
   character = each("a", "é", "🙂", "''")
-  expect Kind.text.parse("'{character.repeat(20)}'") is not none
-  expect Kind.text.parse("'{character.repeat(21)}'") is none
+  expect parse("'{character.repeat(20)}'", status) is some(:text(_))
+  expect advice_on("'{character.repeat(21)}'", status)
+    == "Compare status with NULL, or a text of up to 20 characters in single quotes."
 }
 
 test "a text needs both of its quotes, and any inside doubled" {
   expect Kind.text.write(:text("O'Neil")) == "'O''Neil'"
-  expect Kind.text.parse(each("", "a", "3", "'", "'a", "a'", "'''", "'a'b'", "'a' 'b'")) is none
-  expect Kind.whole.parse("'3'") is none
+  written = each("", "a", "3", "'", "'a", "a'", "'''", "'a'b'", "'a' 'b'")
+  expect parse(written, status) fails BadConstant { .. }
+  expect parse("'3'", age) fails BadConstant { .. }
+}
+
+test "NULL is read in any case and for any column, unless it's in quotes" {
+  expect parse(each("NULL", "null", "NuLl"), each(status, age)) is none
+  expect parse("'NULL'", status) == Value.text("NULL")
 }
 
 // It goes by Unicode's tables, which the code doesn't use.
@@ -74,7 +94,11 @@ test "a text is refused for just the controls, the other white space and the zer
 
     text = Value.text("a{character}b")
     written = Kind.text.write(text)
-    expect (code, Kind.text.parse(written) == text) == (code, not is_refused)
-    expect hidden_in(written) == if is_refused { some(character) } else { none }
+    expect (code, Constant.of(text) is none) == (code, is_refused)
+    if is_refused {
+      expect advice_on(written, status)?.contains("U+{code.hex(4).upper_ascii()}.") == true
+    } else {
+      expect parse(written, status) == text
+    }
   }
 }

@@ -86,7 +86,7 @@ fn read_end(typed: Str, which: Str, column: Definition) -> Number? fails BadTabl
 
   end = column.kind.parse_number(typed)
   if end is none {
-    allowed = column.kind.constants_in_words()
+    allowed = column.kind.numbers_in_words()
     fail BadTable { reason: "The {which} value of {column.name} has to be blank, or {allowed}." }
   }
 

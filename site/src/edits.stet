@@ -1,5 +1,6 @@
 // The free edits. Unlike the laws, these may change which rows pass.
 import ./conditions { Condition, Operator }
+import ./constants
 import ./rows { Column }
 import ./tables { Table }
 import ./tree { find, replace_at }
@@ -77,10 +78,9 @@ pub fn with_column(test: Condition, column: Column, table: Table) -> Condition {
 
   definition = table.get(column)
   operator = if before.operator.suits(definition.kind) { before.operator } else { Operator.equal }
-  if before.constant is none { return :compare(column, operator, none) }
-
   written = table.get(before.column).kind.write(before.constant)
-  Condition.comparing(column, operator, definition.kind.parse(written) else definition.typical())
+  constant = constants.parse(written, definition) catch _ { some(definition.typical()) }
+  Condition.comparing(column, operator, constant)
 }
 
 fn starting_test(column: Column, table: Table) -> Condition {

@@ -158,18 +158,17 @@ fn Parser.parse_operator(edit self) -> Operator? {
 
 // NULL is read as none.
 fn Parser.parse_constant(edit self, column: Column) -> Constant? {
-  if @eat("null") { return none }
-
+  _ = @input.skip_to_token()
   start = @input.offset()
   @skip_constant()
-  definition = @table.get(column)
-  written = @typed[start..@input.offset()]
-  constant = definition.kind.parse(written)
-  if constant is none { fail @input.error_at(start, definition.advice(written)) }
-  constant
+  constants.parse(@typed[start..@input.offset()], @table.get(column)) catch bad {
+    fail @input.error_at(start, bad.advice)
+  }
 }
 
+// Skips a word, a number or a text in its quotes.
 fn Parser.skip_constant(edit self) {
+  if @input.peek_byte() is some('a'..='z') { return @input.skip_while(name_letters) }
   if @input.peek_byte() != '\'' {
     // A dash after the digits isn't part of the number, and may begin a comment.
     _ = @input.eat("-")

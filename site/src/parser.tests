@@ -59,6 +59,16 @@ test "SQL that's unfinished, or that the lab doesn't know, is never read as some
   expect parsed("(stock > 1) {ending}") fails Mistake { .. }
 }
 
+test "NULL is a whole word, and a number may run into the word after it" {
+  expect reworded("stock=NuLl--why\nOR stock>5and(TRUE)") == "stock = NULL OR (stock > 5 AND TRUE)"
+  expect parsed("stock > " + each("nulls", "null_", "null5", "-null")) fails Mistake {
+    offset: 8,
+    ..,
+  }
+
+  expect parsed("stock > null.5") fails Mistake { offset: 12, .. }
+}
+
 test "a malformed test is refused" {
   tests: List<Text> = [
     "> 2-1", "> 1e3", "> - 1", "> price", "IS", "IS NOT", "NOT = 1", "BETWEEN 1 2",

@@ -1,6 +1,6 @@
 // The table that a pair of filters is about: its columns' names, kinds and rules.
 import json { Json }
-import ./constants { Constant, Kind, Number, hidden_in }
+import ./constants { Constant, Kind, Number }
 import ./rows { Column, Row }
 
 pub const max_columns = 4
@@ -55,16 +55,6 @@ pub fn Definition.in_words(self) -> Text {
   }
 
   "{@kind.label}{if @is_required { ", NOT NULL" } else { "" }}{range}"
-}
-
-// What to tell someone whose constant was refused.
-pub fn Definition.advice(self, refused: Str) -> Text {
-  if @kind == :text and hidden_in(refused) is some(hidden) {
-    code = Int(hidden).hex(4).upper_ascii()
-    return "That text has a hidden character, U+{code}. Type the text again without it."
-  }
-
-  "Compare {@name} with NULL, or {@kind.constants_in_words()}."
 }
 
 pub data Table { definitions: List<Definition> }

@@ -84,11 +84,12 @@ view ConstantField(definition: Definition, constant: Constant?, on.enter: Consta
   fn finish() {
     @taken_back = none
     text = @typed.take() else return
-    if text.trim().equals_no_case_ascii("null") { return on.enter(none) }
-    if definition.kind.parse(text.trim()) is some(entered) { return on.enter(entered) }
+    entered = constants.parse(text.trim(), definition) catch bad {
+      @refused = text
+      return toasts.show(bad.advice)
+    }
 
-    @refused = text
-    toasts.show(definition.advice(text.trim()))
+    on.enter(entered)
   }
 
   fn hear(key: KeyEvent) {

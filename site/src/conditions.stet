@@ -19,6 +19,9 @@ pub Operator is Json
 // Texts have no order here, since each database has its own.
 pub fn Operator.suits(self, kind: Kind) -> Bool { kind != :text or self is :equal | :unequal }
 
+// A comparison is one of two cases. This way a text can't be put in order, saved work keeps the
+// form that it had before there were texts, and the search, which hashes many conditions, stays
+// quick. Code that treats both cases alike asks for `is_comparison` or `comparison`.
 pub type Condition =
   | fixed(Bool)                                   // TRUE or FALSE
   | compare(Column, Operator, Number?)            // price > 20, or price = NULL
@@ -38,22 +41,25 @@ pub fn Condition.tested_column(self) -> Column? {
   }
 }
 
-// A comparison as it's written, whatever its kind of constant. NULL is none.
+pub fn Condition.is_comparison(self) -> Bool { self is :compare(_, _, _) | :text_test(_, _, _) }
+
+// Either case of a comparison, as it's written. NULL is none. It's never saved, and
+// `Condition.comparing` turns its fields back into the right case.
 pub data Comparison { column: Column, operator: Operator, constant: Constant? }
+
+pub fn Comparison.of_number(column: Column, operator: Operator, number: Number?) -> Comparison {
+  steps = number else return Comparison { column, operator, constant: none }
+  Comparison { column, operator, constant: :number(steps) }
+}
+
+pub fn Comparison.of_text(column: Column, is_equal: Bool, text: ShortText) -> Comparison {
+  Comparison { column, operator: if is_equal { :equal } else { :unequal }, constant: :text(text) }
+}
 
 pub fn Condition.comparison(self) -> Comparison? {
   match self {
-    :compare(column, operator, none) => Comparison { column, operator, constant: none }
-    :compare(column, operator, some(steps)) => Comparison {
-      column,
-      operator,
-      constant: :number(steps),
-    }
-    :text_test(column, is_equal, text) => Comparison {
-      column,
-      operator: if is_equal { :equal } else { :unequal },
-      constant: :text(text),
-    }
+    :compare(column, operator, number) => Comparison.of_number(column, operator, number)
+    :text_test(column, is_equal, text) => Comparison.of_text(column, is_equal, text)
     else => none
   }
 }
@@ -69,6 +75,8 @@ pub fn Condition.comparing(column: Column, operator: Operator, constant: Constan
 }
 
 fn Operator.accepts(self, left: Value, constant: Int) -> Bool {
+  // No table allows a text where a number is tested, but the safe rewrites are proved for any row.
+  // So such a text counts as greater than every number, as it does in SQLite.
   :number(value) = left else return self is :unequal | :greater | :at_least
   match self {
     :equal => value == constant

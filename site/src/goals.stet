@@ -14,8 +14,7 @@ pub fn Goal.is_met_by(self, rewrite: Condition) -> Bool {
   match self {
     :no_negations => not nodes.any(node => node is :negation(_) | :not_true(_))
     :most_tests(limit) => tree.test_count(rewrite) <= limit
-    :most_constants(limit) =>
-      nodes.count(node => node is :compare(_, _, _) | :text_test(_, _, _)) <= limit
+    :most_constants(limit) => nodes.count(node => node.is_comparison()) <= limit
   }
 }
 

@@ -49,10 +49,8 @@ pub fn marks(condition: Condition, column: Column) -> List<Mark> {
     if has_mark(condition, column, mark) { result.has(mark) }
   }
 
+  if condition.tested_column() == column { return [condition.comparison()?.constant] }
   match condition {
-    :compare(tested, _, some(steps)) if tested == column => [:number(steps)]
-    :text_test(tested, _, text) if tested == column => [:text(text)]
-    :compare(tested, _, none) | :null_test(tested, _) if tested == column => [none]
     :negation(inner) | :not_true(inner) => marks(inner, column)
     :group(_, parts) => parts.flat_map(part => marks(part, column))
     else => []

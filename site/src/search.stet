@@ -75,9 +75,8 @@ fn settle(condition: Condition, column: Column, known: Row) -> Condition {
     }
   }
 
+  if condition.tested_column() == column { return always(condition.evaluate(known)) }
   match condition {
-    :compare(tested, _, _) | :text_test(tested, _, _) | :null_test(tested, _) if tested == column =>
-      always(condition.evaluate(known))
     :negation(inner) => {
       rest = settle(inner, column, known)
       if answer_of(rest) is some(truth) { always(truth.negated()) } else { :negation(rest) }
@@ -104,9 +103,7 @@ fn settle(condition: Condition, column: Column, known: Row) -> Condition {
         }
       }
 
-      if not rests.is_empty() and rests.all(rest => rest is :compare(_, _, none)) {
-        return always(:unknown)
-      }
+      if not rests.is_empty() and rests.all(rest => is_unknown(rest)) { return always(:unknown) }
 
       Condition.joining(joiner, rests)
     }
@@ -114,15 +111,18 @@ fn settle(condition: Condition, column: Column, known: Row) -> Condition {
   }
 }
 
+// A condition can say TRUE and FALSE, but has no case for UNKNOWN, since no filter may hold one. A
+// comparison with NULL stands for it here, as that's unknown for every row, whichever its column.
+const unknown = Condition.comparing(:first, :equal, none)
+
+fn is_unknown(condition: Condition) -> Bool { condition is :compare(_, _, none) }
+
 fn always(truth: Truth) -> Condition {
-  if truth == :unknown { :compare(:first, :equal, none) } else { :fixed(truth == :yes) }
+  if truth == :unknown { unknown } else { :fixed(truth == :yes) }
 }
 
 // It's none unless the condition plainly has one value for every row.
 fn answer_of(condition: Condition) -> Truth? {
-  match condition {
-    :fixed(is_true) => Truth.from_bool(is_true)
-    :compare(_, _, none) => Truth.unknown
-    else => none
-  }
+  if condition is :fixed(is_true) { return Truth.from_bool(is_true) }
+  if is_unknown(condition) { Truth.unknown } else { none }
 }

@@ -1,15 +1,14 @@
 // Writes a condition as SQL.
-import ./conditions { Condition }
+import ./conditions { Comparison, Condition }
 import ./tables { Table, shop }
 
 pub fn write(condition: Condition, table: Table) -> Text {
   match condition {
     :fixed(is_true) => if is_true { "TRUE" } else { "FALSE" }
-    :compare(_, _, _) | :text_test(_, _, _) => {
-      comparison = condition.comparison() else panic("it's a comparison")
-      definition = table.get(comparison.column)
-      "{definition.name} {comparison.operator.symbol} {definition.kind.write(comparison.constant)}"
-    }
+    :compare(column, operator, number) =>
+      write_comparison(Comparison.of_number(column, operator, number), table)
+    :text_test(column, is_equal, text) =>
+      write_comparison(Comparison.of_text(column, is_equal, text), table)
     :null_test(column, true) => "{table.get(column).name} IS NULL"
     :null_test(column, false) => "{table.get(column).name} IS NOT NULL"
     :negation(inner) => "NOT ({write(inner, table)})"
@@ -18,7 +17,12 @@ pub fn write(condition: Condition, table: Table) -> Text {
   }
 }
 
-// The same, with each part of the outermost group on a line of its own.
+fn write_comparison(comparison: Comparison, table: Table) -> Text {
+  definition = table.get(comparison.column)
+  "{definition.name} {comparison.operator.symbol} {definition.kind.write(comparison.constant)}"
+}
+
+// The same as `write`, with each part of the outermost group on a line of its own.
 pub fn write_lines(condition: Condition, table: Table) -> Text {
   :group(joiner, parts) = condition else return write(condition, table)
   parts.map(part => write_part(part, table)).join("\n{joiner.label} ")

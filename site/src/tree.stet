@@ -47,17 +47,15 @@ pub fn replace_at(condition: Condition, place: [Size], take replacement: Conditi
 // The condition and everything in it, each before its own parts.
 pub fn nodes(condition: Condition) -> List<Condition> {
   claim result.count(is_test) == tests_in(condition)
-  claim result.count(node => node is :compare(_, _, _) | :text_test(_, _, _))
-    == constants_in(condition)
+  claim result.count(node => node.is_comparison()) == constants_in(condition)
   claim result.any(node => node is :negation(_) | :not_true(_)) == has_negation(condition)
 
   parts = parts_of(condition)
   var found: List<Condition> = [condition]
   for at, part in parts {
     invariant found.count(is_test) == Int(is_test(condition)) + parts[..at].sum(it => tests_in(it))
-    invariant found.count(node => node is :compare(_, _, _) | :text_test(_, _, _))
-      == Int(condition is :compare(_, _, _) | :text_test(_, _, _))
-        + parts[..at].sum(it => constants_in(it))
+    invariant found.count(node => node.is_comparison())
+      == Int(condition.is_comparison()) + parts[..at].sum(it => constants_in(it))
     invariant found.any(node => node is :negation(_) | :not_true(_))
       == (condition is :negation(_) | :not_true(_) or any it in parts[..at] { has_negation(it) })
 
@@ -69,7 +67,7 @@ pub fn nodes(condition: Condition) -> List<Condition> {
 
 // A test is a leaf of the tree: a comparison, an IS NULL, or a plain TRUE or FALSE.
 pub fn is_test(condition: Condition) -> Bool {
-  condition is :fixed(_) | :compare(_, _, _) | :text_test(_, _, _) | :null_test(_, _)
+  condition.is_comparison() or condition is :null_test(_, _) | :fixed(_)
 }
 
 pub fn test_count(condition: Condition) -> Size {

@@ -3,22 +3,18 @@ import json { Json }
 import ./checker { Pair }
 import ./conditions { Condition }
 import ./conversion { TableChange, is_written_for }
-import ./laws { Law, converted_title }
+import ./laws { Law }
 import ./meaning { means_the_same, pass_the_same_rows }
 import ./rows { Column }
 import ./shape { is_no_deeper_than, tests_in }
 import ./tables { Table, shop }
+import ./titles { Cause, law_title, typed_sql }
 import ./tree
 
 pub table Side | title: Str {
   original     | "Original"
   rewrite      | "Rewrite"
 }
-
-// A law's step has the law's title, and a typed one has "Typed SQL". Both are saved as "law", since
-// an older page that's still open in a tab would drop all the work if it met a case that's new.
-pub type Cause = start | by_hand | titled(title: Text)
-pub Cause is Json { titled as "law" }
 
 // The rewrite as it was after one step.
 pub data Step { cause: Cause, filter: Condition }
@@ -153,9 +149,7 @@ fn Step.converted(self, change: TableChange) -> Step? {
   claim if result is some(after) { change.convert(@filter) == after.filter }
   claim if result is some(after) and is_small(@filter) { is_small(after.filter) }
 
-  filter = try change.convert(@filter)
-  :titled(title) = @cause else return Step { ..self, filter }
-  Step { cause: :titled(try converted_title(title, change)), filter }
+  Step { cause: try @cause.converted(change), filter: try change.convert(@filter) }
 }
 
 // The same original, with its rewrite started afresh as a copy.
@@ -216,7 +210,7 @@ pub fn Bench.apply_law(edit self, law: Law, place: [Size]) {
   filter = law.apply(@latest.filter, place) else return
   if not tree.fits(filter) { fail TooLarge {} }
 
-  title = law.title(node, @table())
+  title = law_title(law, node, @table())
   @earlier.push(@latest)
   @latest = Step { cause: :titled(title), filter }
   @is_in_run = false
@@ -252,7 +246,7 @@ pub fn Bench.set(edit self, side: Side, filter: Condition, is_typed: Bool = fals
   } else {
     is_own_step = is_typed or (@accepts(@latest.filter) and not @accepts(filter))
     if is_own_step or not @is_in_run { @earlier.push(@latest) }
-    @latest = Step { cause: if is_typed { :titled("Typed SQL") } else { :by_hand }, filter }
+    @latest = Step { cause: if is_typed { typed_sql } else { :by_hand }, filter }
     @is_in_run = not is_own_step
   }
 }

@@ -1,13 +1,7 @@
-import ./bench { Bench }
-import ./drafts { Draft, drafts_of, sources_in, table_from }
-import ./helpers { people, random_condition }
-import ./laws { converted_title }
+import ./drafts { Draft, drafts_of }
+import ./helpers { change_to, people, random_condition }
 import ./parser { parse }
 import ./sql
-
-fn change_to(drafts: [Draft]) -> TableChange {
-  TableChange { before: people, after: table_from(drafts), sources: sources_in(people, drafts) }
-}
 
 fn converted(text: Str, drafts: [Draft]) -> Text? {
   change = change_to(drafts)
@@ -62,40 +56,4 @@ test "a filter can be converted just when its SQL can be typed for the new table
   }
 
   expect change.convert(filter) == typed and is_written_for(typed, change.after)
-}
-
-test "a step's title is renamed with its filter, and the steps are otherwise as they were" {
-  start = parse("(name = 'age' AND age > 1) OR (name = 'age' AND age > 1 AND TRUE)", people)
-  var work = Bench(start, start, table: people)
-  work.apply_law(:factor(parse("name = 'age'", people)), [])
-  work.apply_law(:distribute(1), [])
-  work.set(:rewrite, parse("age > 1 OR age > 1", people), is_typed: true)
-  work.apply_law(:absorb(1), [])
-
-  drafts = [Draft { was: "name", name: "a", kind: :text }, Draft { was: "age", name: "b" }]
-  renamed = work.with_table(table_from(drafts), sources_in(people, drafts)) else panic("it fits")
-  expect renamed.steps().map(step => step.cause) == [
-    :start,
-    :titled("Factor out a = 'age'"),
-    :titled("Distribute over (b > 1 OR (b > 1 AND TRUE))"),
-    :titled("Typed SQL"),
-    :titled("Drop the redundant b > 1"),
-  ]
-
-  expect renamed.with_table(people, [:first, :second, none, none]) == work
-}
-
-test "a combining step's title follows its column, though another takes the old name and place" {
-  start = parse("age > 1 AND age > 2", people)
-  var work = Bench(start, start, table: people)
-  work.apply_law(:combine(:second), [])
-
-  drafts = [Draft { was: "age", name: "years" }, Draft { was: "weight", name: "age" }]
-  renamed = work.with_table(table_from(drafts), sources_in(people, drafts)) else panic("it fits")
-  expect renamed.latest.cause == :titled("Combine the tests of years")
-}
-
-test "a title that an older page failed to rename doesn't cost the work" {
-  title = "Combine the tests of gone"
-  expect converted_title(title, change_to(drafts_of(people))) == title
 }

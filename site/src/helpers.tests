@@ -2,6 +2,8 @@
 import random
 import ./conditions { Condition, Operator }
 import ./constants { Constant, Number }
+import ./conversion { TableChange }
+import ./drafts { Draft, sources_in, table_from }
 import ./parser
 import ./rows { Column, Row, Value }
 import ./sql
@@ -36,6 +38,11 @@ pub fn random_table(seed: u32) -> Table {
   }
 
   Table { definitions }
+}
+
+// The change that Edit table makes to `people`, if its fields hold these drafts.
+pub fn change_to(drafts: [Draft]) -> TableChange {
+  TableChange { before: people, after: table_from(drafts), sources: sources_in(people, drafts) }
 }
 
 pub fn parse(text: Str) -> Condition { parser.parse(text, shop) }

@@ -1,14 +1,10 @@
 // The built-in rewrites: applying one anywhere in a filter, and choosing which to offer.
 import ./combining
 import ./conditions { Condition }
-import ./conversion { TableChange }
 import ./grouping
 import ./meaning { means_the_same }
 import ./negation
-import ./parser
 import ./rows { Column, Row }
-import ./sql
-import ./tables { Table }
 import ./tree { parts_of, with_part }
 import ./truth { Joiner }
 
@@ -55,53 +51,11 @@ fn Law.apply_at_top(self, condition: Condition) -> Condition? {
   }
 }
 
-const absorb_words = "Drop the redundant "
-const factor_words = "Factor out "
-const distribute_words = "Distribute over "
-const combine_words = "Combine the tests of "
-
-// What a law is called when it's applied to this condition.
-pub fn Law.title(self, condition: Condition, table: Table) -> Text {
-  match self {
-    :push_not => match condition {
-      :negation(:negation(_)) => "Cancel the double NOT"
-      :negation(:group(_, _)) => "Push NOT inward (De Morgan)"
-      else => "Push NOT into the test"
-    }
-    :push_every_not => "Push every NOT all the way in"
-    :pull_not => "Pull a NOT outward (De Morgan)"
-    :spell_out => "Push IS NOT TRUE inward"
-    :flatten => "Merge the nested groups"
-    :fold_fixed => "Simplify TRUE and FALSE"
-    :absorb(index) => absorb_words + sql.write_part(parts_of(condition)[index], table)
-    :factor(shared) => factor_words + sql.write_part(shared, table)
-    :distribute(index) => distribute_words + sql.write_part(parts_of(condition)[index], table)
-    :combine(column) => combine_words + table.get(column).name
-  }
-}
-
-// A title is saved as text, so the part that it quotes is read back to be written for a new table.
-pub fn converted_title(title: Str, change: TableChange) -> Text? {
-  if title.strip_prefix(combine_words) is some(name) {
-    // An older page in another tab may have renamed the column, and left this title as it was.
-    column = change.before.find(name) else return title
-    return combine_words + change.after.get(try change.destination(column)).name
-  }
-
-  for words in [absorb_words, factor_words, distribute_words] {
-    quoted = title.strip_prefix(words) else continue
-    part = parser.parse(quoted, change.before) catch _ { return none }
-    return words + sql.write_part(try change.convert(part), change.after)
-  }
-
-  title
-}
-
-pub data Offer { law: Law, title: Text, outcome: Condition }
+pub data Offer { law: Law, outcome: Condition }
 
 // The laws that would change this condition. Of several with one outcome, only the first is
 // offered.
-pub fn offers(condition: Condition, table: Table) -> List<Offer> {
+pub fn offers(condition: Condition) -> List<Offer> {
   // What the menu previews under "Safe rewrites" is safe, and isn't what's there already.
   claim every offer in result { is_safe_change(condition, offer.outcome) }
 
@@ -109,7 +63,7 @@ pub fn offers(condition: Condition, table: Table) -> List<Offer> {
   for law in candidates(condition) {
     outcome = law.apply(condition, []) else continue
     if outcome == condition or found.any(offer => offer.outcome == outcome) { continue }
-    found.push(Offer { law, title: law.title(condition, table), outcome })
+    found.push(Offer { law, outcome })
   }
 
   found

@@ -1,8 +1,13 @@
 import ./checker { Pair }
 import ./helpers { parse, random_condition, random_table, written }
+import ./parser
+import ./sql
 import ./tables { shop }
+import ./titles { law_title }
 
-fn titles(text: Str) -> List<Text> { offers(parse(text), shop).map(offer => offer.title) }
+fn titles_in(text: Str) -> List<Text> {
+  offers(parse(text)).map(offer => law_title(offer.law, parse(text), shop))
+}
 
 test "a law changes only the place that it's applied to" {
   filter = parse("NOT price > 1 AND NOT (stock = 2 OR NOT price > 1)")
@@ -13,13 +18,13 @@ test "a law changes only the place that it's applied to" {
 }
 
 test "each offer does something, and something different" {
-  expect titles("price > 1") == []
-  expect titles("NOT price > 1") == ["Push NOT into the test"]
-  expect titles("NOT (price > 1 OR stock = 2)")
+  expect titles_in("price > 1") == []
+  expect titles_in("NOT price > 1") == ["Push NOT into the test"]
+  expect titles_in("NOT (price > 1 OR stock = 2)")
     == ["Push NOT inward (De Morgan)", "Push every NOT all the way in"]
-  expect titles("price > 1 OR price > 1")
+  expect titles_in("price > 1 OR price > 1")
     == ["Drop the redundant price > 1", "Pull a NOT outward (De Morgan)"]
-  expect titles("(price > 1 AND stock = 2) OR (rating < 3 AND price > 1)") == [
+  expect titles_in("(price > 1 AND stock = 2) OR (rating < 3 AND price > 1)") == [
     "Factor out price > 1",
     "Distribute over (price > 1 AND stock = 2)",
     "Distribute over (rating < 3 AND price > 1)",
@@ -28,13 +33,12 @@ test "each offer does something, and something different" {
 }
 
 test "a repeated group can be dropped, as a repeated test can" {
-  expect titles("(price > 1 AND stock = 2) OR (price > 1 AND stock = 2)")[0]
+  expect titles_in("(price > 1 AND stock = 2) OR (price > 1 AND stock = 2)")[0]
     == "Drop the redundant (price > 1 AND stock = 2)"
 }
 
 fn first_offer(text: Str) -> Text {
-  offer = offers(parse(text), shop)[0]
-  "{offer.title}: {written(offer.outcome)}"
+  "{titles_in(text)[0]}: {written(offers(parse(text))[0].outcome)}"
 }
 
 // A law that's never offered is still proved safe, so each has to be seen where it fits.
@@ -58,14 +62,14 @@ test "no menu offers to combine a pair that one test can't stand for" {
   )
 
   for node in tree.nodes(parse(text)) {
-    expect not offers(node, shop).any(offer => offer.law is :combine(_))
+    expect not offers(node).any(offer => offer.law is :combine(_))
   }
 }
 
 test "combining is listed only if no other rewrite gives the same filter" {
   (drop, pull) = ("Drop the redundant price > 20", "Pull a NOT outward (De Morgan)")
-  expect titles("price > 20 AND price > 20") == [drop, pull]
-  expect titles("price > 20 AND price > 20 AND price > 20")
+  expect titles_in("price > 20 AND price > 20") == [drop, pull]
+  expect titles_in("price > 20 AND price > 20 AND price > 20")
     == [drop, "Combine the tests of price", pull]
   expect first_offer("stock > 0 AND price IS NULL AND price IS NOT NULL")
     == "Combine the tests of price: stock > 0 AND FALSE"
@@ -73,7 +77,7 @@ test "combining is listed only if no other rewrite gives the same filter" {
 
 test "the checker confirms every offer, and its SQL reads back" (seed: u32) {
   for node in tree.nodes(random_condition(seed)) {
-    for offer in offers(node, shop) {
+    for offer in offers(node) {
       expect Pair { table: shop, original: node, rewrite: offer.outcome }.check() == :identical
       expect parse(written(offer.outcome)) == offer.outcome
     }
@@ -86,7 +90,7 @@ test "on any table, an offer can be typed for that table, and owes nothing to it
 ) {
   table = random_table(other)
   for node in tree.nodes(random_condition(seed, table: table)) {
-    for offer in offers(node, table) {
+    for offer in offers(node) {
       expect Pair { table: table.without_rules(), original: node, rewrite: offer.outcome }.check()
         == :identical
       expect parser.parse(sql.write(offer.outcome, table), table) == offer.outcome

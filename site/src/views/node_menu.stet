@@ -7,6 +7,7 @@ import ../edits { Edit }
 import ../lab
 import ../laws { Offer }
 import ../sql
+import ../titles { law_title }
 import ../tree { Place }
 
 const free_edits: List<Edit> = [
@@ -27,21 +28,22 @@ pub view NodeMenu(side: Side, node: Condition, place: Place, children: view()) {
 }
 
 view Laws(node: Condition, place: Place) {
-  live offers = laws.offers(node, lab.table)
+  live offers = laws.offers(node)
 
   if not @offers.is_empty() {
     <div class="heading safe"><Icon name={icons.shield_check}/>"Safe rewrites"</div>
   }
   for offer in @offers key offer.law {
+    title = law_title(offer.law, node, lab.table)
     <menus.MenuItem
-      aria-label={offer.title}
+      aria-label={title}
       on.click={
         lab.apply_law(offer.law, place)
         refocus(:rewrite, place)
       }
     >
       <span class="offer">
-        <span>{offer.title}</span><small>{sql.write(offer.outcome, lab.table)}</small>
+        <span>{title}</span><small>{sql.write(offer.outcome, lab.table)}</small>
       </span>
     </menus.MenuItem>
   }

@@ -33,13 +33,7 @@ view TrailStep(step: Step, original: Condition) {
       <Icon name={if @is_wrong { icons.equal_not } else { icons.equal }}/>
     </span>
     <div>
-      <strong>
-        match step.cause {
-          :start => "Start"
-          :by_hand => "Edited freely"
-          :titled(title) => "{title}"
-        }
-      </strong>
+      <strong>{step.cause.title()}</strong>
       <small>
         if @is_wrong { "not equivalent" } else { "equivalent" }
       </small>

@@ -4,7 +4,7 @@ import widgets/tabs
 import widgets/toasts
 import widgets/tooltips
 import ./copier { BrowserCopier, Copier }
-import ./lab
+import ./state/lab
 import ./undo_keys
 import ./views/course { Brief, ExerciseTabs }
 import ./views/filter_panel { FilterPanel }

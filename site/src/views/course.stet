@@ -2,7 +2,7 @@
 import icons { Icon }
 import widgets/tabs
 import ../exercises { Exercise, Topic }
-import ../lab
+import ../state/lab
 
 pub view ExerciseTabs() {
   // A narrow row of tabs scrolls. The widget gives this id to the selected one.

@@ -2,8 +2,9 @@
 import icons { Icon }
 import ../bench { Side }
 import ../conditions { Condition }
-import ../lab
 import ../sql
+import ../state/lab
+import ../state/marked_row
 import ../tree { Place }
 import ../truth { Truth }
 import ./marks { TruthTag }
@@ -38,7 +39,7 @@ pub view Diagram(side: Side) {
 }
 
 view Node(side: Side, node: Condition, place: Place) {
-  live truth = node.evaluate(lab.row)
+  live truth = node.evaluate(marked_row.row)
 
   <div class="node is-{@truth.name}">
     if lab.is_locked(side) {

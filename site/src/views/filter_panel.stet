@@ -2,8 +2,9 @@
 import icons { Icon }
 import extra/code_view
 import ../bench { Side }
-import ../lab
 import ../sql
+import ../state/lab
+import ../state/marked_row
 import ./diagram { Diagram }
 import ./sql_editor { SqlEditor }
 
@@ -14,7 +15,7 @@ pub view FilterPanel(side: Side) {
   <section class="panel filter side-{side.name}" aria-label={side.title}>
     <header>
       <h2>{side.title}</h2>
-      if @filter.passes(lab.row) {
+      if @filter.passes(marked_row.row) {
         <span class="fate badge success"><Icon name={icons.check}/>"keeps the row"</span>
       } else {
         <span class="fate badge"><Icon name={icons.x}/>"drops the row"</span>

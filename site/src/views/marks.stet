@@ -1,6 +1,6 @@
 // The small marks that the other views share.
-import ../lab
 import ../rows { Column, Value }
+import ../state/lab
 import ../truth { Truth }
 
 pub view TruthTag(truth: Truth) {

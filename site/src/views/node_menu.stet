@@ -4,9 +4,9 @@ import widgets/menus
 import ../bench { Side }
 import ../conditions { Condition }
 import ../edits { Edit }
-import ../lab
 import ../laws { Offer }
 import ../sql
+import ../state/lab
 import ../titles { law_title }
 import ../tree { Place }
 

@@ -1,9 +1,10 @@
 // Every sample row as a tile, with the original's answer on its left and the rewrite's on its
 // right.
 import ../checker { Trial }
-import ../lab
 import ../rows { Column, Row, Value }
 import ../samples { Axis }
+import ../state/lab
+import ../state/marked_row
 import ../truth { Truth }
 import ./marks { ValueTag }
 
@@ -25,7 +26,11 @@ pub view RowMap() {
   live layered = @axes[2].column
   live held = @axes[3]
   live is_crowded = @tried / @held.samples().size > most_tiles and not @axes[2].marks.is_empty()
-  live layers: List<Value?> = if @is_crowded { [lab.row.get(@layered)] } else { @axes[2].samples() }
+  live layers: List<Value?> = if @is_crowded {
+    [marked_row.row.get(@layered)]
+  } else {
+    @axes[2].samples()
+  }
 
   <section class="panel" aria-label="Every row tried">
     <header>
@@ -43,11 +48,15 @@ pub view RowMap() {
                 "{@axes[2].definition.name} " <ValueTag column={@layered} value={sample}/>
                 if not @held.marks.is_empty() {
                   ", {@held.definition.name} "
-                  <ValueTag column={@held.column} value={lab.row.get(@held.column)}/>
+                  <ValueTag column={@held.column} value={marked_row.row.get(@held.column)}/>
                 }
               </figcaption>
             }
-            <Layer across={@axes[0]} down={@axes[1]} base={lab.row.with_value(@layered, sample)}/>
+            <Layer
+              across={@axes[0]}
+              down={@axes[1]}
+              base={marked_row.row.with_value(@layered, sample)}
+            />
           </figure>
         }
       </div>
@@ -103,8 +112,8 @@ view Tile(trial: Trial) {
     tabindex="-1"
     aria-label={@label}
     title={@label}
-    aria-pressed={lab.row == trial.row}
-    on.click={lab.choose_row(trial.row)}
+    aria-pressed={marked_row.row == trial.row}
+    on.click={marked_row.choose(trial.row)}
   >
     <Half truth={trial.original}/>
     <Half truth={trial.rewrite}/>

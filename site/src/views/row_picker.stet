@@ -1,6 +1,7 @@
 // A number line for each column, on which to choose the row that's marked on the trees.
-import ../lab
 import ../samples { Axis }
+import ../state/lab
+import ../state/marked_row
 import ./marks { ValueTag }
 
 pub view RowPicker() {
@@ -30,8 +31,8 @@ view NumberLine(axis: Axis) {
           <button
             class="plain stop zone-{zone.name}"
             aria-label="Try {@name} {axis.definition.kind.write(sample)}"
-            aria-pressed={lab.row.get(@column) == sample}
-            on.click={lab.choose_row(lab.row.with_value(@column, sample))}
+            aria-pressed={marked_row.row.get(@column) == sample}
+            on.click={marked_row.choose(marked_row.row.with_value(@column, sample))}
           >
             <span class="pill"><ValueTag column={@column} value={sample}/></span>
             <small>{zone.name}</small>

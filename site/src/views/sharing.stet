@@ -5,8 +5,8 @@ import router
 import widgets/dialog
 import widgets/toasts
 import ../copier { Copier }
-import ../lab
 import ../links { linked_work, query_for }
+import ../state/lab
 
 task open_shared_link {
   (original, rewrite) = (router.query("original"), router.query("rewrite"))

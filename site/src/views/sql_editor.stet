@@ -2,9 +2,9 @@
 import extra/code_view { CodeField, Mark }
 import widgets/dialog
 import ../bench { Side }
-import ../lab
 import ../parser { Mistake }
 import ../sql
+import ../state/lab
 import ../tree
 
 pub view SqlEditor(side: Side, on.close) {

@@ -3,7 +3,7 @@ import icons { Icon }
 import widgets/dialog
 import ../constants { Kind }
 import ../drafts { BadTable, Draft, count_advice, drafts_of }
-import ../lab
+import ../state/lab
 import ../tables { max_columns }
 
 pub view TablePanel() {

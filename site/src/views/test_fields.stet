@@ -3,9 +3,9 @@ import widgets/toasts
 import ../conditions { Condition, Operator }
 import ../constants { Constant }
 import ../edits { with_column }
-import ../lab
 import ../rows { Column }
 import ../sql
+import ../state/lab
 import ../tables { Definition }
 import ../undo_keys
 

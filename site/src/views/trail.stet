@@ -3,8 +3,8 @@ import icons { Icon }
 import ../bench { Step }
 import ../checker { Pair }
 import ../conditions { Condition }
-import ../lab
 import ../sql
+import ../state/lab
 
 pub view Trail() {
   <section class="panel" aria-label="Your steps">

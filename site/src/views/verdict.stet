@@ -1,8 +1,9 @@
 // The banner that says whether the two filters pass the same rows.
 import icons { Icon }
 import ../checker { Trial }
-import ../lab
 import ../rows { Row }
+import ../state/lab
+import ../state/marked_row
 import ./marks { TruthTag, ValueTag }
 
 pub view VerdictBanner() {
@@ -71,8 +72,8 @@ view Different(trial: Trial) {
 }
 
 view Witness(row: Row) {
-  if lab.row != row {
-    <button class="small" on.click={lab.choose_row(row)}>"Mark it on the trees"</button>
+  if marked_row.row != row {
+    <button class="small" on.click={marked_row.choose(row)}>"Mark it on the trees"</button>
   }
   <dl class="witness">
     for column in lab.table.columns() {

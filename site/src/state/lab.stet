@@ -3,16 +3,17 @@ import storage
 import extra/undo { History }
 import widgets/dialog
 import widgets/toasts
-import ./bench { Bench, Side }
-import ./conditions { Condition }
-import ./drafts { BadTable, Draft, sources_in, table_from }
-import ./edits { Edit }
-import ./exercises { Topic }
-import ./laws { Law }
-import ./notebook { Notebook }
-import ./rows { Row }
-import ./tables { Table, shop }
-import ./tree
+import ../bench { Bench, Side }
+import ../conditions { Condition }
+import ../drafts { BadTable, Draft, sources_in, table_from }
+import ../edits { Edit }
+import ../exercises { Topic }
+import ../laws { Law }
+import ../notebook { Notebook }
+import ../tables { Table }
+import ../tree
+import ./damage_notice
+import ./marked_row
 
 pub const size_advice =
   "A filter can have up to {tree.max_tests} tests, on {tree.max_levels} levels."
@@ -45,29 +46,6 @@ pub live is_solved = @topic.exercise().is_solved_by(@pair.rewrite)
 pub live can_undo = @histories.get(@topic)?.can_undo() else false
 pub live can_redo = @histories.get(@topic)?.can_redo() else false
 
-// Until there's a better row to show, a missing price puts some unknowns on the trees.
-const first_row = Row { ..shop.typical_row(), first: none }
-
-var last_row = first_row
-var is_row_chosen = false
-
-// The row that's marked on the trees. That's the verdict's own, unless the student has chosen
-// another since the last change. If the verdict has no row, the last one stays.
-pub live row = match @verdict {
-  :different(trial) | :same_rows(trial) if not @is_row_chosen => trial.row
-  else => @pair.stand_in(@last_row)
-}
-
-pub fn choose_row(chosen: Row) {
-  @last_row = chosen
-  @is_row_chosen = true
-}
-
-fn release_row() {
-  @last_row = @row
-  @is_row_chosen = false
-}
-
 // Once another tab has changed an exercise, an Undo here would erase that, and a row that was
 // chosen here would hide its counterexample.
 fn follow_other_tab() {
@@ -75,25 +53,14 @@ fn follow_other_tab() {
     if left != @notes.bench(changed) { _ = @histories.swap_remove(changed) }
   }
 
-  @is_row_chosen = false
+  marked_row.release()
   report_damage()
 }
 
 task check_saved_work { report_damage() }
 
 fn report_damage() {
-  titles = @notes.damage.set_aside.map(damaged => "“{damaged.exercise().title}”")
-  notice: Text = match titles {
-    [title] => "The saved work for {title} couldn't be read, so it starts afresh."
-    [_, ..] =>
-      "The saved work for these couldn't be read, so they start afresh: {titles.join(", ")}."
-    [] if @saved_notes.is_unreadable =>
-      "Your saved work couldn't be read, so the lab starts afresh."
-    [] if @notes.damage.is_garbled => "Part of your saved work couldn't be read. The rest is kept."
-    [] => return
-  }
-
-  toasts.show(notice, kind: :warning, duration: 0s)
+  damage_notice.show(@notes.damage, @saved_notes.is_unreadable)
 }
 
 // An exercise's original is its question, so that can't be changed.
@@ -176,8 +143,7 @@ pub fn step_forward() {
 
 pub fn open(chosen: Topic) {
   @saved_topic.set(chosen)
-  @last_row = first_row
-  @is_row_chosen = false
+  marked_row.reset()
 }
 
 // Undo brings back what the sandbox had before, but only in this tab and until a reload. So the
@@ -213,7 +179,8 @@ fn commit(next: Bench) {
 }
 
 fn show(next: Bench) {
-  release_row()
+  marked_row.remember()
+  marked_row.release()
   open_topic = @topic
   @own_work[open_topic] = next
   @saved_notes.change(it => it.keep(open_topic, next))

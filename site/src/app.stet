@@ -4,6 +4,7 @@ import widgets/tabs
 import widgets/toasts
 import widgets/tooltips
 import ./copier { BrowserCopier, Copier }
+import ./state/history
 import ./state/lab
 import ./undo_keys
 import ./views/course { Brief, ExerciseTabs }
@@ -22,11 +23,7 @@ const config = site.Config { base: "./" }
 
 view Page() {
   fn hear(key: KeyEvent) {
-    match undo_keys.on_page(key) {
-      some(:undo) => lab.step_back()
-      some(:redo) => lab.step_forward()
-      none => {}
-    }
+    if undo_keys.on_page(key) is some(direction) { history.go(direction) }
   }
 
   <div class="lab" on.keydown={hear(event)}>

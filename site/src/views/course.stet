@@ -22,7 +22,7 @@ pub view ExerciseTabs() {
     view label(topic) {
       if topic == :sandbox {
         <span class="medal"><Icon name={icons.flask_conical}/></span>
-      } else if lab.notes.solved.has(topic) {
+      } else if lab.solved.has(topic) {
         <span class="medal solved" role="img" aria-label="Solved"><Icon name={icons.check}/></span>
       } else {
         <span class="medal">"{Int(topic) + 1}"</span>

@@ -3,6 +3,7 @@ import icons { Icon }
 import extra/code_view
 import ../bench { Side }
 import ../sql
+import ../state/history
 import ../state/lab
 import ../state/marked_row
 import ./diagram { Diagram }
@@ -75,8 +76,8 @@ view RewriteTools() {
     class="ghost small icon"
     aria-label="Undo"
     data-tip="Undo"
-    disabled={not lab.can_undo}
-    on.click={lab.step_back()}
+    disabled={not history.can_undo}
+    on.click={history.go(:undo)}
   >
     <Icon name={icons.undo_2}/>
   </button>
@@ -84,8 +85,8 @@ view RewriteTools() {
     class="ghost small icon"
     aria-label="Redo"
     data-tip="Redo"
-    disabled={not lab.can_redo}
-    on.click={lab.step_forward()}
+    disabled={not history.can_redo}
+    on.click={history.go(:redo)}
   >
     <Icon name={icons.redo_2}/>
   </button>

@@ -5,6 +5,7 @@ import ../constants { Constant }
 import ../edits { with_column }
 import ../rows { Column }
 import ../sql
+import ../state/history
 import ../state/lab
 import ../tables { Definition }
 import ../undo_keys
@@ -96,10 +97,10 @@ view ConstantField(definition: Definition, constant: Constant?, on.enter: Consta
     match undo_keys.in_field(key) {
       some(:undo) => {
         @taken_back = @typed.take()
-        if @taken_back is none { lab.step_back() }
+        if @taken_back is none { history.go(:undo) }
       }
-      some(:redo) if @typed is none => if lab.can_redo {
-        lab.step_forward()
+      some(:redo) if @typed is none => if history.can_redo {
+        history.go(:redo)
       } else {
         @typed = @taken_back.take()
       }

@@ -1,17 +1,15 @@
-// The page's state, and the ways to change it.
+// The open exercise, what the lab says of its work, and the ways to change its filters.
 import storage
-import widgets/dialog
 import widgets/toasts
-import ../bench { Bench, Side }
+import ../bench { Side }
 import ../conditions { Condition }
-import ../drafts { BadTable, Draft, sources_in, table_from }
 import ../edits { Edit }
 import ../exercises { Topic }
 import ../laws { Law }
-import ../tables { Table }
 import ../tree
 import ./history
 import ./marked_row
+import ./sandbox
 import ./saved_work
 
 pub const size_advice =
@@ -28,6 +26,11 @@ pub live pair = @work.pair()
 pub live verdict = @pair.check()
 pub live tally = @pair.tally()
 pub live is_solved = @topic.exercise().is_solved_by(@pair.rewrite)
+
+pub fn open(chosen: Topic) {
+  @saved_topic.set(chosen)
+  marked_row.reset()
+}
 
 // An exercise's original is its question, so that can't be changed.
 pub fn is_locked(side: Side) -> Bool { side == :original and @topic != :sandbox }
@@ -48,72 +51,11 @@ pub fn set_filter(side: Side, filter: Condition, is_typed: Bool = false) {
   history.commit(next)
 }
 
-pub data ChangedElsewhere {}
-
-// `shown` is the table that the drafts started from. It asks if the filters can't be kept, and
-// returns false if the student keeps the old table.
-pub fn change_table(shown: Table, drafts: [Draft]) -> Bool fails BadTable | ChangedElsewhere {
-  if saved_work.newest(@topic).table() != shown { fail ChangedElsewhere {} }
-  next = table_from(drafts)
-  if @work.with_table(next, sources_in(shown, drafts)) is some(converted) {
-    history.commit(converted)
-    return true
-  }
-
-  agrees = await dialog.confirm(
-    "Start both filters afresh?",
-    detail: "A filter or one of your steps can't be written for the new table. To use it, both "
-      + "filters become TRUE, and your steps are cleared.",
-    accept: "Start afresh",
-    decline: "Keep my work",
-    is_destructive: true,
-  )
-
-  if agrees {
-    // The other tab may have saved while the question was open.
-    if saved_work.newest(@topic).table() != shown { fail ChangedElsewhere {} }
-    history.commit(Bench(:fixed(true), :fixed(true), table: next) catch _ { panic("TRUE fits") })
-  }
-
-  agrees
-}
-
 pub fn copy_original() { history.commit(@work.started_over()) }
 
 pub action restart() {
   skip if running
 
-  detail = "Restart clears both filters and your steps, and puts back the shop's table and the "
-    + "sandbox's first filter."
-  if @topic == :sandbox and not await may_replace_sandbox(detail) { return }
+  if @topic == :sandbox and not await sandbox.may_restart() { return }
   history.commit(@topic.exercise().start)
-}
-
-pub fn open(chosen: Topic) {
-  @saved_topic.set(chosen)
-  marked_row.reset()
-}
-
-// Undo brings back what the sandbox had before, but only in this tab and until a reload. So the
-// student is asked first.
-fn may_replace_sandbox(detail: Str) -> Bool {
-  await dialog.confirm(
-    "Replace your work in the sandbox?",
-    detail: detail,
-    accept: "Replace it",
-    decline: "Keep my work",
-    is_destructive: true,
-  )
-}
-
-// It asks if there's work to lose, and returns false if the student keeps it.
-pub fn open_in_sandbox(take next: Bench) -> Bool {
-  if not [next, Topic.sandbox.exercise().start].has(saved_work.notes.bench(:sandbox)) {
-    detail = "These filters and their table open in the sandbox, which already holds other work."
-    if not await may_replace_sandbox(detail) { return false }
-  }
-
-  open(:sandbox)
-  history.commit(next)
-  true
 }

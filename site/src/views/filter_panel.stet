@@ -6,6 +6,7 @@ import ../sql
 import ../state/history
 import ../state/lab
 import ../state/marked_row
+import ../state/sandbox
 import ./diagram { Diagram }
 import ./sql_editor { SqlEditor }
 
@@ -68,7 +69,7 @@ pub view FilterPanel(side: Side) {
 action edit_in_sandbox() {
   skip if running
 
-  if await lab.open_in_sandbox(lab.work) { Window.focus("brief") }
+  if await sandbox.open_with(lab.work) { Window.focus("brief") }
 }
 
 view RewriteTools() {

@@ -7,6 +7,7 @@ import widgets/toasts
 import ../copier { Copier }
 import ../links { linked_work, query_for }
 import ../state/lab
+import ../state/sandbox
 
 task open_shared_link {
   (original, rewrite) = (router.query("original"), router.query("rewrite"))
@@ -14,7 +15,7 @@ task open_shared_link {
   if table is none and original is none and rewrite is none { return }
 
   if linked_work(table, original, rewrite) is some(work) {
-    _ = await lab.open_in_sandbox(work)
+    _ = await sandbox.open_with(work)
   } else {
     toasts.show(
       "The table or the filters in that link couldn't be read. It may have been cut short.",

@@ -4,6 +4,7 @@ import widgets/dialog
 import ../constants { Kind }
 import ../drafts { BadTable, Draft, count_advice, drafts_of }
 import ../state/lab
+import ../state/sandbox
 import ../tables { max_columns }
 
 pub view TablePanel() {
@@ -40,10 +41,10 @@ view TableEditor(on.close) {
   action submit() {
     skip if running
 
-    is_used = await lab.change_table(@shown, @columns) catch refusal {
+    is_used = await sandbox.change_table(@shown, @columns) catch refusal {
       match refusal {
         BadTable(bad) => return refuse(bad.reason)
-        lab.ChangedElsewhere(_) => return start_again()
+        sandbox.ChangedElsewhere(_) => return start_again()
       }
     }
 

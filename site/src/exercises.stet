@@ -4,9 +4,8 @@ import ./bench { Bench }
 import ./checker { Pair }
 import ./conditions { Condition }
 import ./goals { Goal }
-import ./meaning { is_allowed, pass_the_same_rows }
+import ./meaning { pass_the_same_rows }
 import ./parser { parse }
-import ./rows { Row }
 import ./tables { shop }
 
 pub type Topic =
@@ -33,15 +32,8 @@ pub data Exercise {
 }
 
 pub fn Exercise.is_solved_by(self, rewrite: Condition) -> Bool {
-  // A wrong rewrite never gets the credit.
-  claim if result {
-    every row: Row {
-      if is_allowed(shop, row) { rewrite.passes(row) == @start.original.passes(row) }
-    }
-  }
-
-  // A right one always does, if it meets the other goals. The sandbox has none, and is never
-  // solved.
+  // A wrong rewrite never gets the credit, and a right one always does if it meets the other goals.
+  // The sandbox has none, and is never solved.
   spec meets_goals = not @goals.is_empty() and every goal in @goals { goal.is_met_by(rewrite) }
   claim result == (meets_goals and pass_the_same_rows(shop, @start.original, rewrite))
 

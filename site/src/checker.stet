@@ -1,11 +1,12 @@
 // Decides whether two filters pass the same rows, by trying every mix of their columns' samples.
 import ./conditions { Condition }
+import ./constants { Constant }
 import ./meaning {
   agree_on, comes_out, is_allowed, is_no_odder, may_hold, pass_the_same_rows, passes_just_one,
 }
 import ./negation { push_every_not }
 import ./rows { Column, Row, Value }
-import ./samples { Axis, Mark, has_mark, is_as_plain, look_alike, marks }
+import ./samples { Axis, constants_of, has_constant, is_as_plain, look_alike }
 import ./search { Branch, branch_out, merge }
 import ./tables { Table }
 import ./truth { Truth }
@@ -29,16 +30,16 @@ pub fn Trial.is_counterexample(self) -> Bool { (@original == :yes) != (@rewrite 
 
 pub fn Pair.axis(self, column: Column) -> Axis {
   claim result.column == column and result.definition == @table.get(column)
-  claim every mark: Mark {
-    if has_mark(@original, column, mark) or has_mark(@rewrite, column, mark) {
-      result.marks.has(mark)
+  claim every constant: Constant? {
+    if has_constant(@original, column, constant) or has_constant(@rewrite, column, constant) {
+      result.constants.has(constant)
     }
   }
 
   Axis {
     column,
     definition: @table.get(column),
-    marks: marks(@original, column) + marks(@rewrite, column),
+    constants: constants_of(@original, column) + constants_of(@rewrite, column),
   }
 }
 

@@ -1,7 +1,7 @@
 // A table as it stands in the fields of Edit table, and the reasons that it may be refused for.
 import ./constants { Kind, Number }
 import ./rows { Column }
-import ./tables { Definition, Name, Table, is_in_order, keywords, longest_name, max_columns }
+import ./tables { Definition, Name, Table, is_range, keywords, longest_name, max_columns }
 
 // One column's fields. `was` is the name that it had, unless it's new. A blank end is left open.
 pub data Draft {
@@ -62,7 +62,7 @@ fn Draft.definition(self) -> Definition fails BadTable {
 
   lowest = read_end(@lowest.trim(), "lowest", unranged)
   highest = read_end(@highest.trim(), "highest", unranged)
-  if not is_in_order(lowest, highest) {
+  if not is_range(lowest, highest) {
     fail BadTable { reason: "The lowest value of {name} is above its highest." }
   }
 

@@ -7,7 +7,7 @@ import ./drafts { Draft, sources_in, table_from }
 import ./parser
 import ./rows { Column, Row, Value }
 import ./sql
-import ./tables { Definition, Table, is_in_order, shop }
+import ./tables { Definition, Table, is_range, shop }
 import ./truth { Joiner }
 
 pub const price = Column.first
@@ -30,7 +30,7 @@ pub fn random_table(seed: u32) -> Table {
   for plain in people.definitions[..1 + rng.below(4)] {
     ends: List<Number?> = [none, none, -2, -1, 0, 1, 2, 3, 5, 6]
     (a, b) = (ends[rng.below(ends.size)], ends[rng.below(ends.size)])
-    (lowest, highest) = if is_in_order(a, b) { (a, b) } else { (b, a) }
+    (lowest, highest) = if is_range(a, b) { (a, b) } else { (b, a) }
     unranged = Definition { ..plain, is_required: rng.below(3) == 0 }
     definitions.push(
       if plain.kind == :text { unranged } else { Definition { ..unranged, lowest, highest } }

@@ -49,7 +49,7 @@ pub spec fn comes_out(condition: Condition, row: Row, answer: Bool) -> Bool {
     :compare(column, operator, constant) => {
       left = row.get(column) else return false
       right = constant else return false
-      is_in_order(left, operator, right) == answer
+      comparison_holds(left, operator, right) == answer
     }
     :text_test(column, is_equal, right) => {
       left = row.get(column) else return false
@@ -69,7 +69,7 @@ pub spec fn comes_out(condition: Condition, row: Row, answer: Bool) -> Bool {
 
 // No allowed row has a text where a number is tested. If one did, it would come after every number,
 // as in SQLite, so that only a missing value is ever unknown.
-pub spec fn is_in_order(value: Value, operator: Operator, right: Int) -> Bool {
+pub spec fn comparison_holds(value: Value, operator: Operator, right: Int) -> Bool {
   left = if value is :number(steps) { steps } else { right + 1 }
   if left < right { return operator is :less | :at_most | :unequal }
   if left > right { return operator is :greater | :at_least | :unequal }

@@ -11,29 +11,28 @@ import ./tables { Definition }
 
 part lemmas/samples
 
-// What one test compares its column with. It's none for `= NULL` and IS NULL.
-pub type Mark = Constant?
-
-pub spec fn has_mark(condition: Condition, column: Column, mark: Mark) -> Bool {
+// Whether some test of this column has this constant. Here IS NULL counts as having NULL, which is
+// none, so that every test has one.
+pub spec fn has_constant(condition: Condition, column: Column, constant: Constant?) -> Bool {
   match condition {
     :fixed(_) => false
-    :compare(tested, _, some(steps)) => tested == column and mark == some(:number(steps))
-    :text_test(tested, _, text) => tested == column and mark == some(:text(text))
-    :compare(tested, _, none) | :null_test(tested, _) => tested == column and mark is none
-    :negation(inner) | :not_true(inner) => has_mark(inner, column, mark)
-    :group(_, parts) => any part in parts { has_mark(part, column, mark) }
+    :compare(tested, _, some(steps)) => tested == column and constant == some(:number(steps))
+    :text_test(tested, _, text) => tested == column and constant == some(:text(text))
+    :compare(tested, _, none) | :null_test(tested, _) => tested == column and constant is none
+    :negation(inner) | :not_true(inner) => has_constant(inner, column, constant)
+    :group(_, parts) => any part in parts { has_constant(part, column, constant) }
   }
 }
 
-pub spec fn look_alike(a: Value?, b: Value?, mark: Mark) -> Bool {
+pub spec fn look_alike(a: Value?, b: Value?, constant: Constant?) -> Bool {
   match (a, b) {
     (some(:number(x)), some(:number(y))) => {
-      some(:number(constant)) = mark else return true
-      (x < constant) == (y < constant) and (x > constant) == (y > constant)
+      some(:number(steps)) = constant else return true
+      (x < steps) == (y < steps) and (x > steps) == (y > steps)
     }
     (some(:text(x)), some(:text(y))) => {
-      some(:text(constant)) = mark else return true
-      (x == constant) == (y == constant)
+      some(:text(text)) = constant else return true
+      (x == text) == (y == text)
     }
     else => a == b
   }
@@ -44,33 +43,35 @@ pub spec fn is_as_plain(sample: Value?, value: Value?) -> Bool {
   value is none or (sample is not none and if is_negative(sample) { is_negative(value) })
 }
 
-pub fn marks(condition: Condition, column: Column) -> List<Mark> {
-  claim every mark: Mark {
-    if has_mark(condition, column, mark) { result.has(mark) }
+pub fn constants_of(condition: Condition, column: Column) -> List<Constant?> {
+  claim every constant: Constant? {
+    if has_constant(condition, column, constant) { result.has(constant) }
   }
 
   if condition.tested_column() == column { return [condition.comparison()?.constant] }
   match condition {
-    :negation(inner) | :not_true(inner) => marks(inner, column)
-    :group(_, parts) => parts.flat_map(part => marks(part, column))
+    :negation(inner) | :not_true(inner) => constants_of(inner, column)
+    :group(_, parts) => parts.flat_map(part => constants_of(part, column))
     else => []
   }
 }
 
-// One column's number line, with the marks of both filters on it.
-pub data Axis { column: Column, definition: Definition, marks: List<Mark> }
+// One column's number line, with the constants of both filters on it.
+pub data Axis { column: Column, definition: Definition, constants: List<Constant?> }
+
+pub fn Axis.is_tested(self) -> Bool { not @constants.is_empty() }
 
 // The sample that's tried in place of this value. Even one that the column can't hold has one.
 pub fn Axis.stand_in(self, value: Value?) -> Value? {
   claim may_hold(@definition, result)
   claim if may_hold(@definition, value) {
-    every mark in @marks { look_alike(value, result, mark) }
+    every constant in @constants { look_alike(value, result, constant) }
   }
 
   claim if result is none { value is none }
   claim if may_hold(@definition, value) { is_as_plain(result, value) }
 
-  if @marks.is_empty() { return @definition.typical() }
+  if not @is_tested() { return @definition.typical() }
   if value is none and not @definition.is_required { return none }
   if @definition.kind == :text {
     return if value is some(:text(text)) and @names(:text(text)) {
@@ -95,7 +96,7 @@ fn Axis.number_for(self, number: Int) -> Int {
   if picked < 0 and is_zero_on_stretch and is_zero_allowed { 0 } else { picked }
 }
 
-fn Axis.names(self, value: Value) -> Bool { @marks.any(mark => mark == value) }
+fn Axis.names(self, value: Value) -> Bool { @constants.any(constant => constant == value) }
 
 fn Axis.unnamed_text(self) -> Text {
   claim not @names(:text(result))
@@ -121,16 +122,16 @@ fn Axis.pick(self, below: Number?, above: Number?) -> Int {
 // The largest constant that's no more than the number.
 fn Axis.nearest_below(self, number: Int) -> Number? {
   claim if result is some(found) { @names(:number(found)) and found <= number }
-  claim every mark in @marks {
-    if mark is some(:number(constant)) and constant <= number {
-      result is some(found) and constant <= found
+  claim every constant in @constants {
+    if constant is some(:number(steps)) and steps <= number {
+      result is some(found) and steps <= found
     }
   }
 
   var nearest: Number? = none
-  for mark in @marks {
-    if mark is some(:number(constant)) and constant <= number {
-      nearest = max(nearest else constant, constant)
+  for constant in @constants {
+    if constant is some(:number(steps)) and steps <= number {
+      nearest = max(nearest else steps, steps)
     }
   }
 
@@ -140,16 +141,16 @@ fn Axis.nearest_below(self, number: Int) -> Number? {
 // The smallest constant that's no less than the number.
 fn Axis.nearest_above(self, number: Int) -> Number? {
   claim if result is some(found) { @names(:number(found)) and found >= number }
-  claim every mark in @marks {
-    if mark is some(:number(constant)) and constant >= number {
-      result is some(found) and constant >= found
+  claim every constant in @constants {
+    if constant is some(:number(steps)) and steps >= number {
+      result is some(found) and steps >= found
     }
   }
 
   var nearest: Number? = none
-  for mark in @marks {
-    if mark is some(:number(constant)) and constant >= number {
-      nearest = min(nearest else constant, constant)
+  for constant in @constants {
+    if constant is some(:number(steps)) and steps >= number {
+      nearest = min(nearest else steps, steps)
     }
   }
 
@@ -169,7 +170,8 @@ pub fn Axis.samples(self) -> List<Value?> {
   claim every value: Value? {
     if may_hold(@definition, value) {
       any sample in result {
-        is_as_plain(sample, value) and every mark in @marks { look_alike(value, sample, mark) }
+        is_as_plain(sample, value)
+          and every constant in @constants { look_alike(value, sample, constant) }
       }
     }
   }
@@ -195,19 +197,19 @@ fn Axis.probes(self) -> List<Value> {
   claim covers(result, self)
 
   if @definition.kind == :text {
-    texts = @marks.filter_map(mark => if mark is some(:text(text)) { some(text) } else { none })
+    texts = @constants.filter_map(it => if it is some(:text(text)) { some(text) } else { none })
     return (texts.sorted() + [@unnamed_text()]).map(text => Value.text(text))
   }
 
   var numbers: List<Int> = [0]
-  for at, mark in @marks {
-    invariant numbers.has(0) and every done in @marks[..at] {
+  for at, constant in @constants {
+    invariant numbers.has(0) and every done in @constants[..at] {
       if done is some(:number(it)) {
         numbers.has(it - 1) and numbers.has(it) and numbers.has(it + 1)
       }
     }
 
-    if mark is some(:number(constant)) { numbers.extend([constant - 1, constant, constant + 1]) }
+    if constant is some(:number(steps)) { numbers.extend([steps - 1, steps, steps + 1]) }
   }
 
   numbers.sort()
@@ -221,7 +223,8 @@ pub type Zone = missing | present | below | on | between | above | named | unnam
 
 pub fn Axis.zone(self, value: Value?) -> Zone {
   claim (result == :missing) == (value is none)
-  claim (result is :on | :named) == any mark in @marks { mark is not none and mark == value }
+  claim (result is :on | :named)
+    == any constant in @constants { constant is not none and constant == value }
 
   present = value else return :missing
   :number(number) = present else return if @names(present) { :named } else { :unnamed }

@@ -4,7 +4,7 @@ import ./tables { Table, shop }
 
 fn tried(text: Str, column: Column, table: Table = shop) -> List<Text> {
   definition = table.get(column)
-  axis = Axis { column, definition, marks: marks(parser.parse(text, table), column) }
+  axis = Axis { column, definition, constants: constants_of(parser.parse(text, table), column) }
   axis.samples().map(value => definition.kind.write(value))
 }
 

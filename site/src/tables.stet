@@ -27,9 +27,10 @@ pub data Definition {
   is_required: Bool = false,
   lowest: Number? = none,
   highest: Number? = none,
-} where is_in_order(lowest, highest) and (kind != :text or (lowest is none and highest is none))
+} where is_range(lowest, highest) and (kind != :text or (lowest is none and highest is none))
 
-pub fn is_in_order(lowest: Number?, highest: Number?) -> Bool {
+// Whether these can be a range's ends. One that's none is left open.
+pub fn is_range(lowest: Number?, highest: Number?) -> Bool {
   (some(low), some(high)) = (lowest, highest) else return true
   low <= high
 }

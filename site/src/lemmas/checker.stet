@@ -14,8 +14,10 @@ spec fn stands_for(pair: Pair, sample: Row, row: Row) -> Bool {
 // If none of a condition's tests can tell two rows apart, then nor can the condition.
 proof fn alike_rows_agree(condition: Condition, a: Row, b: Row) {
   require every column: Column {
-    every mark: Mark {
-      if has_mark(condition, column, mark) { look_alike(a.get(column), b.get(column), mark) }
+    every constant: Constant? {
+      if has_constant(condition, column, constant) {
+        look_alike(a.get(column), b.get(column), constant)
+      }
     }
   }
 
@@ -23,8 +25,10 @@ proof fn alike_rows_agree(condition: Condition, a: Row, b: Row) {
 
   match condition {
     :fixed(_) => {}
-    :compare(column, _, some(steps)) => { prove has_mark(condition, column, some(:number(steps))) }
-    :text_test(column, _, text) => { prove has_mark(condition, column, some(:text(text))) }
+    :compare(column, _, some(steps)) => {
+      prove has_constant(condition, column, some(:number(steps)))
+    }
+    :text_test(column, _, text) => { prove has_constant(condition, column, some(:text(text))) }
     :compare(column, _, none) | :null_test(column, _) => {}
     :negation(inner) | :not_true(inner) => alike_rows_agree(inner, a, b)
     :group(_, parts) => {
@@ -73,9 +77,10 @@ spec fn is_complete(pair: Pair, branches: [Branch], done: Int) -> Bool {
 }
 
 spec fn can_replace(pair: Pair, column: Column, sample: Value?, value: Value?) -> Bool {
-  is_as_plain(sample, value) and every mark: Mark {
-    if has_mark(pair.original, column, mark) or has_mark(pair.rewrite, column, mark) {
-      look_alike(value, sample, mark)
+  is_as_plain(sample, value) and every constant: Constant? {
+    if has_constant(pair.original, column, constant)
+        or has_constant(pair.rewrite, column, constant) {
+      look_alike(value, sample, constant)
     }
   }
 }

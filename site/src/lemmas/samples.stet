@@ -18,13 +18,13 @@ proof fn has_a_probe(axis: Axis, probes: [Value], number: Int) {
 
 spec fn covers(probes: [Value], axis: Axis) -> Bool {
   if axis.definition.kind == :text {
-    return probes.has(:text(axis.unnamed_text())) and every mark in axis.marks {
-      if mark is some(:text(text)) { probes.has(:text(text)) }
+    return probes.has(:text(axis.unnamed_text())) and every constant in axis.constants {
+      if constant is some(:text(text)) { probes.has(:text(text)) }
     }
   }
 
-  probes.has(:number(0)) and every mark in axis.marks {
-    if mark is some(:number(at)) {
+  probes.has(:number(0)) and every constant in axis.constants {
+    if constant is some(:number(at)) {
       probes.has(:number(at - 1)) and probes.has(:number(at)) and probes.has(:number(at + 1))
     }
   }

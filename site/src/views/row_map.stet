@@ -22,10 +22,10 @@ pub view RowMap() {
   // The last is held at the marked row's value.
   live axes = Column.all
     .map(column => lab.pair.axis(column))
-    .sorted_by(axis => (-axis.samples().size, axis.marks.is_empty()))
+    .sorted_by(axis => (-axis.samples().size, not axis.is_tested()))
   live layered = @axes[2].column
   live held = @axes[3]
-  live is_crowded = @tried / @held.samples().size > most_tiles and not @axes[2].marks.is_empty()
+  live is_crowded = @tried / @held.samples().size > most_tiles and @axes[2].is_tested()
   live layers: List<Value?> = if @is_crowded {
     [marked_row.row.get(@layered)]
   } else {
@@ -43,10 +43,10 @@ pub view RowMap() {
       <div class="layers" class.roomy={@tried <= most_large_tiles and @layers.size == 1}>
         for index, sample in @layers key index {
           <figure>
-            if not @axes[2].marks.is_empty() {
+            if @axes[2].is_tested() {
               <figcaption>
                 "{@axes[2].definition.name} " <ValueTag column={@layered} value={sample}/>
-                if not @held.marks.is_empty() {
+                if @held.is_tested() {
                   ", {@held.definition.name} "
                   <ValueTag column={@held.column} value={marked_row.row.get(@held.column)}/>
                 }
@@ -86,7 +86,7 @@ view Layer(across: Axis, down: Axis, base: Row) {
     for line, y in down.samples() key line {
       <div class="line">
         <span class="side-label">
-          if not down.marks.is_empty() {
+          if down.is_tested() {
             if line == 0 { "{down.definition.name} " }
             <ValueTag column={down.column} value={y}/>
           }

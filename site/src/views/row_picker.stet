@@ -22,7 +22,7 @@ view NumberLine(axis: Axis) {
 
   <div class="axis" role="group" aria-label="Values of {@name}">
     <div class="name">{@name}<small>{axis.definition.kind.label}</small></div>
-    if axis.marks.is_empty() {
+    if not axis.is_tested() {
       <p class="muted">"Neither filter tests it, so any value will do."</p>
     } else {
       <div class="stops">

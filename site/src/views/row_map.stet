@@ -1,6 +1,6 @@
 // Every sample row as a tile, with the original's answer on its left and the rewrite's on its
 // right.
-import ../checker { Trial }
+import ../checker { Pair, Trial }
 import ../rows { Column, Row, Value }
 import ../samples { Axis }
 import ../state/lab
@@ -14,23 +14,28 @@ const most_tiles = 600
 // A map this small has room to be drawn larger.
 const most_large_tiles = 36
 
+// The columns run across and down each layer, and there's a layer for each sample of `layered`. All
+// the tiles have the marked row's value of `held`.
+data Layout { across: Axis, down: Axis, layered: Axis, held: Axis }
+
+// The more samples a column has, the earlier its place.
+fn layout_for(pair: Pair) -> Layout {
+  axes = Column.all
+    .map(column => pair.axis(column))
+    .sorted_by(axis => (-axis.samples().size, not axis.is_tested()))
+  Layout { across: axes[0], down: axes[1], layered: axes[2], held: axes[3] }
+}
+
 pub view RowMap() {
   live tried = lab.tally.rows
   live wrong_count = lab.tally.counterexamples
 
-  // The column with the most samples runs across, the next runs down, and the third has the layers.
-  // The last is held at the marked row's value.
-  live axes = Column.all
-    .map(column => lab.pair.axis(column))
-    .sorted_by(axis => (-axis.samples().size, not axis.is_tested()))
-  live layered = @axes[2].column
-  live held = @axes[3]
-  live is_crowded = @tried / @held.samples().size > most_tiles and @axes[2].is_tested()
-  live layers: List<Value?> = if @is_crowded {
-    [marked_row.row.get(@layered)]
-  } else {
-    @axes[2].samples()
-  }
+  live layout = layout_for(lab.pair)
+  live layered = @layout.layered
+  live held = @layout.held
+  live is_crowded = @tried / @held.samples().size > most_tiles and @layered.is_tested()
+  live layers: List<Value?> =
+    if @is_crowded { [marked_row.row.get(@layered.column)] } else { @layered.samples() }
 
   <section class="panel" aria-label="Every row tried">
     <header>
@@ -43,9 +48,9 @@ pub view RowMap() {
       <div class="layers" class.roomy={@tried <= most_large_tiles and @layers.size == 1}>
         for index, sample in @layers key index {
           <figure>
-            if @axes[2].is_tested() {
+            if @layered.is_tested() {
               <figcaption>
-                "{@axes[2].definition.name} " <ValueTag column={@layered} value={sample}/>
+                "{@layered.definition.name} " <ValueTag column={@layered.column} value={sample}/>
                 if @held.is_tested() {
                   ", {@held.definition.name} "
                   <ValueTag column={@held.column} value={marked_row.row.get(@held.column)}/>
@@ -53,16 +58,16 @@ pub view RowMap() {
               </figcaption>
             }
             <Layer
-              across={@axes[0]}
-              down={@axes[1]}
-              base={marked_row.row.with_value(@layered, sample)}
+              across={@layout.across}
+              down={@layout.down}
+              base={marked_row.row.with_value(@layered.column, sample)}
             />
           </figure>
         }
       </div>
       if @is_crowded {
         <p class="muted">
-          "That's too many to draw at once. Pick another {@axes[2].definition.name} to see its layer."
+          "That's too many to draw at once. Pick another {@layered.definition.name} to see its layer."
         </p>
       }
       if @held.samples().size > 1 {

@@ -34,8 +34,11 @@ pub view RowMap() {
   live layered = @layout.layered
   live held = @layout.held
   live is_crowded = @tried / @held.samples().size > most_tiles and @layered.is_tested()
-  live layers: List<Value?> =
-    if @is_crowded { [marked_row.row.get(@layered.column)] } else { @layered.samples() }
+  live layers: List<Value?> = if @is_crowded {
+    [marked_row.row.get(@layered.column)]
+  } else {
+    @layered.samples()
+  }
 
   <section class="panel" aria-label="Every row tried">
     <header>
